@@ -1,0 +1,77 @@
+// A plan: the steps to set up and undo, and the test that runs between the two.
+import json { Json }
+import time
+
+// Linux passes no longer argument or variable to a program (MAX_ARG_STRLEN, less the final NUL).
+pub const max_argument_bytes = 131_071
+
+pub type StepName = Text where is_step_name(it), "must be letters, digits, _ and -"
+pub type ValueName = Text where is_value_name(it), "must be a shell variable, and not UNWIND_*"
+
+// This is checked up front, so that nothing is set up whose undo could never be started.
+pub type ShellLine = Text
+  where not it.is_blank() and not it.has(0) and it.size <= max_argument_bytes,
+    "must be a command of under 128 KiB, with no NUL"
+
+pub data Step {
+  name: StepName,
+  setup: ShellLine,
+  undo: ShellLine,
+  needs: List<StepName> = [],
+  prints: List<ValueName> = [],
+  timeout: time.Seconds? = none,
+} where is_timeout(timeout), "the timeout must be above 0"
+
+pub data Plan { steps: List<Step>, test: ShellLine, test_timeout: time.Seconds? = none }
+  where is_timeout(test_timeout), "the test_timeout must be above 0"
+
+pub Plan is Json
+
+pub type PlanError =
+  | malformed(reason: Text)
+  | repeated_step(name: Text)
+  | repeated_value(name: Text)
+  | unknown_need(step: Text, need: Text)
+
+pub PlanError is Shown {
+  fn text(self) -> Text {
+    match self {
+      :malformed(reason) => "the plan is invalid: {reason}"
+      :repeated_step(name) => "the plan has two steps named {name}"
+      :repeated_value(name) => "the plan prints {name} twice"
+      :unknown_need(step, need) => "step {step} needs {need}, which isn't an earlier step"
+    }
+  }
+}
+
+fn is_step_name(name: Str) -> Bool {
+  not name.is_empty() and name.bytes.all(c => c.is_letter() or c.is_digit() or c is '_' | '-')
+}
+
+fn is_value_name(name: Str) -> Bool {
+  first = name.get(0) else return false
+  not first.is_digit()
+    and not name.starts_with("UNWIND_")
+    and name.bytes.all(c => c.is_letter() or c.is_digit() or c == '_')
+}
+
+fn is_timeout(timeout: time.Seconds?) -> Bool {
+  if timeout is some(time_limit) { time_limit > 0s } else { true }
+}
+
+pub fn parse(source: [u8]) -> Plan {
+  plan = json.decode_strict<Plan>(source) catch e { fail PlanError.malformed("{e}") }
+  var earlier_steps = Set<Text>(), values = Set<Text>()
+  for step in plan.steps {
+    for need in step.needs {
+      if not earlier_steps.has(need) { fail PlanError.unknown_need(step.name, need) }
+    }
+
+    if not earlier_steps.add(step.name) { fail PlanError.repeated_step(step.name) }
+    for name in step.prints {
+      if not values.add(name) { fail PlanError.repeated_value(name) }
+    }
+  }
+
+  plan
+}
