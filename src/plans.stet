@@ -75,3 +75,8 @@ pub fn parse(source: [u8]) -> Plan {
 
   plan
 }
+
+// Whether the step at `index` lists the one at `other` in its needs.
+pub fn Plan.needs(self, index: Int, other: Int) -> Bool {
+  0 <= other < index < @steps.size and @steps[index].needs.has(@steps[other].name)
+}

@@ -1,0 +1,159 @@
+// The rules of a run: what may happen next, and what's owed. A run changes only by events, so
+// replaying a journal gives the state that its writer had. Steps go by their index in the plan.
+import ./outcomes { Outcome }
+import ./plans { Plan, ValueName }
+
+pub type Job = setup(Size) | test | undo(Size)
+pub type Values = Map<ValueName, Text>
+
+// `began` is an intention. It's recorded before the command starts, which it may never do.
+pub type Event = began(Job) | ended(Job, Outcome, Values)
+
+pub type Stage = untouched | owed | undone
+
+// `undo` is the outcome of the latest attempt.
+pub data Progress {
+  stage: Stage = :untouched,
+  setup: Outcome? = none,
+  undo: Outcome? = none,
+  values: Values = Map(),
+}
+
+pub type Run {
+  pub readonly plan: Plan,
+  pub readonly steps: List<Progress>,
+  pub readonly test: Outcome? = none,
+  pub readonly running: Job? = none,
+  passed_setups: Size = 0,
+  is_unwinding: Bool = false,
+}
+  claim @steps.size == @plan.steps.size
+
+  // Nothing is taken down from under a step that still stands. It follows that a step keeps all
+  // that it relies on, through any chain of needs.
+  claim every later in 0..@steps.size {
+    every index in 0..later {
+      if @steps[later].stage is :owed and @plan.needs(later, index) { @steps[index].stage is :owed }
+    }
+  }
+
+  // Setups go in order, and stop for good when unwinding begins.
+  claim every index in 0..@steps.size {
+    if index > @passed_setups { @steps[index].stage is :untouched }
+  }
+  claim every index in 0..@steps.size {
+    if index < @passed_setups and not @is_unwinding { @steps[index].stage is :owed }
+  }
+  claim if @test is not none { @is_unwinding }
+  claim if @running is some(:test) { not @is_unwinding }
+  claim if @running is some(:setup(index)) {
+    index == @passed_setups and index < @steps.size and @steps[index].stage is :owed
+  }
+  claim if @running is some(:undo(index)) { @is_unwinding and is_due(@plan, @steps, index) }
+
+// A step's undo is due if it's owed, and no step that needs it is.
+spec fn is_due(plan: Plan, steps: [Progress], index: Size) -> Bool {
+  index < steps.size and steps[index].stage is :owed and every later in index + 1..steps.size {
+    not (steps[later].stage is :owed and plan.needs(later, index))
+  }
+}
+
+pub fn Run.new(take plan: Plan) -> Run {
+  claim every step in result.steps { step.stage is :untouched }
+
+  Run { steps: List.filled(plan.steps.size, Progress {}), plan }
+}
+
+pub fn Run.is_owed(self, index: Size) -> Bool {
+  index < @steps.size and @steps[index].stage is :owed
+}
+
+pub fn Run.is_clean(self) -> Bool { @steps.all(step => step.stage is not :owed) }
+
+// Returns a step that has to be undone before this one can be.
+pub fn Run.held_back_by(self, index: Size) -> Size? {
+  claim if result is some(later) {
+    index < later and @is_owed(later) and @plan.needs(later, index)
+  } else {
+    every later in index + 1..@steps.size { not (@is_owed(later) and @plan.needs(later, index)) }
+  }
+
+  for later in index + 1..@steps.size {
+    if @is_owed(later) and @plan.needs(later, index) { return later }
+  }
+
+  none
+}
+
+pub fn Run.allows(self, event: Event) -> Bool {
+  claim if event is :began(:undo(index)) {
+    result == (@running is none and is_due(@plan, @steps, index))
+  }
+
+  if @running is some(running) { return event is :ended(job, _, _) and job == running }
+  match event {
+    :began(:setup(index)) => not @is_unwinding
+      and index == @passed_setups
+      and index < @steps.size
+      and @steps[index].stage is :untouched
+    :began(:test) => not @is_unwinding and @passed_setups == @steps.size
+    :began(:undo(index)) => @is_owed(index) and @held_back_by(index) is none
+    :ended(_, _, _) => false
+  }
+}
+
+// The only events that end a step's debt.
+spec fn settles(event: Event, index: Int) -> Bool {
+  match event {
+    :ended(:undo(step), :exited(0), _) | :ended(:setup(step), :not_started(_), _) => step == index
+    else => false
+  }
+}
+
+pub fn Run.apply(edit self, event: Event) {
+  require @allows(event)
+  claim @plan == old @plan
+
+  // An undo is owed from the moment that its setup may begin, until it's settled, and at no other
+  // time.
+  claim every index in 0..@steps.size {
+    @is_owed(index)
+      == (event == :began(:setup(index))
+        or ((old self).is_owed(index) and not settles(event, index)))
+  }
+
+  // An undo that succeeds is finished, and stays finished.
+  claim if event is :ended(:undo(index), :exited(0), _) { @steps[index].stage is :undone }
+  claim every index in 0..@steps.size {
+    if (old @steps)[index].stage is :undone { @steps[index].stage is :undone }
+  }
+
+  // The test's result is kept, and nothing that happens later changes it.
+  claim if event is :ended(:test, outcome, _) { @test == outcome } else { @test == old @test }
+  claim if old @test is not none { @test == old @test }
+
+  match event {
+    :began(job) => {
+      @running = job
+      if job is :setup(index) { @steps[index].stage = :owed }
+      if job is :undo(_) { @is_unwinding = true }
+    }
+    :ended(:setup(index), outcome, values) => {
+      @running = none
+      @steps[index].setup = outcome
+      @steps[index].values = values
+      if outcome is :not_started(_) { @steps[index].stage = :untouched }
+      if outcome is :exited(0) { @passed_setups += 1 } else { @is_unwinding = true }
+    }
+    :ended(:test, outcome, _) => {
+      @running = none
+      @test = outcome
+      @is_unwinding = true
+    }
+    :ended(:undo(index), outcome, _) => {
+      @running = none
+      @steps[index].undo = outcome
+      if outcome is :exited(0) { @steps[index].stage = :undone }
+    }
+  }
+}

@@ -1,0 +1,44 @@
+import ./samples { finish, tested_run }
+
+fn Run.due(self) -> Text {
+  var names = List<Text>()
+  for index, step in @plan.steps {
+    if @allows(:began(:undo(index))) { names.push(step.name) }
+  }
+
+  names.join(" ")
+}
+
+test "a setup that fails is undone, unless it never started" (outcome: Outcome) {
+  var run = Run.new(samples.plan())
+  expect run.is_clean() and not run.allows(:began(:setup(1)))
+  finish(edit run, :setup(0))
+  finish(edit run, :setup(1), outcome)
+  expect run.due() == if outcome is :not_started(_) { "disk" } else { "disk mail" }
+  expect run.allows(:began(:setup(2))) == (outcome is :exited(0))
+  expect not run.allows(:began(:test))
+}
+
+test "nothing is undone while a command may be running" {
+  var run = Run.new(samples.plan())
+  run.apply(:began(:setup(0)))
+  expect run.is_owed(0) and run.due() == ""
+}
+
+test "a failed undo holds back a chain of needs until it succeeds" {
+  var run = tested_run(:exited(3))
+  finish(edit run, :undo(3), :exited(1))
+  expect run.due() == "mail app"
+  finish(edit run, :undo(1))
+  finish(edit run, :undo(3))
+  expect run.due() == "db"
+  finish(edit run, :undo(2))
+  finish(edit run, :undo(0))
+  expect run.due() == "" and run.is_clean() and run.test == :exited(3)
+}
+
+test "a finished run allows nothing more" (event: Event) {
+  var run = tested_run(:exited(0))
+  for index in reverse 0..4 { finish(edit run, :undo(index)) }
+  expect not run.allows(event)
+}

@@ -1,0 +1,29 @@
+// Plans and runs that several modules' tests share.
+import ./outcomes { Outcome }
+import ./plans { Plan, Step, StepName }
+import ./runs { Job, Run }
+
+pub fn step(name: StepName, take needs: List<StepName> = []) -> Step {
+  Step { name, setup: "up {name}", undo: "down {name}", needs }
+}
+
+// app relies on db, and through it on disk. Nothing relies on mail.
+pub fn plan() -> Plan {
+  Plan {
+    steps: [step("disk"), step("mail"), step("db", ["disk"]), step("app", ["db"])],
+    test: "test",
+  }
+}
+
+pub fn finish(edit run: Run, job: Job, outcome: Outcome = :exited(0)) {
+  run.apply(:began(job))
+  run.apply(:ended(job, outcome, Map()))
+}
+
+// A run of `plan` whose test has just ended.
+pub fn tested_run(outcome: Outcome) -> Run {
+  var run = Run.new(plan())
+  for index in 0..4 { finish(edit run, :setup(index)) }
+  finish(edit run, :test, outcome)
+  run
+}
