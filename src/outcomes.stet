@@ -1,4 +1,5 @@
 // How a command of the plan ended.
+import json { Json }
 
 pub type SignalNumber = u8 where 1 <= it <= 127
 
@@ -11,6 +12,8 @@ pub type Outcome =
   | missing_value(name: Text)  // A setup exited with 0, but didn't print all that it promised.
   | not_started(reason: Text)  // It's certain that the command did nothing.
   | unknown(reason: Text)      // It may have done none, some or all of its work.
+
+pub Outcome is Json
 
 pub Outcome is Shown {
   fn text(self) -> Text {

@@ -1,5 +1,6 @@
 // The rules of a run: what may happen next, and what's owed. A run changes only by events, so
 // replaying a journal gives the state that its writer had. Steps go by their index in the plan.
+import json { Json }
 import ./outcomes { Outcome }
 import ./plans { Plan, ValueName }
 
@@ -8,6 +9,8 @@ pub type Values = Map<ValueName, Text>
 
 // `began` is an intention. It's recorded before the command starts, which it may never do.
 pub type Event = began(Job) | ended(Job, Outcome, Values)
+
+pub Event is Json { is_saved = true }
 
 pub type Stage = untouched | owed | undone
 

@@ -1,0 +1,50 @@
+import ./samples
+
+fn header(id: Str = "one") -> Header { Header { id, folder: "/work", plan: samples.plan() } }
+
+fn events() -> List<Event> {
+  [
+    :began(:setup(0)),
+    :ended(:setup(0), :exited(0), Map.of_pairs([("DIR", "/tmp/a \"b\"")])),
+    :began(:undo(0)),
+    :ended(:undo(0), :exited(0), Map()),
+  ]
+}
+
+fn journal_of(history: [Event]) -> Text {
+  header().line() + history.map(event => header().event_line(event)).join("")
+}
+
+fn run_after(history: [Event]) -> Run {
+  var run = Run.new(samples.plan())
+  for event in history { run.apply(event) }
+  run
+}
+
+test "a journal that's cut anywhere gives the records that are whole" {
+  journal = journal_of(events())
+  for size in header().line().size..=journal.size {
+    whole = events()[..journal[..size].count("\n") - 1]
+    expect replay(journal[..size])
+      == Replayed { header: header(), run: run_after(whole), size: journal_of(whole).size }
+  }
+}
+
+test "noise and another run's records at the end are left out" (noise: List<u8>) {
+  journal = journal_of(events()[..3])
+  stale = header("two").event_line(events()[3])
+  expect replay(concat([journal, noise, "\n", stale])) == replay(journal)
+}
+
+test "a changed byte before the last record is damage" {
+  for at in 0..journal_of(events()[..3]).size {
+    var journal = journal_of(events()).into_bytes()
+    journal[at] ^= 1
+    expect replay(journal) fails Damaged { .. }
+  }
+}
+
+test "an empty journal, or one that breaks the rules, is damaged" {
+  expect replay("") fails Damaged { line_number: 1 }
+  expect replay(journal_of(events() + [:began(:undo(0))])) fails Damaged { line_number: 6 }
+}
