@@ -1,0 +1,75 @@
+// What the user is told about a run: the test's result, and apart from it the cleanup's.
+import ./runs { Job, Run }
+
+pub const no_result_code: u8 = 121
+pub const cleanup_owed_code: u8 = 122
+pub const timed_out_code: u8 = 124  // This and the next are the codes that timeout(1) uses.
+pub const trouble_code: u8 = 125
+
+pub fn cleanup_exit_code(run: Run) -> u8 {
+  claim (result == 0) == every step in run.steps { step.stage is not :owed }
+
+  if run.is_clean() { 0 } else { cleanup_owed_code }
+}
+
+pub fn exit_code(run: Run) -> u8 {
+  // A failed test's own code comes through, whatever became of the cleanup.
+  claim if run.test is some(:exited(code)) and code != 0 { result == code }
+
+  // Success is reported just when the test passed and nothing is left behind.
+  claim (result == 0)
+    == (run.test == :exited(0) and every step in run.steps { step.stage is not :owed })
+
+  match run.test else return no_result_code {
+    :exited(0) => cleanup_exit_code(run)
+    :exited(code) => code
+    :killed(signal) => 128 + signal
+    :timed_out => timed_out_code
+    :needed_terminal | :interrupted | :missing_value(_) | :not_started(_) | :unknown(_) =>
+      no_result_code
+  }
+}
+
+pub fn title(run: Run, job: Job) -> Text {
+  match job {
+    :setup(index) => "setup {run.plan.steps[index].name}"
+    :test => "test"
+    :undo(index) => "undo {run.plan.steps[index].name}"
+  }
+}
+
+// Steps are listed in the order of their undos, and only if their setups may have begun.
+pub fn summary(run: Run) -> Text {
+  var lines: List<Text> = [
+    "test: {test_state(run)}",
+    "cleanup: {if run.is_clean() { "complete" } else { "incomplete" }}",
+  ]
+  for index, step in reverse run.plan.steps {
+    if step_state(run, index) is some(state) { lines.push("  {step.name}: {state}") }
+  }
+
+  lines.join("\n")
+}
+
+fn test_state(run: Run) -> Text {
+  if run.test is some(outcome) { return "{outcome}" }
+  if run.running == :test { return "running" }
+  for index, step in run.steps {
+    if step.setup is some(outcome) and outcome is not :exited(0) {
+      return "not run ({title(run, :setup(index))}: {outcome})"
+    }
+  }
+
+  "not run"
+}
+
+fn step_state(run: Run, index: Size) -> Text? {
+  match run.steps[index].stage {
+    :untouched => none
+    :undone => "undone"
+    :owed if run.running == :undo(index) => "being undone"
+    :owed if run.held_back_by(index) is some(later) => "held back by {run.plan.steps[later].name}"
+    :owed if run.steps[index].undo is some(outcome) => "owed (undo: {outcome})"
+    :owed => "owed"
+  }
+}
