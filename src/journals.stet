@@ -1,0 +1,81 @@
+// The state folder, and the journal in it. Every change to a run goes through `Journal.record`.
+import file_details
+import io
+import unix
+import ./records { Header, Replayed }
+import ./runs { Event, Run }
+
+pub type StateError = busy | untrusted
+
+pub StateError is Shown {
+  fn text(self) -> Text {
+    match self {
+      :busy => "another unwind is using the state folder"
+      :untrusted => "the state folder has to be yours, and writable by nobody else"
+    }
+  }
+}
+
+pub unique type Journal {
+  pub readonly state: Path,
+  pub readonly header: Header,
+  pub readonly run: Run,
+  log: io.Appender,
+}
+
+fn journal_path(state: Path) -> Path { "{state}/journal" }
+
+// Makes the folder if need be, and keeps other invocations out until the result is dropped.
+pub fn lock(state: Path) -> io.Lock {
+  io.make_private_folders(state)
+
+  // A wrapper that was just killed may take a moment to let go.
+  held = io.lock("{state}/", 2s) catch io.Error { reason: :busy, .. } { fail StateError.busy }
+
+  // Whoever can write a journal chooses the commands that recovery runs.
+  folder = file_details.metadata_of(held.file)
+  if folder.user != Process.user() or (folder.mode & 0o022) != 0 { fail StateError.untrusted }
+  held
+}
+
+// Returns none if no run has used this folder.
+pub fn read(state: Path) -> Replayed? {
+  contents = io.read(journal_path(state)) catch io.Error { reason: :missing, .. } { return none }
+  records.replay(contents)
+}
+
+// Opens the latest run's journal, to add to it. The caller holds the lock.
+pub fn reopen(state: Path) -> Journal? {
+  Replayed { header, run, size } = try read(state)
+  var log = io.open_appender(journal_path(state))
+  log.cut_to(size)
+  log.sync()
+  Journal { state, header, run, log }
+}
+
+// Replaces the latest run's journal, which must owe nothing. The caller holds the lock.
+pub fn create(state: Path, take header: Header) -> Journal {
+  io.save_private(journal_path(state), header.line())
+  Journal { state, run: Run.new(header.plan), header, log: io.open_appender(journal_path(state)) }
+}
+
+// Returns once the event is on the disk.
+pub fn Journal.record(edit self, event: Event) {
+  require @run.allows(event)
+  claim if succeeds { last io.Appender.sync returned _ }
+
+  // A result is a fact, and has to be reported even if it can't be saved. An intention that can't
+  // be saved comes to nothing.
+  if event is :ended(_, _, _) {
+    @run.apply(event)
+    @append(@header.event_line(event))
+  } else {
+    @append(@header.event_line(event))
+    @run.apply(event)
+  }
+}
+
+fn Journal.append(edit self, line: Str) {
+  @log.add(line)
+  @log.sync()
+}

@@ -1,0 +1,27 @@
+import clock { FakeRandom }
+import system { FakeDisk }
+import ./samples
+
+with Fs, Disk, FileInfo, FileControl = FakeDisk.new(), Random = FakeRandom.new()
+
+// Leaves a journal whose first setup has begun.
+fn begin_run() {
+  io.make_folders("state")
+  var journal = create("state", Header { id: "one", folder: "/work", plan: samples.plan() })
+  journal.record(:began(:setup(0)))
+}
+
+test "what's recorded survives a power cut" {
+  expect read("state") is none
+  begin_run()
+  Disk.restart(each(0..10))
+  expect read("state")?.run.running == :setup(0)
+}
+
+test "a torn record is cut off before the next is added" {
+  begin_run()
+  io.save("state/journal", concat([io.read("state/journal"), "0123"]))
+  var journal = reopen("state") else panic("there's a journal")
+  journal.record(:ended(:setup(0), :timed_out, Map()))
+  expect read("state")?.run == journal.run
+}
