@@ -1,21 +1,81 @@
 // The command line.
 import cli
+import codec
 import io
-import ./plans
+import ./journals { Journal }
+import ./plans { Plan }
+import ./records { Header }
+import ./reports { trouble_code }
+import ./runner
+import ./runs { Run }
 
 // Runs a test between setup and undo steps, and finishes the cleanup that a killed run owed.
-data Options { command: Subcommand }
+data Options {
+  state: cli.File?,  // the folder for the journal (.unwind by default)
+  command: Subcommand,
+}
 
 type Subcommand =
+  | run(plan: cli.File)    // finish any earlier cleanup, then set up, test and undo
+  | recover                // run the undos that are still owed
   | check(plan: cli.File)  // check a plan, and run nothing
 
-Options is cli.Cli { command as "COMMAND" }
+Options is cli.Cli { state as "--state FOLDER", command as "COMMAND" }
 
-// As with env and timeout, this code is for a failure of the wrapper itself.
-const trouble_code: u8 = 125
+// Does the work and prints the report, even if the journal fails partway.
+fn report_after<E: Shown>(
+  edit journal: Journal,
+  exit_code: fn(Run) -> u8,
+  work: fn(edit Journal) fails E,
+) -> u8 {
+  var had_trouble = false
+  work(edit journal) catch e {
+    io.print_error("unwind: {e}")
+    had_trouble = true
+  }
+
+  io.print_error(reports.summary(journal.run))
+  code = exit_code(journal.run)
+  if had_trouble and code == 0 { trouble_code } else { code }
+}
+
+fn finish_earlier_run(take journal: Journal) -> u8 {
+  report_after(edit journal, reports.cleanup_exit_code, runner.recover)
+}
+
+fn run_plan(state: Path, take plan: Plan) -> u8 {
+  _lock = journals.lock(state)
+  if journals.reopen(state) is some(earlier) and earlier.run.is_unfinished() {
+    io.print_error("unwind: finishing an earlier run")
+    if finish_earlier_run(earlier) != 0 {
+      io.print_error("unwind: no new run can start until that cleanup is complete")
+      return reports.no_result_code
+    }
+
+    io.print_error("unwind: starting the new run")
+  }
+
+  header = Header { id: codec.hex(Random.bytes(8)), folder: io.real_path("."), plan }
+  var journal = journals.create(state, header)
+  report_after(edit journal, reports.exit_code, (edit started) => {
+    runner.set_up_and_test(edit started)
+    runner.unwind(edit started)
+  })
+}
+
+fn recover(state: Path) -> u8 {
+  if not io.exists(state) { return report_no_run() }
+  _lock = journals.lock(state)
+  finish_earlier_run(journals.reopen(state) else return report_no_run())
+}
+
+fn report_no_run() -> u8 { io.report(0, "unwind: no run is recorded") }
 
 fn dispatch(options: Options) -> u8 {
+  state: Path = options.state?.path() else ".unwind"
   match options.command {
+    :run(file) => run_plan(state, plans.parse(io.read(file.path())))
+    :recover => recover(state)
     :check(file) => {
       plan = plans.parse(io.read(file.path()))
       Console.print("the plan is valid, and has {plan.steps.size.with_noun("step", "steps")}")

@@ -1,7 +1,40 @@
 // These tests run the real main on a simulated machine. The scripts in test/ use real processes.
-import server/scenarios { CommandResult, run_command, write_file }
+import exec { Script }
+import json
+import tasks
+import server/scenarios { CommandResult, read_file, run_command, start_command, wait, write_file }
+import ./samples
 
-test "check says whether a plan is valid" with scenarios {
+with scenarios
+
+const all_setups = "up disk, up mail, up db, up app"
+const all_undos = "down app, down db, down mail, down disk"
+
+// Every command of the plan passes, unless the scene gives it another script.
+fn with_plan(plan: Plan, scene: fn()) {
+  scenarios.run(main, autostart: false, () => {
+    write_file("plan", json.encode(plan))
+    Exec.register("/bin/sh", Script {})
+    scene()
+  })
+}
+
+fn next_time(line: Str, script: Script) { Exec.register_once("/bin/sh", script, [line]) }
+
+// The plan's lines that have been started, in order.
+fn started() -> List<Text> { Exec.calls.map(words => words[words.size - 2]) }
+
+fn history() -> Text { started().join(", ") }
+
+fn crash_during(line: Str) {
+  next_time(line, Script { steps: [:sleep(1h)] })
+  wrapper = start_command("run plan")
+  wait(1m)
+  wrapper.signal(:kill)
+  expect wrapper.wait_for_exit(1s) == 137
+}
+
+test "check says whether a plan is valid" {
   scenarios.run(main, autostart: false, () => {
     expect run_command("check plan")
       == CommandResult { exit_code: 125, stderr: "unwind: \"plan\": no such file or folder\n" }
@@ -16,5 +49,94 @@ test "check says whether a plan is valid" with scenarios {
 
     expect run_command("check").exit_code == 125
     expect run_command("--help").exit_code == 0
+  })
+}
+
+test "a run sets up in order, tests, and undoes in reverse" {
+  with_plan(samples.plan(), () => {
+    expect run_command("recover") == CommandResult { stderr: "unwind: no run is recorded\n" }
+    expect run_command("run plan").exit_code == 0
+    expect run_command("recover").exit_code == 0
+    expect history() == "{all_setups}, test, {all_undos}"
+  })
+}
+
+test "a failed setup is undone, and later steps aren't" {
+  with_plan(samples.plan(), () => {
+    next_time("up mail", Script { code: 1 })
+    expect run_command("run plan").exit_code == 121
+    expect history() == "up disk, up mail, down mail, down disk"
+  })
+}
+
+test "a failed undo holds back what it relies on, and doesn't hide the test's failure" {
+  with_plan(samples.plan(), () => {
+    next_time("test", Script { code: 3 })
+    next_time("down app", Script { code: 1 })
+    expect run_command("run plan").exit_code == 3
+    expect history() == "{all_setups}, test, down app, down mail"
+
+    recovery = run_command("recover")
+    expect recovery.exit_code == 0
+    expect recovery.stderr.contains("test: failed with exit code 3\ncleanup: complete\n")
+    expect history() == "{all_setups}, test, down app, down mail, down app, down db, down disk"
+  })
+}
+
+table Crash | line: Str | history: Str {
+  in_setup  | "up mail" | "up disk, up mail, down mail, down disk"
+  in_test   | "test"    | "test, down app, down db, down mail, down disk"
+  in_undo   | "down db" | "test, down app, down db, down db, down mail, down disk"
+}
+
+test "recovery finishes what a killed run owed, without the plan's file" (crash: Crash) {
+  with_plan(samples.plan(), () => {
+    crash_during(crash.line)
+    write_file("plan", "")
+    expect run_command("recover").exit_code == 0
+    expect history().ends_with(crash.history)
+  })
+}
+
+test "a new run starts only once the earlier one is cleaned up" {
+  with_plan(samples.plan(), () => {
+    crash_during("up disk")
+    next_time("down disk", Script { code: 1 })
+    expect run_command("run plan").exit_code == 121
+    expect run_command("run plan").exit_code == 0
+    expect history() == "up disk, down disk, down disk, {all_setups}, test, {all_undos}"
+  })
+}
+
+test "a live run's fixtures are left alone" {
+  with_plan(samples.plan(), () => {
+    next_time("test", Script { steps: [:sleep(1h)] })
+    wrapper = start_command("run plan")
+    wait(1m)
+    expect run_command(each("recover", "run plan")) == CommandResult {
+      exit_code: 125,
+      stderr: "unwind: another unwind is using the state folder\n",
+    }
+
+    expect wrapper.wait_for_exit(2h) == 0
+    expect history() == "{all_setups}, test, {all_undos}"
+  })
+}
+
+test "recoveries that race run each undo once" {
+  with_plan(samples.plan(), () => {
+    crash_during("test")
+    _ = simulate(only: [], () => tasks.map_index(3, _ => run_command("recover")))
+    expect history() == "{all_setups}, test, {all_undos}"
+  })
+}
+
+test "a damaged journal is kept, and nothing is run from it" {
+  with_plan(samples.plan(), () => {
+    crash_during("up mail")
+    damaged = (read_file(".unwind/journal") else "").replace("down disk", "down desk")
+    write_file(".unwind/journal", damaged)
+    expect run_command(each("recover", "run plan")).exit_code == 125
+    expect history() == "up disk, up mail" and read_file(".unwind/journal") == damaged
   })
 }

@@ -73,6 +73,8 @@ pub fn Run.is_owed(self, index: Size) -> Bool {
 
 pub fn Run.is_clean(self) -> Bool { @steps.all(step => step.stage is not :owed) }
 
+pub fn Run.is_unfinished(self) -> Bool { @running is not none or not @is_clean() }
+
 // Returns a step that has to be undone before this one can be.
 pub fn Run.held_back_by(self, index: Size) -> Size? {
   claim if result is some(later) {
