@@ -4,6 +4,7 @@ import io
 import unix
 import ./records { Header, Replayed }
 import ./runs { Event, Run }
+import ./shell
 
 pub type StateError = busy | untrusted
 
@@ -16,10 +17,12 @@ pub StateError is Shown {
   }
 }
 
+// A journal is open only while no earlier invocation's command is running.
 pub unique type Journal {
   pub readonly state: Path,
   pub readonly header: Header,
   pub readonly run: Run,
+  pub readonly turn: shell.Turn,
   log: io.Appender,
 }
 
@@ -47,16 +50,19 @@ pub fn read(state: Path) -> Replayed? {
 // Opens the latest run's journal, to add to it. The caller holds the lock.
 pub fn reopen(state: Path) -> Journal? {
   Replayed { header, run, size } = try read(state)
+  turn = shell.wait_for_turn(state)
   var log = io.open_appender(journal_path(state))
   log.cut_to(size)
   log.sync()
-  Journal { state, header, run, log }
+  Journal { state, header, run, turn, log }
 }
 
 // Replaces the latest run's journal, which must owe nothing. The caller holds the lock.
 pub fn create(state: Path, take header: Header) -> Journal {
+  turn = shell.wait_for_turn(state)
   io.save_private(journal_path(state), header.line())
-  Journal { state, run: Run.new(header.plan), header, log: io.open_appender(journal_path(state)) }
+  log = io.open_appender(journal_path(state))
+  Journal { state, run: Run.new(header.plan), header, turn, log }
 }
 
 // Returns once the event is on the disk.

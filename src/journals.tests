@@ -1,8 +1,13 @@
 import clock { FakeRandom }
+import exec { FakeExec, FakeStreams, Scripts }
+import net
 import system { FakeDisk }
 import ./samples
 
-with Fs, Disk, FileInfo, FileControl = FakeDisk.new(), Random = FakeRandom.new()
+with Fs, Disk, FileInfo, FileControl = FakeDisk.new(),
+  Random = FakeRandom.new(),
+  Exec, Scripts = FakeExec.new(),
+  Net = FakeStreams.new()
 
 // Leaves a journal whose first setup has begun.
 fn begin_run() {

@@ -29,7 +29,7 @@ fn perform_if_due(edit journal: Journal, job: Job) {
   if not journal.run.allows(:began(job)) { return }
   call = call_for(journal, job)
   journal.record(:began(job))
-  outcome = shell.execute(call)
+  outcome = shell.execute(call, journal.turn)
   journal.record(:ended(job, outcome, Map()))
   io.print_error("unwind: {call.title}: {outcome}")
 }

@@ -1,12 +1,36 @@
 // Runs one command of the plan, and says how it ended.
 import exec
+import io
+import net
 import system
 import ./outcomes { Outcome }
 import ./runs { Job }
 
+// How long a command has between SIGTERM and SIGKILL.
+const grace = 5s
+
 pub data Call { job: Job, title: Text, line: Text, folder: Text, run_id: Text }
 
-pub fn execute(call: Call) -> Outcome {
+// The right to run commands. It's a lock that the process which tracks a command holds too. So if
+// the wrapper is killed, the lock lasts until the command and all that it started are gone.
+pub type Turn { file: io.File, descriptor: net.Conn }
+
+pub data StillRunning {}
+
+pub StillRunning is Shown {
+  fn text(self) -> Text { "a command of an earlier run is still running" }
+}
+
+pub fn wait_for_turn(state: Path) -> Turn {
+  file = io.open_to_write("{state}/command.lock")
+  file.lock(wait: grace + 30s) catch io.Error { reason: :busy, .. } { fail StillRunning {} }
+  match Exec.from_file(file.handle, 0) {
+    :ok(descriptor) => Turn { file, descriptor }
+    :failed(cause) => fail file.error(cause)
+  }
+}
+
+pub fn execute(call: Call, turn: Turn) -> Outcome {
   options = exec.Start {
     // The test is in the background of a terminal, where a read would stop it.
     input: if call.job is :test and not Terminal.is_terminal(:input) { :inherit } else { :discard },
@@ -17,14 +41,29 @@ pub fn execute(call: Call) -> Outcome {
     // A setup may leave a server running, and an undo may restart one. What the test leaves is
     // stopped, or it would go on using the fixtures as they're taken down.
     group: if call.job is :test { :tree(0s) } else { :tree_until_exit },
+    parent_death_signal: :term,
+    ends_group: :after(grace),
+    extra_fds: [turn.descriptor.id()],
   }
 
   ended = exec.run(command(call), options) catch e { e.result }
   outcome_of(ended.status)
 }
 
+// An outer shell closes the turn's descriptor, which a server would otherwise hold for good, and
+// keeps standard output for the test. It then becomes the shell that runs the line.
 fn command(call: Call) -> Command {
-  exec.any_program("/bin/sh", ["-euc", "--", call.line, call.title])
+  launcher = `exec "$@" 3>&-` + if call.job is :test { "" } else { " >&2" }
+  exec.any_program("/bin/sh", [
+    "-c",
+    launcher,
+    "unwind",
+    "/bin/sh",
+    "-euc",
+    "--",
+    call.line,
+    call.title,
+  ])
 }
 
 fn outcome_of(status: exec.ExitStatus) -> Outcome {

@@ -1,0 +1,54 @@
+# Shared by the scripts here. Each runs the built program, $PROGRAM, in an empty folder.
+
+fail() {
+  echo "$*"
+  exit 1
+}
+
+# Gives the case that follows a folder of its own.
+top=$PWD
+begin_case() {
+  echo "case: $1"
+  cd "$(mktemp -d "$top/case.XXXXXX")"
+}
+
+# Runs a command, saves what it prints in the files out and err, and checks its exit code.
+expect_exit() {
+  expected_code=$1
+  shift
+  code=0
+  "$@" > out 2> err || code=$?
+  [ "$code" = "$expected_code" ] || fail "$*: expected $expected_code, but got $code: $(cat err)"
+}
+
+expect_text() {
+  grep -qF -- "$2" "$1" || fail "expected '$2' in $1, but got: $(cat "$1")"
+}
+
+# Checks that a file has exactly these lines.
+expect_lines() {
+  file=$1
+  shift
+  printf '%s\n' "$@" | diff - "$file"
+}
+
+# Waits up to 30 seconds for a command to succeed.
+wait_until() {
+  for _ in $(seq 600); do
+    if "$@"; then return; fi
+    sleep 0.05
+  done
+  fail "gave up waiting for: $*"
+}
+
+# Runs ./plan in the background as $wrapper, until one of its commands makes the file ready.
+start_wrapper() {
+  "$PROGRAM" run plan > wrapper.log 2>&1 &
+  wrapper=$!
+  wait_until test -e ready
+}
+
+kill_wrapper() {
+  kill -KILL "$wrapper"
+  expect_exit 137 wait "$wrapper"
+}

@@ -1,0 +1,39 @@
+#!/bin/sh
+# Whole runs, with real shells, streams and files.
+set -eu
+. "$(dirname "$0")/helpers.sh"
+
+begin_case "standard input and output are the test's"
+cat > plan <<'PLAN'
+{"test": "cat; exit 3", "steps": [{"name": "a", "setup": "cat", "undo": "echo down; false; true"}]}
+PLAN
+echo hello | expect_exit 3 "$PROGRAM" run plan
+expect_lines out hello
+expect_lines err \
+  "unwind: setup a: passed" \
+  "unwind: test: failed with exit code 3" \
+  "down" \
+  "unwind: undo a: failed with exit code 1" \
+  "test: failed with exit code 3" \
+  "cleanup: incomplete" \
+  "  a: owed (undo: failed with exit code 1)"
+
+begin_case "what the test leaves running is stopped before the first undo"
+cat > plan <<'PLAN'
+{"test": "exec 9> lock; flock 9; setsid sleep 60 &",
+ "steps": [{"name": "a", "setup": "true", "undo": "flock -n lock true"}]}
+PLAN
+expect_exit 0 "$PROGRAM" run plan
+
+begin_case "cleanup goes on when nobody reads the wrapper's output"
+cat > plan <<'PLAN'
+{"test": "yes", "steps": [{"name": "a", "setup": "touch fixture", "undo": "rm fixture"}]}
+PLAN
+"$PROGRAM" run plan 2>&1 | head -n 2 > out
+expect_lines out "unwind: setup a: passed" y
+[ ! -e fixture ] || fail "the fixture was left"
+
+begin_case "a state folder that others can write is refused"
+mkdir -m 777 .unwind
+expect_exit 125 "$PROGRAM" recover
+expect_text err "writable by nobody else"
