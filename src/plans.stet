@@ -80,3 +80,17 @@ pub fn parse(source: [u8]) -> Plan {
 pub fn Plan.needs(self, index: Int, other: Int) -> Bool {
   0 <= other < index < @steps.size and @steps[index].needs.has(@steps[other].name)
 }
+
+// For each step, whether it's the one at `index`, or one that it relies on through any chain of
+// needs.
+pub fn Plan.support_of(self, index: Size) -> List<Bool> {
+  var names = Set<Text>(), is_support = List.filled(@steps.size, false)
+  names.add(@steps[index].name)
+  for other, step in reverse @steps {
+    if not names.has(step.name) { continue }
+    is_support[other] = true
+    for need in step.needs { names.add(need) }
+  }
+
+  is_support
+}

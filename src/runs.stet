@@ -90,6 +90,23 @@ pub fn Run.held_back_by(self, index: Size) -> Size? {
   none
 }
 
+// A step gets no value from one that it doesn't rely on, since nothing would keep that one
+// standing.
+pub fn Run.values_for(self, job: Job) -> Values {
+  is_visible = match job {
+    :setup(index) | :undo(index) => @plan.support_of(index)
+    :test => List.filled(@steps.size, true)
+  }
+
+  var values: Values = Map()
+  for index, step in @steps {
+    if not is_visible[index] { continue }
+    for name, value in step.values { values[name] = value }
+  }
+
+  values
+}
+
 pub fn Run.allows(self, event: Event) -> Bool {
   claim if event is :began(:undo(index)) {
     result == (@running is none and is_due(@plan, @steps, index))

@@ -4,12 +4,22 @@ import io
 import net
 import system
 import ./outcomes { Outcome }
-import ./runs { Job }
+import ./plans { ValueName }
+import ./runs { Job, Values }
 
 // How long a command has between SIGTERM and SIGKILL.
 const grace = 5s
 
-pub data Call { job: Job, title: Text, line: Text, folder: Text, run_id: Text }
+pub data Call {
+  job: Job,
+  title: Text,
+  line: Text,
+  folder: Text,
+  run_id: Text,
+  values: Values,
+  unset: List<ValueName>,  // The wrapper's own variables that the command mustn't inherit.
+  output: Path?,
+}
 
 // The right to run commands. It's a lock that the process which tracks a command holds too. So if
 // the wrapper is killed, the lock lasts until the command and all that it started are gone.
@@ -31,13 +41,16 @@ pub fn wait_for_turn(state: Path) -> Turn {
 }
 
 pub fn execute(call: Call, turn: Turn) -> Outcome {
+  var env =
+    call.values.map((name, value) => exec.Variable { name: system.any_setting(name), value })
+  env.push(exec.Variable { name: "UNWIND_RUN", value: call.run_id })
   options = exec.Start {
     // The test is in the background of a terminal, where a read would stop it.
     input: if call.job is :test and not Terminal.is_terminal(:input) { :inherit } else { :discard },
-    output: :inherit,
+    output: if call.output is some(path) { :file(path, :append) } else { :inherit },
     error: :inherit,
     folder: system.any_path(call.folder),
-    env: [exec.Variable { name: "UNWIND_RUN", value: call.run_id }],
+    env,
     // A setup may leave a server running, and an undo may restart one. What the test leaves is
     // stopped, or it would go on using the fixtures as they're taken down.
     group: if call.job is :test { :tree(0s) } else { :tree_until_exit },
@@ -53,7 +66,9 @@ pub fn execute(call: Call, turn: Turn) -> Outcome {
 // An outer shell closes the turn's descriptor, which a server would otherwise hold for good, and
 // keeps standard output for the test. It then becomes the shell that runs the line.
 fn command(call: Call) -> Command {
-  launcher = `exec "$@" 3>&-` + if call.job is :test { "" } else { " >&2" }
+  var launcher = call.unset.map(name => "unset {name}; ").join("")
+  launcher.add(`exec "$@" 3>&-`)
+  if call.job is :undo(_) { launcher.add(" >&2") }
   exec.any_program("/bin/sh", [
     "-c",
     launcher,

@@ -1,0 +1,66 @@
+// The values that a setup prints, as lines of NAME=value.
+//
+// A setup's output goes straight to a file, and not through a pipe. So what it has printed
+// outlives the wrapper, and a server that it leaves running can go on writing there.
+import io
+import system
+import tasks
+import ./plans { ValueName, max_argument_bytes }
+import ./runs { Values }
+
+const sync_interval = 200ms
+
+pub fn output_path(state: Path) -> Path { "{state}/setup.stdout" }
+
+// Call this before a setup is journaled, so that recovery can't take older output for its own.
+pub fn new_output(state: Path) -> io.File {
+  io.remove(output_path(state))  // An earlier setup's server may still have the old one open.
+  io.open_to_write(output_path(state))
+}
+
+// Runs until it's canceled, so that a power cut in a long setup doesn't lose what it printed early.
+pub fn keep_synced(output: io.File) {
+  while tasks.sleep(sync_interval) is :woke {
+    // A failure needn't stop the setup, since its values are journaled when it ends.
+    output.sync() catch _ {}
+  }
+}
+
+// Unless the setup passed, a last line with no newline doesn't count. It may be only the start of
+// a value, as /tmp/ is of /tmp/fixture, and an undo would remove that.
+pub fn read(output: io.File, names: [ValueName], setup_passed: Bool) -> Values {
+  var scanner = Scanner { names }
+  if not names.is_empty() {
+    output.read_with(max_bytes: output.size(), piece => scanner.add(piece))
+  }
+
+  if setup_passed { scanner.end_line() }
+  scanner.values
+}
+
+type Scanner { names: [ValueName], line: List<u8> = [], values: Values = Map() }
+
+fn Scanner.add(edit self, piece: [u8]) {
+  for byte in piece {
+    if byte == '\n' {
+      @end_line()
+    } else if @line.size <= max_argument_bytes {  // One more shows that the line is too long.
+      @line.push(byte)
+    }
+  }
+}
+
+fn Scanner.end_line(edit self) {
+  if @line.cut('=') is (printed, some(value))
+      and @names.first_where(name => name.bytes == printed) is some(name) {
+    // An empty value is what `echo DIR=$(mktemp -d)` prints if mktemp fails. The others that are
+    // refused can't be put in a variable, so with one of them the undo could never start.
+    if value.is_empty() or value.has(0) or @line.size > max_argument_bytes {
+      _ = @values.swap_remove(name)
+    } else {
+      @values[name] = system.decode_file_name(value)
+    }
+  }
+
+  @line.clear()
+}

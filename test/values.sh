@@ -1,0 +1,53 @@
+#!/bin/sh
+# Values, on their way from a real setup to the commands after it.
+set -eu
+. "$(dirname "$0")/helpers.sh"
+
+begin_case "a value reaches the steps that rely on its own, and is never read as code"
+cat > plan <<'PLAN'
+{"test": "echo \"test $A\" >> log", "steps": [
+  {"name": "a", "prints": ["A"], "setup": "printf 'A=$(x);  *'", "undo": "echo \"a $A\" >> log"},
+  {"name": "b", "needs": ["a"], "setup": "true", "undo": "true"},
+  {"name": "c", "needs": ["b"], "setup": "echo \"c $A\" >> log", "undo": "true"},
+  {"name": "d", "setup": "echo \"d ${A-unset}\" >> log", "undo": "true"}
+]}
+PLAN
+expect_exit 0 env A=inherited "$PROGRAM" run plan
+expect_lines log 'c $(x);  *' 'd unset' 'test $(x);  *' 'a $(x);  *'
+
+begin_case "a setup that's cut off passes on its whole lines, even those after the crash"
+cat > plan <<'PLAN'
+{"test": "true", "steps": [{
+  "name": "a",
+  "prints": ["A", "B", "C"],
+  "setup": "trap 'echo B=2; printf C=/tmp/; exit' TERM; echo A=1; sleep 60 & touch ready; wait",
+  "undo": "echo $A $B ${C-unset} > log"
+}]}
+PLAN
+start_wrapper
+kill_wrapper
+expect_exit 0 env C=inherited "$PROGRAM" recover
+expect_lines log "1 2 unset"
+
+begin_case "a name that isn't UTF-8 survives the journal"
+cat > plan <<'PLAN'
+{"test": "touch ready; sleep 60", "steps": [{
+  "name": "a",
+  "prints": ["DIR"],
+  "setup": "name=$(printf 'caf\\351'); mkdir $name; echo DIR=$name",
+  "undo": "rmdir $DIR"
+}]}
+PLAN
+start_wrapper
+kill_wrapper
+expect_exit 0 "$PROGRAM" recover
+
+begin_case "an undo stops short of using a value that was never printed"
+cat > plan <<'PLAN'
+{"test": "true",
+ "steps": [{"name": "a", "prints": ["DIR"], "setup": "echo DIR=", "undo": "rm ./$DIR/plan"}]}
+PLAN
+expect_exit 121 "$PROGRAM" run plan
+expect_text err "test: not run (setup a: printed no usable DIR)"
+expect_text err "cleanup: incomplete"
+[ -e plan ] || fail "the undo ran with an empty value"
