@@ -2,6 +2,7 @@
 import cli
 import codec
 import io
+import ./interrupts { Interrupts }
 import ./journals { Journal }
 import ./plans { Plan }
 import ./records { Header }
@@ -43,7 +44,7 @@ fn finish_earlier_run(take journal: Journal) -> u8 {
   report_after(edit journal, reports.cleanup_exit_code, runner.recover)
 }
 
-fn run_plan(state: Path, take plan: Plan) -> u8 {
+fn run_plan(state: Path, plan: Plan, edit signal: Interrupts) -> u8 {
   _lock = journals.lock(state)
   if journals.reopen(state) is some(earlier) and earlier.run.is_unfinished() {
     io.print_error("unwind: finishing an earlier run")
@@ -52,13 +53,14 @@ fn run_plan(state: Path, take plan: Plan) -> u8 {
       return reports.no_result_code
     }
 
+    if signal.has_come() { return reports.no_result_code }
     io.print_error("unwind: starting the new run")
   }
 
   header = Header { id: codec.hex(Random.bytes(8)), folder: io.real_path("."), plan }
   var journal = journals.create(state, header)
   report_after(edit journal, reports.exit_code, (edit started) => {
-    runner.set_up_and_test(edit started)
+    runner.set_up_and_test(edit started, edit signal)
     runner.unwind(edit started)
   })
 }
@@ -74,8 +76,11 @@ fn report_no_run() -> u8 { io.report(0, "unwind: no run is recorded") }
 fn dispatch(options: Options) -> u8 {
   state: Path = options.state?.path() else ".unwind"
   match options.command {
-    :run(file) => run_plan(state, plans.parse(io.read(file.path())))
-    :recover => recover(state)
+    :run(file) => {
+      plan = plans.parse(io.read(file.path()))
+      interrupts.deferred((edit signal) => run_plan(state, plan, edit signal))
+    }
+    :recover => interrupts.deferred(_ => recover(state))
     :check(file) => {
       plan = plans.parse(io.read(file.path()))
       Console.print("the plan is valid, and has {plan.steps.size.with_noun("step", "steps")}")

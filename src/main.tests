@@ -2,6 +2,7 @@
 import exec { Script }
 import json
 import tasks
+import unix
 import server/scenarios { CommandResult, read_file, run_command, start_command, wait, write_file }
 import ./samples
 
@@ -138,5 +139,47 @@ test "a damaged journal is kept, and nothing is run from it" {
     write_file(".unwind/journal", damaged)
     expect run_command(each("recover", "run plan")).exit_code == 125
     expect history() == "up disk, up mail" and read_file(".unwind/journal") == damaged
+  })
+}
+
+test "a signal stops a setup or the test, and the run unwinds" {
+  with_plan(samples.plan(), () => {
+    moment = each(Crash.in_setup, Crash.in_test)
+    signal: unix.SignalKind = each(:int, :term, :hup)
+    next_time(moment.line, Script { steps: [:sleep(1h)], ignores_signals: true })
+    wrapper = start_command("run plan")
+    wait(1m)
+    wrapper.signal(signal)
+    expect wrapper.wait_for_exit(1m) == Int(signal.exit_code())
+    expect wrapper.stderr().contains("interrupted") and history().ends_with(moment.history)
+  })
+}
+
+test "signals don't cut the cleanup short" {
+  with_plan(samples.plan(), () => {
+    next_time("down db", Script { steps: [:sleep(1h)] })
+    wrapper = start_command("run plan")
+    for _ in 0..3 {
+      wait(1m)
+      wrapper.signal(:int)
+    }
+
+    expect wrapper.wait_for_exit(2h) == 130
+    expect wrapper.stderr().contains("test: passed\ncleanup: complete\n")
+  })
+}
+
+test "each kind of command can time out" {
+  var plan = Plan { ..samples.plan(), test_timeout: 1m }
+  plan.steps[2].timeout = 1m
+  (line, code, message) = each(
+    ("up db", 121, "test: not run (setup db: timed out)\ncleanup: complete"),
+    ("test", 124, "test: timed out\ncleanup: complete"),
+    ("down db", 122, "db: owed (undo: timed out)\n  mail: undone\n  disk: held back by db"),
+  )
+  with_plan(plan, () => {
+    next_time(line, Script { steps: [:sleep(1h)] })
+    ran = run_command("run plan")
+    expect ran.exit_code == code and ran.stderr.contains(message)
   })
 }

@@ -1,6 +1,7 @@
 // Carries out a run: each command is journaled, then run, and then its outcome is journaled.
 import io
 import tasks
+import ./interrupts { Interrupts }
 import ./journals { Journal }
 import ./outcomes { Outcome }
 import ./plans { ValueName }
@@ -9,15 +10,41 @@ import ./runs { Job, Values }
 import ./shell
 import ./values
 
-// Stops at the first setup that doesn't pass.
-pub fn set_up_and_test(edit journal: Journal) {
-  for index in 0..journal.run.steps.size { perform_if_due(edit journal, :setup(index)) }
-  perform_if_due(edit journal, :test)
+// Stops at the first setup that doesn't pass, or at a signal.
+pub fn set_up_and_test(edit journal: Journal, edit signal: Interrupts) {
+  for index in 0..journal.run.steps.size {
+    if signal.has_come() or not journal.run.allows(:began(:setup(index))) { return }
+    set_up(edit journal, index, edit signal)
+  }
+
+  if signal.has_come() or not journal.run.allows(:began(:test)) { return }
+  call = begin(edit journal, :test)
+  outcome = signal.may_cancel(() => shell.execute(call, journal.turn))
+  end(edit journal, :test, outcome)
+}
+
+fn set_up(edit journal: Journal, index: Size, edit signal: Interrupts) {
+  output = values.new_output(journal.state)
+  call = begin(edit journal, :setup(index))
+  ended = signal.may_cancel(() => {
+    tasks.cancel_when(() => shell.execute(call, journal.turn), () => values.keep_synced(output))
+  })
+
+  (outcome, printed) = collect_values(output, journal.run.plan.steps[index].prints, ended)
+  end(edit journal, :setup(index), outcome, printed)
 }
 
 // Tries each undo that's owed once, last step first, apart from those that are held back.
 pub fn unwind(edit journal: Journal) {
-  for index in reverse 0..journal.run.steps.size { perform_if_due(edit journal, :undo(index)) }
+  for index in reverse 0..journal.run.steps.size {
+    if journal.run.allows(:began(:undo(index))) { undo(edit journal, index) }
+  }
+}
+
+fn undo(edit journal: Journal, index: Size) {
+  call = begin(edit journal, :undo(index))
+  outcome = shell.execute(call, journal.turn)
+  end(edit journal, :undo(index), outcome)
 }
 
 // Finishes a run that another invocation began. It never runs a setup or the test.
@@ -38,22 +65,14 @@ fn salvage_values(journal: Journal, index: Size) -> Values {
   values.read(output, journal.run.plan.steps[index].prints, setup_passed: false)
 }
 
-fn perform_if_due(edit journal: Journal, job: Job) {
-  if not journal.run.allows(:began(job)) { return }
-  call = call_for(journal, job)
-  (outcome, printed) = if job is :setup(index) {
-    output = values.new_output(journal.state)
-    journal.record(:began(job))
-    ended =
-      tasks.cancel_when(() => shell.execute(call, journal.turn), () => values.keep_synced(output))
-    collect_values(output, journal.run.plan.steps[index].prints, ended)
-  } else {
-    journal.record(:began(job))
-    (shell.execute(call, journal.turn), Map())
-  }
+fn begin(edit journal: Journal, job: Job) -> shell.Call {
+  journal.record(:began(job))
+  call_for(journal, job)
+}
 
+fn end(edit journal: Journal, job: Job, outcome: Outcome, printed: Values = Map()) {
   journal.record(:ended(job, outcome, printed))
-  io.print_error("unwind: {call.title}: {outcome}")
+  io.print_error("unwind: {reports.title(journal.run, job)}: {outcome}")
 }
 
 // A setup passes only if it printed every value that it promised.
@@ -69,10 +88,10 @@ fn collect_values(output: io.File, promised: [ValueName], outcome: Outcome) -> (
 
 fn call_for(journal: Journal, job: Job) -> shell.Call {
   plan = journal.run.plan
-  line = match job {
-    :setup(index) => plan.steps[index].setup
-    :test => plan.test
-    :undo(index) => plan.steps[index].undo
+  (line, timeout) = match job {
+    :setup(index) => (plan.steps[index].setup, plan.steps[index].timeout)
+    :test => (plan.test, plan.test_timeout)
+    :undo(index) => (plan.steps[index].undo, plan.steps[index].timeout)
   }
 
   // If a setup never printed DIR, its undo mustn't remove the caller's own $DIR.
@@ -86,6 +105,7 @@ fn call_for(journal: Journal, job: Job) -> shell.Call {
     job,
     title: reports.title(journal.run, job),
     line,
+    timeout: timeout else forever,
     folder: journal.header.folder,
     run_id: journal.header.id,
     values: given,

@@ -14,6 +14,7 @@ pub data Call {
   job: Job,
   title: Text,
   line: Text,
+  timeout: Duration,
   folder: Text,
   run_id: Text,
   values: Values,
@@ -59,7 +60,8 @@ pub fn execute(call: Call, turn: Turn) -> Outcome {
     extra_fds: [turn.descriptor.id()],
   }
 
-  ended = exec.run(command(call), options) catch e { e.result }
+  stop = exec.StopOptions { grace }
+  ended = exec.run(command(call), options, call.timeout, stop: stop) catch e { e.result }
   outcome_of(ended.status)
 }
 

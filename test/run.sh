@@ -37,3 +37,25 @@ begin_case "a state folder that others can write is refused"
 mkdir -m 777 .unwind
 expect_exit 125 "$PROGRAM" recover
 expect_text err "writable by nobody else"
+
+begin_case "SIGTERM reaches the test, and ends the wrapper once it has unwound"
+cat > plan <<'PLAN'
+{"test": "trap 'sleep 0.2; echo stopped >> log; exit 0' TERM; sleep 60 & touch ready; wait",
+ "steps": [{"name": "a", "setup": "true", "undo": "echo undo >> log"}]}
+PLAN
+start_wrapper
+kill -TERM "$wrapper"
+expect_exit 143 wait "$wrapper"
+expect_lines log stopped undo
+expect_text wrapper.log "test: interrupted"
+
+begin_case "a setup that times out is stopped with all that it started"
+cat > plan <<'PLAN'
+{"test": "true", "steps": [
+  {"name": "a", "setup": "true", "undo": "flock -n lock true"},
+  {"name": "b", "timeout": 2, "setup": "setsid flock lock sleep 60 & wait", "undo": "true"}
+]}
+PLAN
+expect_exit 121 "$PROGRAM" run plan
+expect_text err "test: not run (setup b: timed out)"
+expect_text err "a: undone"
