@@ -2,6 +2,7 @@
 import file_details
 import io
 import unix
+import ./outcomes { Outcome }
 import ./records { Header, Replayed }
 import ./runs { Event, Run }
 import ./shell
@@ -42,9 +43,23 @@ pub fn lock(state: Path) -> io.Lock {
 }
 
 // Returns none if no run has used this folder.
-pub fn read(state: Path) -> Replayed? {
+fn read(state: Path) -> Replayed? {
   contents = io.read(journal_path(state)) catch io.Error { reason: :missing, .. } { return none }
   records.replay(contents)
+}
+
+pub data Glimpse { run: Run, is_live: Bool }
+
+// Reads the latest run without waiting or changing anything.
+pub fn look(state: Path) -> Glimpse? {
+  if not io.exists(state) { return none }
+  _lock = io.lock("{state}/", 0s, shared: true) catch io.Error { reason: :busy, .. } {
+    return Glimpse { run: (try read(state)).run, is_live: true }
+  }
+
+  var run = (try read(state)).run
+  if run.running is some(job) { run.apply(:ended(job, Outcome.unseen(), Map())) }
+  Glimpse { run, is_live: false }
 }
 
 // Opens the latest run's journal, to add to it. The caller holds the lock.

@@ -19,6 +19,7 @@ data Options {
 type Subcommand =
   | run(plan: cli.File)    // finish any earlier cleanup, then set up, test and undo
   | recover                // run the undos that are still owed
+  | status                 // report on the latest run, and change nothing
   | check(plan: cli.File)  // check a plan, and run nothing
 
 Options is cli.Cli { state as "--state FOLDER", command as "COMMAND" }
@@ -71,6 +72,13 @@ fn recover(state: Path) -> u8 {
   finish_earlier_run(journals.reopen(state) else return report_no_run())
 }
 
+fn status(state: Path) -> u8 {
+  seen = journals.look(state) else return report_no_run()
+  Console.print("run: {if seen.is_live { "in progress" } else { "ended" }}")
+  Console.print(reports.summary(seen.run))
+  reports.cleanup_exit_code(seen.run)
+}
+
 fn report_no_run() -> u8 { io.report(0, "unwind: no run is recorded") }
 
 fn dispatch(options: Options) -> u8 {
@@ -81,6 +89,7 @@ fn dispatch(options: Options) -> u8 {
       interrupts.deferred((edit signal) => run_plan(state, plan, edit signal))
     }
     :recover => interrupts.deferred(_ => recover(state))
+    :status => status(state)
     :check(file) => {
       plan = plans.parse(io.read(file.path()))
       Console.print("the plan is valid, and has {plan.steps.size.with_noun("step", "steps")}")

@@ -183,3 +183,22 @@ test "each kind of command can time out" {
     expect ran.exit_code == code and ran.stderr.contains(message)
   })
 }
+
+test "status tells a live run from a dead one, and runs nothing" {
+  with_plan(Plan { steps: [samples.step("db")], test: "test" }, () => {
+    expect run_command("status") == CommandResult { stderr: "unwind: no run is recorded\n" }
+    next_time("test", Script { steps: [:sleep(1h)] })
+    wrapper = start_command("run plan")
+    wait(1m)
+    expect run_command("status") == CommandResult {
+      exit_code: 122,
+      stdout: "run: in progress\ntest: running\ncleanup: incomplete\n  db: owed\n",
+    }
+
+    wrapper.signal(:kill)
+    wait(1m)
+    expect run_command("status").stdout.starts_with("run: ended\ntest: result unknown")
+    expect history() == "up db, test"
+    expect run_command("recover").exit_code == 0 and run_command("status").exit_code == 0
+  })
+}

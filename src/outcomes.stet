@@ -15,6 +15,9 @@ pub type Outcome =
 
 pub Outcome is Json
 
+// For a command that was running when its wrapper died.
+pub fn Outcome.unseen() -> Outcome { :unknown("unwind didn't see it end") }
+
 pub Outcome is Shown {
   fn text(self) -> Text {
     match self {

@@ -51,7 +51,7 @@ fn undo(edit journal: Journal, index: Size) {
 pub fn recover(edit journal: Journal) {
   if journal.run.running is some(job) {
     printed = if job is :setup(index) { salvage_values(journal, index) } else { Map() }
-    journal.record(:ended(job, :unknown("unwind didn't see it end"), printed))
+    journal.record(:ended(job, Outcome.unseen(), printed))
   }
 
   unwind(edit journal)
