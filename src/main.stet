@@ -20,6 +20,7 @@ type Subcommand =
   | run(plan: cli.File)    // finish any earlier cleanup, then set up, test and undo
   | recover                // run the undos that are still owed
   | status                 // report on the latest run, and change nothing
+  | waive(step: Text)      // give up a step's undo, once you've cleaned up by hand
   | check(plan: cli.File)  // check a plan, and run nothing
 
 Options is cli.Cli { state as "--state FOLDER", command as "COMMAND" }
@@ -79,6 +80,15 @@ fn status(state: Path) -> u8 {
   reports.cleanup_exit_code(seen.run)
 }
 
+fn waive(state: Path, step: Str) -> u8 {
+  if not io.exists(state) { fail runner.CannotWaive.not_owed(step) }
+  _lock = journals.lock(state)
+  var journal = journals.reopen(state) else fail runner.CannotWaive.not_owed(step)
+  runner.waive(edit journal, step)
+  io.print_error(reports.summary(journal.run))
+  0
+}
+
 fn report_no_run() -> u8 { io.report(0, "unwind: no run is recorded") }
 
 fn dispatch(options: Options) -> u8 {
@@ -90,6 +100,7 @@ fn dispatch(options: Options) -> u8 {
     }
     :recover => interrupts.deferred(_ => recover(state))
     :status => status(state)
+    :waive(step) => waive(state, step)
     :check(file) => {
       plan = plans.parse(io.read(file.path()))
       Console.print("the plan is valid, and has {plan.steps.size.with_noun("step", "steps")}")

@@ -202,3 +202,20 @@ test "status tells a live run from a dead one, and runs nothing" {
     expect run_command("recover").exit_code == 0 and run_command("status").exit_code == 0
   })
 }
+
+test "waiving an undo that keeps failing frees what it held back" {
+  with_plan(samples.plan(), () => {
+    Exec.register("/bin/sh", Script { code: 1 }, ["down app"])
+    expect run_command("waive app").exit_code == 125
+    expect run_command("run plan").exit_code == 122
+    expect run_command("waive db") == CommandResult {
+      exit_code: 125,
+      stderr: "unwind: app needs db, so undo or waive app first\n",
+    }
+
+    expect run_command("waive mail").exit_code == 125 and run_command("waive x").exit_code == 125
+    expect run_command("waive app").exit_code == 0
+    expect run_command("recover").stderr.contains("cleanup: complete\n  app: waived\n")
+    expect history() == "{all_setups}, test, down app, down mail, down db, down disk"
+  })
+}

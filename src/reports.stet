@@ -67,6 +67,7 @@ fn step_state(run: Run, index: Size) -> Text? {
   match run.steps[index].stage {
     :untouched => none
     :undone => "undone"
+    :waived => "waived"
     :owed if run.running == :undo(index) => "being undone"
     :owed if run.held_back_by(index) is some(later) => "held back by {run.plan.steps[later].name}"
     :owed if run.steps[index].undo is some(outcome) => "owed (undo: {outcome})"

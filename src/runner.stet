@@ -49,12 +49,39 @@ fn undo(edit journal: Journal, index: Size) {
 
 // Finishes a run that another invocation began. It never runs a setup or the test.
 pub fn recover(edit journal: Journal) {
-  if journal.run.running is some(job) {
-    printed = if job is :setup(index) { salvage_values(journal, index) } else { Map() }
-    journal.record(:ended(job, Outcome.unseen(), printed))
+  end_unseen_job(edit journal)
+  unwind(edit journal)
+}
+
+pub type CannotWaive = not_owed(name: Text) | held_back(name: Text, holder: Text)
+
+pub CannotWaive is Shown {
+  fn text(self) -> Text {
+    match self {
+      :not_owed(name) => "no undo is owed for a step named {name}"
+      :held_back(name, holder) => "{holder} needs {name}, so undo or waive {holder} first"
+    }
+  }
+}
+
+// Records that the user has dealt with a step, so that its undo is no longer owed.
+pub fn waive(edit journal: Journal, name: Str) {
+  end_unseen_job(edit journal)
+  index = journal.run.plan.steps.find_where(step => step.name == name)
+    else fail CannotWaive.not_owed(name)
+  if not journal.run.is_owed(index) { fail CannotWaive.not_owed(name) }
+  if journal.run.held_back_by(index) is some(holder) {
+    fail CannotWaive.held_back(name, journal.run.plan.steps[holder].name)
   }
 
-  unwind(edit journal)
+  journal.record(:waived(index))
+}
+
+// Closes the record of the command that was running when its wrapper died, if there's one.
+fn end_unseen_job(edit journal: Journal) {
+  job = journal.run.running else return
+  printed = if job is :setup(index) { salvage_values(journal, index) } else { Map() }
+  journal.record(:ended(job, Outcome.unseen(), printed))
 }
 
 fn salvage_values(journal: Journal, index: Size) -> Values {

@@ -8,11 +8,11 @@ pub type Job = setup(Size) | test | undo(Size)
 pub type Values = Map<ValueName, Text>
 
 // `began` is an intention. It's recorded before the command starts, which it may never do.
-pub type Event = began(Job) | ended(Job, Outcome, Values)
+pub type Event = began(Job) | ended(Job, Outcome, Values) | waived(Size)
 
 pub Event is Json { is_saved = true }
 
-pub type Stage = untouched | owed | undone
+pub type Stage = untouched | owed | undone | waived
 
 // `undo` is the outcome of the latest attempt.
 pub data Progress {
@@ -119,7 +119,7 @@ pub fn Run.allows(self, event: Event) -> Bool {
       and index < @steps.size
       and @steps[index].stage is :untouched
     :began(:test) => not @is_unwinding and @passed_setups == @steps.size
-    :began(:undo(index)) => @is_owed(index) and @held_back_by(index) is none
+    :began(:undo(index)) | :waived(index) => @is_owed(index) and @held_back_by(index) is none
     :ended(_, _, _) => false
   }
 }
@@ -128,6 +128,7 @@ pub fn Run.allows(self, event: Event) -> Bool {
 spec fn settles(event: Event, index: Int) -> Bool {
   match event {
     :ended(:undo(step), :exited(0), _) | :ended(:setup(step), :not_started(_), _) => step == index
+    :waived(step) => step == index
     else => false
   }
 }
@@ -176,6 +177,10 @@ pub fn Run.apply(edit self, event: Event) {
       @running = none
       @steps[index].undo = outcome
       if outcome is :exited(0) { @steps[index].stage = :undone }
+    }
+    :waived(index) => {
+      @steps[index].stage = :waived
+      @is_unwinding = true
     }
   }
 }
