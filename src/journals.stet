@@ -18,6 +18,13 @@ pub StateError is Shown {
   }
 }
 
+// After this, the run in memory may be ahead of the disk, so nothing more may be recorded.
+pub data Unwritable { reason: Text }
+
+pub Unwritable is Shown {
+  fn text(self) -> Text { "stopping, since the journal can't be written: {@reason}" }
+}
+
 // A journal is open only while no earlier invocation's command is running.
 pub unique type Journal {
   pub readonly state: Path,
@@ -25,9 +32,14 @@ pub unique type Journal {
   pub readonly run: Run,
   pub readonly turn: shell.Turn,
   log: io.Appender,
+  remade_folder_lock: io.Lock? = none,
 }
 
 fn journal_path(state: Path) -> Path { "{state}/journal" }
+fn reserve_path(state: Path) -> Path { "{state}/journal.reserve" }
+
+// A few disk blocks, and over twice what each step's undo records take.
+fn reserve_bytes(header: Header) -> Size { 16_384 + 256 * header.plan.steps.size }
 
 // Makes the folder if need be, and keeps other invocations out until the result is dropped.
 pub fn lock(state: Path) -> io.Lock {
@@ -64,8 +76,9 @@ pub fn look(state: Path) -> Glimpse? {
 
 // Opens the latest run's journal, to add to it. The caller holds the lock.
 pub fn reopen(state: Path) -> Journal? {
-  Replayed { header, run, size } = try read(state)
+  if not io.exists(journal_path(state)) { return none }
   turn = shell.wait_for_turn(state)
+  Replayed { header, run, size } = try read(state)
   var log = io.open_appender(journal_path(state))
   log.cut_to(size)
   log.sync()
@@ -75,6 +88,7 @@ pub fn reopen(state: Path) -> Journal? {
 // Replaces the latest run's journal, which must owe nothing. The caller holds the lock.
 pub fn create(state: Path, take header: Header) -> Journal {
   turn = shell.wait_for_turn(state)
+  io.save(reserve_path(state), List.filled(reserve_bytes(header), u8(0)), durable: false)
   io.save_private(journal_path(state), header.line())
   log = io.open_appender(journal_path(state))
   Journal { state, run: Run.new(header.plan), header, turn, log }
@@ -97,6 +111,34 @@ pub fn Journal.record(edit self, event: Event) {
 }
 
 fn Journal.append(edit self, line: Str) {
+  saved_size = @log.size
+  {
+    @write(line) catch e {
+      @repair(e, saved_size)
+      @write(line)
+    }
+  } catch e {
+    fail Unwritable { reason: "{e}" }
+  }
+}
+
+fn Journal.write(edit self, line: Str) {
   @log.add(line)
   @log.sync()
+}
+
+// Fixtures have to come down even if the test fills the disk, or removes the state folder, as
+// `git clean` does.
+fn Journal.repair(edit self, failure: io.Error, saved_size: Size) {
+  if failure.reason is :full {
+    io.remove(reserve_path(@state), durable: false)
+    @log.cut_to(saved_size)
+    return
+  }
+
+  if io.exists(journal_path(@state)) { fail failure }
+  if not io.exists(@state) { @remade_folder_lock = lock(@state) }
+  @turn.renew(@state)
+  io.save_private(journal_path(@state), @log.file.read_exact(0, saved_size) else fail failure)
+  @log = io.open_appender(journal_path(@state))
 }

@@ -30,3 +30,12 @@ test "a torn record is cut off before the next is added" {
   journal.record(:ended(:setup(0), :timed_out, Map()))
   expect read("state")?.run == journal.run
 }
+
+test "the reserve makes room on a full disk" {
+  begin_run()
+  var journal = reopen("state") else panic("there's a journal")
+  Fs.free_bytes = 0
+  journal.record(:ended(:setup(0), :exited(1), Map()))
+  journal.record(:began(:undo(0)))
+  expect read("state")?.run == journal.run
+}

@@ -14,7 +14,11 @@ import ./values
 pub fn set_up_and_test(edit journal: Journal, edit signal: Interrupts) {
   for index in 0..journal.run.steps.size {
     if signal.has_come() or not journal.run.allows(:began(:setup(index))) { return }
-    set_up(edit journal, index, edit signal)
+    set_up(edit journal, index, edit signal) catch io.Error(e) {
+      // It's the file for the setup's output that failed, so the run can still unwind.
+      io.print_error("unwind: {e}")
+      return end_unseen_job(edit journal)
+    }
   }
 
   if signal.has_come() or not journal.run.allows(:began(:test)) { return }

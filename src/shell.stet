@@ -32,13 +32,20 @@ pub StillRunning is Shown {
   fn text(self) -> Text { "a command of an earlier run is still running" }
 }
 
+fn turn_path(state: Path) -> Path { "{state}/command.lock" }
+
 pub fn wait_for_turn(state: Path) -> Turn {
-  file = io.open_to_write("{state}/command.lock")
+  file = io.open_to_write(turn_path(state))
   file.lock(wait: grace + 30s) catch io.Error { reason: :busy, .. } { fail StillRunning {} }
   match Exec.from_file(file.handle, 0) {
     :ok(descriptor) => Turn { file, descriptor }
     :failed(cause) => fail file.error(cause)
   }
+}
+
+// Takes the lock again if its file has been removed.
+pub fn Turn.renew(edit self, state: Path) {
+  if not io.exists(turn_path(state)) { self = wait_for_turn(state) }
 }
 
 pub fn execute(call: Call, turn: Turn) -> Outcome {

@@ -31,3 +31,16 @@ kill_wrapper
 expect_exit 0 "$PROGRAM" recover
 expect_text err "test: result unknown"
 expect_text err "cleanup: complete"
+
+begin_case "a state folder that the test removes is made again, and locked"
+cat > plan <<'PLAN'
+{"test": "rm -r .unwind; exit 3", "steps": [
+  {"name": "a", "setup": "true", "undo": "if [ ! -e ready ]; then touch ready; sleep 60; fi"}
+]}
+PLAN
+start_wrapper
+expect_exit 122 "$PROGRAM" status
+expect_text out "run: in progress"
+kill_wrapper
+expect_exit 0 "$PROGRAM" recover
+expect_text err "test: failed with exit code 3"
