@@ -13,7 +13,7 @@ const all_undos = "down app, down db, down mail, down disk"
 
 // Every command of the plan passes, unless the scene gives it another script.
 fn with_plan(plan: Plan, scene: fn()) {
-  scenarios.run(main, autostart: false, () => {
+  scenarios.run(main, autostart: false, files: [("/proc/1/environ", "")], () => {
     write_file("plan", json.encode(plan))
     Exec.register("/bin/sh", Script {})
     scene()

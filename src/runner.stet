@@ -8,6 +8,7 @@ import ./plans { ValueName }
 import ./reports
 import ./runs { Job, Values }
 import ./shell
+import ./strays
 import ./values
 
 // Stops at the first setup that doesn't pass, or at a signal.
@@ -84,6 +85,7 @@ pub fn waive(edit journal: Journal, name: Str) {
 // Closes the record of the command that was running when its wrapper died, if there's one.
 fn end_unseen_job(edit journal: Journal) {
   job = journal.run.running else return
+  strays.stop(journal.header.id, reports.title(journal.run, job), shell.grace)
   printed = if job is :setup(index) { salvage_values(journal, index) } else { Map() }
   journal.record(:ended(job, Outcome.unseen(), printed))
 }

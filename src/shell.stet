@@ -6,9 +6,10 @@ import system
 import ./outcomes { Outcome }
 import ./plans { ValueName }
 import ./runs { Job, Values }
+import ./strays { StillRunning }
 
 // How long a command has between SIGTERM and SIGKILL.
-const grace = 5s
+pub const grace = 5s
 
 pub data Call {
   job: Job,
@@ -26,17 +27,14 @@ pub data Call {
 // the wrapper is killed, the lock lasts until the command and all that it started are gone.
 pub type Turn { file: io.File, descriptor: net.Conn }
 
-pub data StillRunning {}
-
-pub StillRunning is Shown {
-  fn text(self) -> Text { "a command of an earlier run is still running" }
-}
-
 fn turn_path(state: Path) -> Path { "{state}/command.lock" }
 
 pub fn wait_for_turn(state: Path) -> Turn {
   file = io.open_to_write(turn_path(state))
-  file.lock(wait: grace + 30s) catch io.Error { reason: :busy, .. } { fail StillRunning {} }
+  file.lock(wait: grace + strays.time_to_die) catch io.Error { reason: :busy, .. } {
+    fail StillRunning {}
+  }
+
   match Exec.from_file(file.handle, 0) {
     :ok(descriptor) => Turn { file, descriptor }
     :failed(cause) => fail file.error(cause)
@@ -52,6 +50,11 @@ pub fn execute(call: Call, turn: Turn) -> Outcome {
   var env =
     call.values.map((name, value) => exec.Variable { name: system.any_setting(name), value })
   env.push(exec.Variable { name: "UNWIND_RUN", value: call.run_id })
+  env.push(exec.Variable {
+    name: system.any_setting(strays.mark_name(call.run_id)),
+    value: call.title,
+  })
+
   options = exec.Start {
     // The test is in the background of a terminal, where a read would stop it.
     input: if call.job is :test and not Terminal.is_terminal(:input) { :inherit } else { :discard },

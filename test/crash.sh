@@ -44,3 +44,19 @@ expect_text out "run: in progress"
 kill_wrapper
 expect_exit 0 "$PROGRAM" recover
 expect_text err "test: failed with exit code 3"
+
+begin_case "a command whose tracker was killed too is stopped, and an earlier server isn't"
+cat > plan <<'PLAN'
+{"test": "echo $PPID > tracker; setsid flock test.lock sh -c 'trap \"\" TERM; touch ready; sleep 60' & wait",
+ "steps": [{
+  "name": "server",
+  "setup": "exec 9> server.lock; flock 9; sleep 60 & echo $! > pid",
+  "undo": "flock -n test.lock true; if flock -n server.lock true; then exit 1; fi; kill $(cat pid)"
+}]}
+PLAN
+start_wrapper
+kill -STOP "$wrapper"
+kill -KILL "$(cat tracker)"
+kill_wrapper
+expect_exit 1 flock -n test.lock true
+expect_exit 0 "$PROGRAM" recover
