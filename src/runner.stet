@@ -85,9 +85,13 @@ pub fn waive(edit journal: Journal, name: Str) {
 // Closes the record of the command that was running when its wrapper died, if there's one.
 fn end_unseen_job(edit journal: Journal) {
   job = journal.run.running else return
-  strays.stop(journal.header.id, reports.title(journal.run, job), shell.grace)
+  stop_strays(journal, job)
   printed = if job is :setup(index) { salvage_values(journal, index) } else { Map() }
   journal.record(:ended(job, Outcome.unseen(), printed))
+}
+
+fn stop_strays(journal: Journal, job: Job) {
+  strays.stop(journal.header.id, reports.title(journal.run, job), shell.grace)
 }
 
 fn salvage_values(journal: Journal, index: Size) -> Values {
@@ -104,6 +108,8 @@ fn begin(edit journal: Journal, job: Job) -> shell.Call {
 }
 
 fn end(edit journal: Journal, job: Job, outcome: Outcome, printed: Values = Map()) {
+  // If only the command's tracker was killed, this is how it shows.
+  if outcome is :killed(_) | :unknown(_) { stop_strays(journal, job) }
   journal.record(:ended(job, outcome, printed))
   io.print_error("unwind: {reports.title(journal.run, job)}: {outcome}")
 }

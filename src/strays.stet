@@ -29,10 +29,16 @@ pub fn stop(run_id: Str, title: Str, grace: Duration) {
   deadline = Clock.monotonic() + time_to_die
   loop {
     left = find(mark)
-    if left.is_empty() { return }
+    if left.is_empty() and is_still_clear(mark) { return }
     if Clock.monotonic() > deadline { fail StillRunning {} }
     signal_and_wait(left, :kill, 1s)
   }
+}
+
+// A process shows no variables while it's in the middle of an exec, so one search can miss it.
+fn is_still_clear(mark: Str) -> Bool {
+  _ = tasks.sleep(50ms)
+  find(mark).is_empty()
 }
 
 // The results don't matter, since the next search finds any process that's still there.

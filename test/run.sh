@@ -59,3 +59,14 @@ PLAN
 expect_exit 121 "$PROGRAM" run plan
 expect_text err "test: not run (setup b: timed out)"
 expect_text err "a: undone"
+
+begin_case "a command whose tracker is killed is stopped before its undo"
+cat > plan <<'PLAN'
+{"test": "true", "steps": [{
+  "name": "a",
+  "setup": "exec 9> lock; flock 9; sleep 60 & kill -KILL $PPID; wait",
+  "undo": "flock -n lock true"
+}]}
+PLAN
+expect_exit 121 "$PROGRAM" run plan
+expect_text err "cleanup: complete"
