@@ -71,16 +71,29 @@ pub fn execute(call: Call, turn: Turn) -> Outcome {
   }
 
   stop = exec.StopOptions { grace }
-  ended = exec.run(command(call), options, call.timeout, stop: stop) catch e { e.result }
+  ended = if call.job is :undo(_) {
+    // An undo's output is relayed, or a closed terminal or pipe would fail it at its first write.
+    exec.run_streaming(
+      command(call),
+      exec.Start { ..options, output: :pipe, error: :same_as_output },
+      call.timeout,
+      stop: exec.StopOptions { ..stop, read_after: 200ms },
+      on_output: piece => { _ = Stderr.write(piece) },
+    ) catch e {
+      e.result
+    }
+  } else {
+    exec.run(command(call), options, call.timeout, stop: stop) catch e { e.result }
+  }
+
   outcome_of(ended.status)
 }
 
 // An outer shell closes the turn's descriptor, which a server would otherwise hold for good, and
-// keeps standard output for the test. It then becomes the shell that runs the line.
+// unsets variables. It then becomes the shell that runs the line.
 fn command(call: Call) -> Command {
   var launcher = call.unset.map(name => "unset {name}; ").join("")
   launcher.add(`exec "$@" 3>&-`)
-  if call.job is :undo(_) { launcher.add(" >&2") }
   exec.any_program("/bin/sh", [
     "-c",
     launcher,

@@ -27,7 +27,7 @@ expect_exit 0 "$PROGRAM" run plan
 
 begin_case "cleanup goes on when nobody reads the wrapper's output"
 cat > plan <<'PLAN'
-{"test": "yes", "steps": [{"name": "a", "setup": "touch fixture", "undo": "rm fixture"}]}
+{"test": "yes", "steps": [{"name": "a", "setup": "touch fixture", "undo": "echo; rm fixture"}]}
 PLAN
 "$PROGRAM" run plan 2>&1 | head -n 2 > out
 expect_lines out "unwind: setup a: passed" y
@@ -70,3 +70,13 @@ cat > plan <<'PLAN'
 PLAN
 expect_exit 121 "$PROGRAM" run plan
 expect_text err "cleanup: complete"
+
+begin_case "an undo can leave a server running"
+cat > plan <<'PLAN'
+{"test": "true", "steps": [
+  {"name": "a", "setup": "true", "undo": "exec 9> lock; flock 9; sleep 60 & echo $! > pid"}
+]}
+PLAN
+expect_exit 0 "$PROGRAM" run plan
+expect_exit 1 flock -n lock true
+kill "$(cat pid)"
