@@ -119,10 +119,9 @@ fn outcome_of(status: exec.ExitStatus) -> Outcome {
     :timed_out => :timed_out
     :needs_terminal => :needed_terminal
     :canceled | :failed(:canceled) => :interrupted
-    // After these, the shell may have run for a moment.
-    :failed(:busy | :other) => :unknown("the system failed while starting it")
     :failed(:not_folder) => :not_started("the run's working folder is gone")
-    :failed(cause) => :not_started("{cause}")
+    :failed(cause) if cause is :missing | :denied | :too_large => :not_started("{cause}")
+    :failed(cause) => :unknown("{cause}")  // The shell may have run, so its undo stays owed.
     :not_runnable => :not_started("/bin/sh isn't a program")
     :too_large => panic("no output is kept in memory")
   }
