@@ -3,7 +3,11 @@ import exec { Script }
 import json
 import tasks
 import unix
-import server/scenarios { CommandResult, read_file, run_command, start_command, wait, write_file }
+import server/scenarios {
+  CommandResult, power_loss, read_file, read_file_bytes, run_command, start_command, wait,
+  write_file,
+}
+import ./runs { Stage }
 import ./samples
 
 with scenarios
@@ -217,5 +221,105 @@ test "waiving an undo that keeps failing frees what it held back" {
     expect run_command("waive app").exit_code == 0
     expect run_command("recover").stderr.contains("cleanup: complete\n  app: waived\n")
     expect history() == "{all_setups}, test, down app, down mail, down db, down disk"
+  })
+}
+
+// The model is worked out from the spec's words. A step relies on what it needs, and on whatever
+// those rely on.
+data Drawn { needs: [Bool; 5], setup_luck: u8, undo_fails: Bool }
+
+fn relies_on(steps: [Drawn], later: Int, index: Int) -> Bool {
+  for need in 0..later {
+    if steps[later].needs[need] and (need == index or relies_on(steps, need, index)) { return true }
+  }
+
+  false
+}
+
+fn Drawn.setup_fails(self) -> Bool { @setup_luck % 8 == 7 }
+
+fn plan_of(steps: [Drawn]) -> Plan {
+  var plan = Plan { steps: [], test: "test" }
+  for index, step in steps {
+    plan.steps.push(samples.step("s{index}"))
+    for need in 0..index {
+      if step.needs[need] { plan.steps[index].needs.push("s{need}") }
+    }
+  }
+
+  plan
+}
+
+test "a run and its recovery match a simple model" (steps: [Drawn; 5], test_fails: Bool) {
+  failed_setup = steps.find_where(step => step.setup_fails())
+  begun = (failed_setup else 4) + 1
+  var in_run = List<Text>(), in_recovery = List<Text>(), failed_undos = List<Int>()
+  for index in 0..begun { in_run.push("up s{index}") }
+  if failed_setup is none { in_run.push("test") }
+  for index in reverse 0..begun {
+    is_held = failed_undos.any(failed => relies_on(steps, failed, index))
+    if not is_held { in_run.push("down s{index}") }
+    if not is_held and steps[index].undo_fails { failed_undos.push(index) }
+    if is_held or steps[index].undo_fails { in_recovery.push("down s{index}") }
+  }
+
+  cleanup_code = if failed_undos.is_empty() { 0 } else { 122 }
+  code = if failed_setup is not none { 121 } else if test_fails { 3 } else { cleanup_code }
+  with_plan(plan_of(steps), () => {
+    if failed_setup is some(index) { next_time("up s{index}", Script { code: 1 }) }
+    if test_fails { next_time("test", Script { code: 3 }) }
+    for index in failed_undos { next_time("down s{index}", Script { code: 1 }) }
+    expect run_command("run plan").exit_code == code
+    expect started() == in_run
+    expect run_command("recover").exit_code == 0
+    expect started() == in_run + in_recovery
+  })
+}
+
+// Each step's stage, as the journal on the disk has it.
+fn recorded_stages(plan: Plan) -> List<Stage> {
+  journal = read_file_bytes(".unwind/journal") else return plan.steps.map(_ => Stage.untouched)
+  records.replay(journal).run.steps.map(step => step.stage)
+}
+
+test "whatever fails, all that was set up is undone, and no finished undo is repeated" {
+  plan = Plan { steps: [samples.step("disk"), samples.step("db", ["disk"])], test: "test" }
+  with_plan(plan, () => {
+    Exec.register("/bin/sh", Script { code: 3 }, ["test"])
+    simulate(() => {
+      expect run_command("run plan").exit_code != 0
+      _ = run_command("recover")
+    })
+
+    stages = recorded_stages(plan)
+    earlier = started().size
+    expect run_command("recover").exit_code == 0
+    for index, step in plan.steps {
+      expect started()[earlier..].has(step.undo) == (stages[index] is :owed)
+      if started().has(step.setup) { expect started().has(step.undo) }
+    }
+
+    order: List<Text> = ["up disk", "up db", "test", "down db", "down disk"]
+    expect started().filter_map(line => order.find(line)).is_sorted()
+    if started().has("down db") { expect started().has("up disk") }
+
+    settled = history()
+    power_loss()
+    expect run_command("recover").exit_code == 0 and history() == settled
+  })
+}
+
+test "a value that's printed early in a long setup survives a power cut" {
+  var plan = samples.plan()
+  plan.steps[0].prints = ["DIR"]
+  with_plan(plan, () => {
+    next_time("up disk", Script { steps: [:stdout("DIR=/fixture\n"), :sleep(1h)] })
+    _ = start_command("run plan")
+    wait(2s)
+    power_loss()
+    expect run_command("recover").exit_code == 0 and history() == "up disk, down disk"
+    expect Exec.start_settings[1].env.any(
+      given => given.name == "DIR" and given.value == "/fixture"
+    )
   })
 }
