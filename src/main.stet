@@ -1,6 +1,7 @@
 // The command line.
 import cli
 import codec
+import exec
 import io
 import ./interrupts { Interrupts }
 import ./journals { Journal }
@@ -9,6 +10,14 @@ import ./records { Header }
 import ./reports { trouble_code }
 import ./runner
 import ./runs { Run }
+import ./shell
+
+// No command starts unless the latest record is the intention to run it.
+claim before shell.execute(call, _) {
+  last Journal.record(_, event) returned _ and event == :began(call.job)
+}
+
+claim never uses Exec.spawn except [shell.execute]
 
 // Runs a test between setup and undo steps, and finishes the cleanup that a killed run owed.
 data Options {

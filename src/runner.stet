@@ -41,6 +41,10 @@ fn set_up(edit journal: Journal, index: Size, edit signal: Interrupts) {
 
 // Tries each undo that's owed once, last step first, apart from those that are held back.
 pub fn unwind(edit journal: Journal) {
+  claim before undo(_, next) {
+    every undo(_, earlier) returned _ { earlier > next }
+  }
+
   for index in reverse 0..journal.run.steps.size {
     if journal.run.allows(:began(:undo(index))) { undo(edit journal, index) }
   }
@@ -54,6 +58,8 @@ fn undo(edit journal: Journal, index: Size) {
 
 // Finishes a run that another invocation began. It never runs a setup or the test.
 pub fn recover(edit journal: Journal) {
+  claim before shell.execute(call, _) { call.job is :undo(_) }
+
   end_unseen_job(edit journal)
   unwind(edit journal)
 }
@@ -126,6 +132,8 @@ fn collect_values(output: io.File, promised: [ValueName], outcome: Outcome) -> (
 }
 
 fn call_for(journal: Journal, job: Job) -> shell.Call {
+  claim result.job == job
+
   plan = journal.run.plan
   (line, timeout) = match job {
     :setup(index) => (plan.steps[index].setup, plan.steps[index].timeout)
