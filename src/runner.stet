@@ -6,7 +6,7 @@ import ./journals { Journal }
 import ./outcomes { Outcome }
 import ./plans { ValueName }
 import ./reports
-import ./runs { Job, Values }
+import ./runs { Job, Run, Values }
 import ./shell
 import ./strays
 import ./values
@@ -41,13 +41,28 @@ fn set_up(edit journal: Journal, index: Size, edit signal: Interrupts) {
 
 // Tries each undo that's owed once, last step first, apart from those that are held back.
 pub fn unwind(edit journal: Journal) {
+  require journal.run.running is none
   claim before undo(_, next) {
     every undo(_, earlier) returned _ { earlier > next }
   }
 
+  // No undo is passed over, unless a step that needs it is still owed.
+  claim if succeeds {
+    every step in 0..journal.run.steps.size { is_seen_to(journal.run, step) }
+  }
+
   for index in reverse 0..journal.run.steps.size {
+    invariant journal.run.running is none and journal.run.plan == old journal.run.plan
+    invariant every step in index..journal.run.steps.size { is_seen_to(journal.run, step) }
+
     if journal.run.allows(:began(:undo(index))) { undo(edit journal, index) }
   }
+}
+
+spec fn is_seen_to(run: Run, step: Size) -> Bool {
+  not run.is_owed(step)
+    or undo(_, step) returned _
+    or any later in step + 1..run.steps.size { run.is_owed(later) and run.plan.needs(later, step) }
 }
 
 fn undo(edit journal: Journal, index: Size) {
