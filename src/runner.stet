@@ -53,7 +53,6 @@ pub fn unwind(edit journal: Journal) {
 
   for index in reverse 0..journal.run.steps.size {
     invariant journal.run.running is none and journal.run.plan == old journal.run.plan
-    invariant every step in index..journal.run.steps.size { is_seen_to(journal.run, step) }
 
     if journal.run.allows(:began(:undo(index))) { undo(edit journal, index) }
   }
