@@ -1,0 +1,28 @@
+#!/bin/sh
+# A plan and a setup's output that are far larger than usual.
+set -eu
+. "$(dirname "$0")/helpers.sh"
+
+begin_case "a chain of 300 steps"
+{
+  echo '{"test": "true", "steps": [{"name": "s0", "setup": "true", "undo": "true"}'
+  for n in $(seq 300); do
+    printf ',{"name": "s%d", "needs": ["s%d"], "setup": "true", "undo": "echo %d >> log"}' \
+      "$n" $((n - 1)) "$n"
+  done
+  echo ']}'
+} > plan
+expect_exit 0 "$PROGRAM" run plan
+seq 300 -1 1 | diff - log
+
+begin_case "the longest value, after 50 MB of other output"
+cat > plan <<'PLAN'
+{"test": "true", "steps": [{
+  "name": "a",
+  "prints": ["A"],
+  "setup": "head -c 50000000 /dev/zero; printf '\\nA=%0131069d\\n' 0",
+  "undo": "echo ${#A} > log"
+}]}
+PLAN
+expect_exit 0 "$PROGRAM" run plan
+expect_lines log 131069
