@@ -14,3 +14,28 @@
 4. **Undos run in reverse order,** and never while the test or a setup is still running.
 5. **A failed undo holds back the steps that it relies on, and no others.**
 6. **A failed test is reported as failed,** whatever happens to the cleanup.
+
+## Other rules
+- A setup that fails, times out or is cut off is undone. One that certainly never started isn't.
+- Each invocation tries an owed undo once. It uses the plan in the journal, and not the plan's file.
+- A run isn't resumed after a crash. The result of a test that was running then is unknown.
+- A step can't be waived while a step that needs it is owed.
+- A setup or an undo that exits by itself may leave a server running. An undo's server has to send
+  its output elsewhere, since unwind stops reading it. What the test leaves running is stopped.
+- A command that's stopped gets SIGTERM, and SIGKILL 5 seconds later. If a killed run's command is
+  still there 30 seconds after that, recovery fails, and undoes nothing.
+- If the process that tracks a command is killed, the command's processes are found by their
+  variable `UNWIND_JOB_<run id>`. One that has dropped it, or is another user's, is then missed.
+- Only the test gets standard input, and not if that's a terminal. No command can prompt at one.
+- The last line for a value counts. If it's empty, has a NUL or is 128 KiB or more, the value wasn't
+  printed. A final line with no newline counts only if the setup exited with 0.
+- Only one step may print a name, and no command inherits a variable of that name from the caller.
+- A value survives a kill as soon as it's printed, and a power cut about 0.2 seconds later. Values
+  stay in the state folder until the next run, so it's made private.
+- A state folder that's another user's, or that others can write, is refused. So is one that's still
+  in use after 2 seconds.
+- A bad last record is taken for a torn write, and dropped. After any other damage nothing is run
+  until the user cleans up and removes the journal.
+- If the disk fills, a reserve is freed for the journal, and if the state folder is removed during a
+  run, it's made again at the next record. If the journal still can't be written, unwind stops, and
+  leaves the cleanup to the next invocation.

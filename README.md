@@ -1,4 +1,102 @@
 # unwind
 
-Runs setup steps, a test and the matching undo steps, with a journal that lets the next invocation
-finish whatever a killed one owed.
+Runs setup steps, a test and the matching undo steps on Linux. It journals each command before it
+starts it, so if it's killed or the power fails, the next invocation finishes the cleanup.
+
+    stet build -o tmp/unwind
+    tmp/unwind check example.json  # check a plan, and run nothing
+    tmp/unwind run example.json    # finish any earlier cleanup, then set up, test and undo
+    tmp/unwind status              # report on the latest run, and change nothing
+    tmp/unwind recover             # run the undos that are still owed
+
+If an undo can never succeed, clean up by hand, give it up with `unwind waive STEP`, and recover.
+
+The journal is in `.unwind`, or in the folder that `--state` names. One run uses a folder at a time.
+If your CI wipes its checkout between jobs, keep the folder outside it.
+
+## A plan
+
+This is example.json:
+
+```json
+{
+  "steps": [
+    {
+      "name": "scratch",
+      "prints": ["DIR"],
+      "setup": "DIR=/tmp/demo-$UNWIND_RUN; echo DIR=$DIR; mkdir $DIR",
+      "undo": "if [ -n \"${DIR-}\" ]; then rm -rf \"$DIR\"; fi"
+    },
+    {
+      "name": "data",
+      "needs": ["scratch"],
+      "setup": "echo hello > \"$DIR/data\"",
+      "undo": "rm -f \"$DIR/data\"",
+      "timeout": 30
+    }
+  ],
+  "test": "grep hello \"$DIR/data\"",
+  "test_timeout": 600
+}
+```
+
+- **`setup`, `undo` and `test`** are lines for `/bin/sh -eu`. They run in the folder where the run
+  began, and `$UNWIND_RUN` is an id for that run.
+- **`needs`** lists the earlier steps that a step relies on. While its undo is owed, theirs are held
+  back, and so are those of the steps that they need. All other undos go ahead.
+- **`prints`** lists the values that the setup has to print, as lines of `NAME=value`. They become
+  variables for its undo, for the steps that rely on it and for the test. A setup's standard output
+  isn't shown, so write messages to standard error.
+- **`timeout`** is in seconds, for the setup and again for the undo. By default there's none.
+
+**Write each undo so that it can follow a setup that did only part of its work, or none, and can be
+repeated.** A crash can come just before a setup starts, or just before an undo's success is
+recorded. So print a name before you create the thing, and allow for its being unset, as `scratch`
+does. An undo gets the environment of the invocation that runs it, so if it depends on a variable
+such as `DOCKER_HOST`, have the setup print that too, under another name.
+
+## Results
+
+Standard output is the test's. The report goes to standard error:
+
+    test: passed
+    cleanup: complete
+      data: undone
+      scratch: undone
+
+| `run` exits with | When |
+|-|-|
+| the test's own code, or 128 + its signal | the test failed, whatever became of the cleanup |
+| 0 | the test passed, and the cleanup is complete |
+| 121 | the test has no result, as when a setup or an earlier run's cleanup failed |
+| 122 | the test passed, but an undo is still owed |
+| 124 | the test timed out |
+| 125 | unwind itself failed: a bad plan, a busy folder or a damaged journal, say |
+
+`recover` and `status` exit with 0 if nothing is owed, with 122 if something is, or with 125.
+
+SIGINT, SIGTERM and SIGHUP stop a setup or the test. unwind then cleans up, and ends by that signal.
+To abandon an undo that hangs, press Ctrl-\\, and recover later.
+
+## What's proved, and what's tested
+
+Proved, for every plan and every sequence of events:
+
+- No command starts until the intention to run it has been recorded, and the journal synced.
+- An undo is owed from when its setup may begin until it succeeds, it's waived or the setup is found
+  never to have started, and at no other time. One that's recorded as finished stays finished.
+- The rules allow an undo just when it's owed, no step that needs it is owed, and no command is
+  recorded as running. That each record obeys the rules is checked as it's written and as it's read.
+- Each pass of cleanup goes in reverse order. Unless unwind itself fails, it tries every undo that's
+  owed and isn't held back. Recovery runs only undos.
+- Nothing changes the test's result once it's recorded. The exit code that's worked out for a run is
+  the test's own if that wasn't 0, and is 0 just when the test passed and nothing is owed.
+
+Only tested:
+
+- Reading the plan and its needs, and whole runs against a model of the rules.
+- That the journal reads back as it was written, and isn't replaced while it owes anything. Those
+  tests simulate kills, power cuts, failing disks and invocations that race.
+- With real processes: giving each command its line and its values, and that a command which was cut
+  off is gone, with all that it started, before any undo begins.
+- Signals, timeouts, and the report and the exit code that reach the user.
