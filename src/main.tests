@@ -74,6 +74,24 @@ test "a failed setup is undone, and later steps aren't" {
   })
 }
 
+test "a setup whose start fails is undone, unless it certainly never ran" {
+  with_plan(samples.plan(), () => {
+    (answer, expected): (Exec.spawn, Str) = each(
+      (:failed(:other), "down disk"),
+      (:failed(:busy), "down disk"),
+      (:timed_out, "down disk"),
+      (:failed(:missing), ""),
+      (:failed(:not_folder), ""),
+      (:failed(:denied), ""),
+      (:failed(:too_large), ""),
+      (:not_runnable, ""),
+    )
+    Exec.spawn.answer_next(answer)
+    expect run_command("run plan").exit_code == 121
+    expect history() == expected
+  })
+}
+
 test "a failed undo holds back what it relies on, and doesn't hide the test's failure" {
   with_plan(samples.plan(), () => {
     next_time("test", Script { code: 3 })

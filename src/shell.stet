@@ -47,6 +47,12 @@ pub fn Turn.renew(edit self, state: Path) {
 }
 
 pub fn execute(call: Call, turn: Turn) -> Outcome {
+  // The command is tried once, and the result is how that try ended.
+  claim exec.run.calls.size + exec.run_streaming.calls.size == 1
+  claim (any exec.run returned ended { describes(result, ended.status) })
+    or (any exec.run failed e { describes(result, e.result.status) })
+    or (any run_relayed returned ended { describes(result, ended.status) })
+
   var env =
     call.values.map((name, value) => exec.Variable { name: system.any_setting(name), value })
   env.push(exec.Variable { name: "UNWIND_RUN", value: call.run_id })
@@ -70,23 +76,28 @@ pub fn execute(call: Call, turn: Turn) -> Outcome {
     extra_fds: [turn.descriptor.id()],
   }
 
-  stop = exec.StopOptions { grace }
   ended = if call.job is :undo(_) {
-    // An undo's output is relayed, or a closed terminal or pipe would fail it at its first write.
-    exec.run_streaming(
-      command(call),
-      exec.Start { ..options, output: :pipe, error: :same_as_output },
-      call.timeout,
-      stop: exec.StopOptions { ..stop, read_after: 200ms },
-      on_output: piece => { _ = Stderr.write(piece) },
-    ) catch e {
+    run_relayed(call, options)
+  } else {
+    exec.run(command(call), options, call.timeout, stop: exec.StopOptions { grace }) catch e {
       e.result
     }
-  } else {
-    exec.run(command(call), options, call.timeout, stop: stop) catch e { e.result }
   }
 
   outcome_of(ended.status)
+}
+
+// An undo's output is relayed, or a closed terminal or pipe would fail it at its first write.
+fn run_relayed(call: Call, options: exec.Start) -> exec.RunResult {
+  exec.run_streaming(
+    command(call),
+    exec.Start { ..options, output: :pipe, error: :same_as_output },
+    call.timeout,
+    stop: exec.StopOptions { grace, read_after: 200ms },
+    on_output: piece => { _ = Stderr.write(piece) },
+  ) catch e {
+    e.result
+  }
 }
 
 // An outer shell closes the turn's descriptor, which a server would otherwise hold for good, and
@@ -106,11 +117,37 @@ fn command(call: Call) -> Command {
   ])
 }
 
+// By exec's documentation, these refuse a start before the program runs. Any other status may come
+// from a command that has done some of its work.
+spec fn is_refused_start(status: exec.ExitStatus) -> Bool {
+  status is :not_runnable | :failed(:missing | :not_folder | :denied | :too_large)
+}
+
+spec fn describes(outcome: Outcome, status: exec.ExitStatus) -> Bool {
+  match outcome {
+    :exited(code) => status is :exited(same) and same == code
+    :killed(signal) => status is :killed(same) and same == signal
+    :timed_out => status is :timed_out
+    :needed_terminal => status is :needs_terminal
+    :interrupted => status is :canceled | :failed(:canceled)
+    :missing_value(_) => false
+    :not_started(_) => is_refused_start(status)
+    :unknown(_) =>
+      status is :failed(cause) and cause is not :canceled and not is_refused_start(status)
+  }
+}
+
 fn outcome_of(status: exec.ExitStatus) -> Outcome {
-  claim if status is :exited(code) {
-    result is :exited(same) and same == code
-  } else {
-    result is not :exited(_)
+  claim describes(result, status)
+
+  // "Never started" cancels a setup's undo, so it's never said of a command that may have run.
+  claim if status is :exited(_)
+      | :killed(_)
+      | :timed_out
+      | :needs_terminal
+      | :canceled
+      | :failed(:busy | :canceled | :other) {
+    result is not :not_started(_)
   }
 
   match status {

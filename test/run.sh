@@ -80,3 +80,27 @@ PLAN
 expect_exit 0 "$PROGRAM" run plan
 expect_exit 1 flock -n lock true
 kill "$(cat pid)"
+
+begin_case "a test that's stopped for using the terminal did start, and has no result"
+cat > plan <<'PLAN'
+{"test": "kill -TTIN $$; sleep 60", "steps": [{"name": "a", "setup": "true", "undo": "true"}]}
+PLAN
+expect_exit 121 "$PROGRAM" run plan
+expect_text err "test: stopped for using the terminal"
+expect_text err "a: undone"
+
+begin_case "a setup that can't start isn't undone, and an undo that can't start stays owed"
+mkdir work
+cat > plan <<'PLAN'
+{"test": "true", "steps": [
+  {"name": "a", "setup": "rmdir ../work", "undo": "echo a >> ../log"},
+  {"name": "b", "setup": "true", "undo": "echo b >> ../log"}
+]}
+PLAN
+state=$PWD/state
+expect_exit 121 env -C work "$PROGRAM" --state "$state" run ../plan
+expect_text err "test: not run (setup b: couldn't start: the run's working folder is gone)"
+expect_text err "a: owed (undo: couldn't start"
+mkdir work
+expect_exit 0 "$PROGRAM" --state "$state" recover
+expect_lines log a
