@@ -110,6 +110,11 @@ pub fn Journal.record(edit self, event: Event) {
   }
 }
 
+// Keeps the test's result for this invocation's report alone. Nothing more may be recorded.
+pub fn Journal.note_unsaved_test(edit self, outcome: Outcome) {
+  @run.apply(:ended(:test, outcome, Map()))
+}
+
 fn Journal.append(edit self, line: Str) {
   saved_size = @log.size
   {

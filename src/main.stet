@@ -5,6 +5,7 @@ import exec
 import io
 import ./interrupts { Interrupts }
 import ./journals { Journal }
+import ./outcomes { Outcome }
 import ./plans { Plan }
 import ./records { Header }
 import ./reports { trouble_code }
@@ -15,6 +16,11 @@ import ./shell
 // No command starts unless the latest record is the intention to run it.
 claim before shell.execute(call, _) {
   last Journal.record(_, event) returned _ and event == :began(call.job)
+}
+
+// Nothing is recorded once the run in memory may be ahead of the disk.
+claim before Journal.record(_, _) {
+  Journal.record never failed and Journal.note_unsaved_test never called
 }
 
 claim never uses Exec.spawn except [shell.execute]
@@ -118,7 +124,23 @@ fn dispatch(options: Options) -> u8 {
   }
 }
 
+// The exit code that a shell would give for a command that failed, and 124 for a timeout.
+spec fn reports_failure(code: u8, outcome: Outcome) -> Bool {
+  match outcome {
+    :exited(0) => true
+    :exited(own) => code == own
+    :killed(signal) => code == 128 + signal
+    :timed_out => code == 124
+    else => code == 121
+  }
+}
+
 fn main() -> u8 {
+  // A failed test decides the exit code, whatever then happens to the journal or the cleanup.
+  claim every shell.execute(call, _) returned outcome {
+    if call.job is :test { reports_failure(result, outcome) }
+  }
+
   options = cli.read<Options>("unwind") catch e {
     return if cli.report(e) == 0 { 0 } else { trouble_code }
   }

@@ -4,8 +4,8 @@ import json
 import tasks
 import unix
 import server/scenarios {
-  CommandResult, power_loss, read_file, read_file_bytes, run_command, start_command, wait,
-  write_file,
+  CommandResult, power_loss, read_file, read_file_bytes, run_command, set_disk_fault, start_command,
+  wait, write_file,
 }
 import ./runs { Stage }
 import ./samples
@@ -103,6 +103,44 @@ test "a failed undo holds back what it relies on, and doesn't hide the test's fa
     expect recovery.exit_code == 0
     expect recovery.stderr.contains("test: failed with exit code 3\ncleanup: complete\n")
     expect history() == "{all_setups}, test, down app, down mail, down app, down db, down disk"
+  })
+}
+
+test "a journal that fails doesn't hide the test's failure, and is never taken for success" {
+  (steps, test_code, exit_code): (List<plans.Step>, Int, Int) =
+    each(([samples.step("db")], 3, 3), ([samples.step("db")], 0, 122), ([], 3, 3), ([], 0, 125))
+  with_plan(Plan { steps, test: "test" }, () => {
+    next_time("test", Script { steps: [:sleep(1h)], code: test_code })
+    wrapper = start_command("run plan")
+    wait(1m)
+    set_disk_fault(:error)
+    expect wrapper.wait_for_exit(2h) == exit_code
+    expect wrapper.stderr().contains("the journal can't be written")
+    expect history().ends_with("test")
+
+    set_disk_fault(:ok)
+    expect run_command("recover").exit_code == 0
+    expect started().has("down db") == not steps.is_empty()
+  })
+}
+
+fn killed_program(_name: Str) -> u8 {
+  Signals.exit_with_signal(:term)
+  0
+}
+
+test "a killed test is reported as killed, even if its leftovers can't be looked for" {
+  scenarios.run(main, autostart: false, other_programs: killed_program, () => {
+    write_file("plan", json.encode(Plan { steps: [samples.step("db")], test: "test" }))
+    for line in ["up db", "down db"] { next_time(line, Script {}) }
+    ran = run_command("run plan")
+    expect ran.exit_code == 143
+    expect ran.stderr.contains("test: killed by signal 15\ncleanup: incomplete")
+
+    // There's no /proc so far, and nothing is undone until they're known to be gone.
+    expect run_command("recover").exit_code == 122 and history() == "up db, test"
+    write_file("/proc/1/environ", "")
+    expect run_command("recover").exit_code == 0 and history() == "up db, test, down db"
   })
 }
 

@@ -13,6 +13,10 @@ import ./values
 
 // Stops at the first setup that doesn't pass, or at a signal.
 pub fn set_up_and_test(edit journal: Journal, edit signal: Interrupts) {
+  claim every shell.execute(call, _) returned outcome {
+    if call.job is :test { journal.run.test == outcome }
+  }
+
   for index in 0..journal.run.steps.size {
     if signal.has_come() or not journal.run.allows(:began(:setup(index))) { return }
     set_up(edit journal, index, edit signal) catch io.Error(e) {
@@ -42,6 +46,8 @@ fn set_up(edit journal: Journal, index: Size, edit signal: Interrupts) {
 // Tries each undo that's owed once, last step first, apart from those that are held back.
 pub fn unwind(edit journal: Journal) {
   require journal.run.running is none
+  claim journal.run.test == old journal.run.test
+  claim every shell.execute(call, _) returned _ { call.job is :undo(_) }
   claim before undo(_, next) {
     every undo(_, earlier) returned _ { earlier > next }
   }
@@ -128,8 +134,17 @@ fn begin(edit journal: Journal, job: Job) -> shell.Call {
 }
 
 fn end(edit journal: Journal, job: Job, outcome: Outcome, printed: Values = Map()) {
+  claim journal.run.test == if job is :test { outcome } else { old journal.run.test }
+
   // If only the command's tracker was killed, this is how it shows.
-  if outcome is :killed(_) | :unknown(_) { stop_strays(journal, job) }
+  if outcome is :killed(_) | :unknown(_) {
+    stop_strays(journal, job) catch e {
+      // On the disk the command has to stay running, so that recovery stops it before any undo.
+      if job is :test { journal.note_unsaved_test(outcome) }
+      fail e
+    }
+  }
+
   journal.record(:ended(job, outcome, printed))
   io.print_error("unwind: {reports.title(journal.run, job)}: {outcome}")
 }
