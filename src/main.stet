@@ -10,12 +10,33 @@ import ./plans { Plan }
 import ./records { Header }
 import ./reports { trouble_code }
 import ./runner
-import ./runs { Run }
+import ./runs { Job, Run }
 import ./shell
 
 // No command starts unless the latest record is the intention to run it.
 claim before shell.execute(call, _) {
   last Journal.record(_, event) returned _ and event == :began(call.job)
+}
+
+// What's recorded for a command is how that command ended. For one that an earlier invocation
+// started, that's unknown.
+claim before Journal.record(_, event) {
+  if event is :ended(job, recorded, _) {
+    if shell.execute called {
+      last shell.execute(call, _) returned actual
+        and call.job == job
+        and is_fair_record(job, actual, recorded)
+    } else {
+      recorded is :unknown(_)
+    }
+  }
+}
+
+// A setup also fails if its values are missing or can't be read. Its undo then stays owed.
+spec fn is_fair_record(job: Job, actual: Outcome, recorded: Outcome) -> Bool {
+  recorded == actual
+    or (job is :setup(_) and actual is :exited(0) and recorded is :missing_value(_))
+    or (job is :setup(_) and recorded is :unknown(_))
 }
 
 // Nothing is recorded once the run in memory may be ahead of the disk.
@@ -62,6 +83,18 @@ fn finish_earlier_run(take journal: Journal) -> u8 {
 }
 
 fn run_plan(state: Path, plan: Plan, edit signal: Interrupts) -> u8 {
+  // A run succeeds only if its test passed, and all that it set up was then undone.
+  claim if succeeds and result == 0 {
+    any shell.execute(call, _) returned :exited(0) { call.job is :test }
+  }
+
+  claim if succeeds and result == 0 { Journal.record never failed }
+  claim if succeeds and result == 0 {
+    after shell.execute(call, _) returned outcome {
+      if call.job is :setup(index) and outcome is not :not_started(_) { runner.has_undone(index) }
+    }
+  }
+
   _lock = journals.lock(state)
   if journals.reopen(state) is some(earlier) and earlier.run.is_unfinished() {
     io.print_error("unwind: finishing an earlier run")

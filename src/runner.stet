@@ -17,7 +17,25 @@ pub fn set_up_and_test(edit journal: Journal, edit signal: Interrupts) {
     if call.job is :test { journal.run.test == outcome }
   }
 
+  claim if journal.run.test == :exited(0) and old journal.run.test is none {
+    any shell.execute(call, _) returned :exited(0) { call.job is :test }
+  }
+
+  claim if succeeds { Journal.record never failed }
+
+  // Every setup that may have run leaves its undo owed.
+  claim every shell.execute(call, _) returned outcome {
+    if call.job is :setup(index) and outcome is not :not_started(_) { journal.run.is_owed(index) }
+  }
+
   for index in 0..journal.run.steps.size {
+    invariant journal.run.test == old journal.run.test
+    invariant every shell.execute(call, _) returned outcome {
+      call.job is :setup(step)
+        and step < index
+        and (outcome is :not_started(_) or journal.run.is_owed(step))
+    }
+
     if signal.has_come() or not journal.run.allows(:began(:setup(index))) { return }
     set_up(edit journal, index, edit signal) catch io.Error(e) {
       // It's the file for the setup's output that failed, so the run can still unwind.
@@ -46,10 +64,16 @@ fn set_up(edit journal: Journal, index: Size, edit signal: Interrupts) {
 // Tries each undo that's owed once, last step first, apart from those that are held back.
 pub fn unwind(edit journal: Journal) {
   require journal.run.running is none
+  claim if succeeds { Journal.record never failed }
   claim journal.run.test == old journal.run.test
   claim every shell.execute(call, _) returned _ { call.job is :undo(_) }
   claim before undo(_, next) {
     every undo(_, earlier) returned _ { earlier > next }
+  }
+
+  // An undo stays owed unless its command ran and passed.
+  claim every step in 0..journal.run.steps.size {
+    if (old journal.run).is_owed(step) { journal.run.is_owed(step) or has_undone(step) }
   }
 
   // No undo is passed over, unless a step that needs it is still owed.
@@ -62,6 +86,10 @@ pub fn unwind(edit journal: Journal) {
 
     if journal.run.allows(:began(:undo(index))) { undo(edit journal, index) }
   }
+}
+
+pub spec fn has_undone(step: Size) -> Bool {
+  any shell.execute(call, _) returned :exited(0) { call.job == :undo(step) }
 }
 
 spec fn is_seen_to(run: Run, step: Size) -> Bool {
