@@ -87,6 +87,8 @@ pub fn reopen(state: Path) -> Journal? {
 
 // Replaces the latest run's journal, which must owe nothing. The caller holds the lock.
 pub fn create(state: Path, take header: Header) -> Journal {
+  claim if succeeds { result.run.test is none }
+
   turn = shell.wait_for_turn(state)
   io.save(reserve_path(state), List.filled(reserve_bytes(header), u8(0)), durable: false)
   io.save_private(journal_path(state), header.line())
@@ -97,7 +99,14 @@ pub fn create(state: Path, take header: Header) -> Journal {
 // Returns once the event is on the disk.
 pub fn Journal.record(edit self, event: Event) {
   require @run.allows(event)
+  proved require @run.allows(event)
   claim if succeeds { last io.Appender.sync returned _ }
+
+  // It's this event that is written, and it's synced after that.
+  claim before io.Appender.add(_, line) { line == (old @header).event_line(event).bytes }
+  claim if succeeds {
+    io.Appender.add returned _ and after io.Appender.add returned _ { io.Appender.sync returned _ }
+  }
 
   // A result is a fact, and has to be reported even if it can't be saved. An intention that can't
   // be saved comes to nothing.

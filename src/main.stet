@@ -44,6 +44,13 @@ claim before Journal.record(_, _) {
   Journal.record never failed and Journal.note_unsaved_test never called
 }
 
+// A new journal replaces the old one only if that owes nothing, or has just been seen to.
+claim before journals.create(_, _) {
+  journals.reopen returned _ and every journals.reopen(_) returned found {
+    if found is some(earlier) and not earlier.run.is_clean() { finish_earlier_run returned 0 }
+  }
+}
+
 claim never uses Exec.spawn except [shell.execute]
 
 // Runs a test between setup and undo steps, and finishes the cleanup that a killed run owed.
@@ -79,21 +86,23 @@ fn report_after<E: Shown>(
 }
 
 fn finish_earlier_run(take journal: Journal) -> u8 {
+  claim has_run_no_test()
+
+  // Recovery succeeds only if each undo that was owed has run and passed, and that's been recorded.
+  claim if result == 0 {
+    every step in 0..journal.run.steps.size {
+      if journal.run.is_owed(step) { runner.has_undone(step) }
+    }
+  }
+
+  claim if result == 0 { Journal.record never failed }
+
   report_after(edit journal, reports.cleanup_exit_code, runner.recover)
 }
 
 fn run_plan(state: Path, plan: Plan, edit signal: Interrupts) -> u8 {
-  // A run succeeds only if its test passed, and all that it set up was then undone.
-  claim if succeeds and result == 0 {
-    any shell.execute(call, _) returned :exited(0) { call.job is :test }
-  }
-
-  claim if succeeds and result == 0 { Journal.record never failed }
-  claim if succeeds and result == 0 {
-    after shell.execute(call, _) returned outcome {
-      if call.job is :setup(index) and outcome is not :not_started(_) { runner.has_undone(index) }
-    }
-  }
+  claim if succeeds { passes_on_failure(result) } else { has_run_no_test() }
+  claim if succeeds and result == 0 { start_run returned 0 and Journal.record never failed }
 
   _lock = journals.lock(state)
   if journals.reopen(state) is some(earlier) and earlier.run.is_unfinished() {
@@ -105,6 +114,24 @@ fn run_plan(state: Path, plan: Plan, edit signal: Interrupts) -> u8 {
 
     if signal.has_come() { return reports.no_result_code }
     io.print_error("unwind: starting the new run")
+  }
+
+  start_run(state, plan, edit signal)
+}
+
+fn start_run(state: Path, plan: Plan, edit signal: Interrupts) -> u8 {
+  claim if succeeds { passes_on_failure(result) } else { has_run_no_test() }
+
+  // A run succeeds only if its test passed, and all that it set up was then undone.
+  claim if succeeds and result == 0 {
+    any shell.execute(call, _) returned :exited(0) { call.job is :test }
+  }
+
+  claim if succeeds and result == 0 { Journal.record never failed }
+  claim if succeeds and result == 0 {
+    after shell.execute(call, _) returned outcome {
+      if call.job is :setup(index) and outcome is not :not_started(_) { runner.has_undone(index) }
+    }
   }
 
   header = Header { id: codec.hex(Random.bytes(8)), folder: io.real_path("."), plan }
@@ -157,22 +184,28 @@ fn dispatch(options: Options) -> u8 {
   }
 }
 
-// The exit code that a shell would give for a command that failed, and 124 for a timeout.
-spec fn reports_failure(code: u8, outcome: Outcome) -> Bool {
-  match outcome {
-    :exited(0) => true
-    :exited(own) => code == own
-    :killed(signal) => code == 128 + signal
-    :timed_out => code == 124
-    else => code == 121
+// Whether `code` passes on the test's failure, if the test ran and didn't pass.
+spec fn passes_on_failure(code: u8) -> Bool {
+  every shell.execute(call, _) returned outcome {
+    if call.job is :test {
+      match outcome {
+        :exited(0) => true
+        :exited(own) => code == own
+        :killed(signal) => code == 128 + signal
+        :timed_out => code == 124
+        else => code == 121
+      }
+    }
   }
+}
+
+spec fn has_run_no_test() -> Bool {
+  every shell.execute(call, _) returned _ { call.job is not :test }
 }
 
 fn main() -> u8 {
   // A failed test decides the exit code, whatever then happens to the journal or the cleanup.
-  claim every shell.execute(call, _) returned outcome {
-    if call.job is :test { reports_failure(result, outcome) }
-  }
+  claim passes_on_failure(result)
 
   options = cli.read<Options>("unwind") catch e {
     return if cli.report(e) == 0 { 0 } else { trouble_code }

@@ -4,8 +4,8 @@ import json
 import tasks
 import unix
 import server/scenarios {
-  CommandResult, power_loss, read_file, read_file_bytes, run_command, set_disk_fault, start_command,
-  wait, write_file,
+  CommandResult, main_host, power_loss, read_file, read_file_bytes, run_command, set_disk_fault,
+  start_command, wait, write_file,
 }
 import ./runs { Stage }
 import ./samples
@@ -174,7 +174,7 @@ test "a live run's fixtures are left alone" {
     next_time("test", Script { steps: [:sleep(1h)] })
     wrapper = start_command("run plan")
     wait(1m)
-    expect run_command(each("recover", "run plan")) == CommandResult {
+    expect run_command(each("recover", "run plan", "waive app")) == CommandResult {
       exit_code: 125,
       stderr: "unwind: another unwind is using the state folder\n",
     }
@@ -199,6 +199,17 @@ test "a damaged journal is kept, and nothing is run from it" {
     write_file(".unwind/journal", damaged)
     expect run_command(each("recover", "run plan")).exit_code == 125
     expect history() == "up disk, up mail" and read_file(".unwind/journal") == damaged
+  })
+}
+
+test "a journal that can't be read isn't taken for none" {
+  with_plan(samples.plan(), () => {
+    crash_during("up mail")
+    main_host().edit_disk((edit disk) => disk.denied = [".unwind/journal"])
+    expect run_command(each("recover", "run plan", "status")).exit_code == 125
+    main_host().edit_disk((edit disk) => disk.denied = [])
+    expect run_command("recover").exit_code == 0
+    expect history() == "up disk, up mail, down mail, down disk"
   })
 }
 

@@ -1,3 +1,5 @@
+import ./outcomes { Outcome }
+import ./runs { Job, Values }
 import ./samples
 
 fn header(id: Str = "one") -> Header { Header { id, folder: "/work", plan: samples.plan() } }
@@ -47,4 +49,24 @@ test "a changed byte before the last record is damage" {
 test "an empty journal, or one that breaks the rules, is damaged" {
   expect replay("") fails Damaged { line_number: 1 }
   expect replay(journal_of(events() + [:began(:undo(0))])) fails Damaged { line_number: 6 }
+}
+
+test "any plan and any outcome read back as they were written" (
+  start: Header,
+  outcome: Outcome,
+  values: Values,
+) {
+  var run = Run.new(start.plan), journal = start.line()
+  job: Job = if start.plan.steps.is_empty() { :test } else { :setup(0) }
+  for event in [Event.began(job), :ended(job, outcome, values)] {
+    run.apply(event)
+    journal.add(start.event_line(event))
+  }
+
+  expect replay(journal) == Replayed { header: start, run, size: journal.size }
+}
+
+test "a whole record that can't be understood is damage, even if it's the last" {
+  expect replay(seal("", `{"id":"one"}`)) fails Damaged { line_number: 1 }
+  expect replay(journal_of(events()) + seal("one", `{"later":0}`)) fails Damaged { line_number: 6 }
 }

@@ -51,6 +51,8 @@ pub fn set_up_and_test(edit journal: Journal, edit signal: Interrupts) {
 }
 
 fn set_up(edit journal: Journal, index: Size, edit signal: Interrupts) {
+  proved require journal.run.allows(:began(:setup(index)))
+
   output = values.new_output(journal.state)
   call = begin(edit journal, :setup(index))
   ended = signal.may_cancel(() => {
@@ -99,6 +101,8 @@ spec fn is_seen_to(run: Run, step: Size) -> Bool {
 }
 
 fn undo(edit journal: Journal, index: Size) {
+  proved require journal.run.allows(:began(:undo(index)))
+
   call = begin(edit journal, :undo(index))
   outcome = shell.execute(call, journal.turn)
   end(edit journal, :undo(index), outcome)
@@ -157,11 +161,15 @@ fn salvage_values(journal: Journal, index: Size) -> Values {
 }
 
 fn begin(edit journal: Journal, job: Job) -> shell.Call {
+  proved require journal.run.allows(:began(job))
+  claim if succeeds { journal.run.running == job and result.job == job }
+
   journal.record(:began(job))
   call_for(journal, job)
 }
 
 fn end(edit journal: Journal, job: Job, outcome: Outcome, printed: Values = Map()) {
+  proved require journal.run.running == job
   claim journal.run.test == if job is :test { outcome } else { old journal.run.test }
 
   // If only the command's tracker was killed, this is how it shows.

@@ -45,7 +45,9 @@ pub type Run {
     if index > @passed_setups { @steps[index].stage is :untouched }
   }
   claim every index in 0..@steps.size {
-    if index < @passed_setups and not @is_unwinding { @steps[index].stage is :owed }
+    if index < @passed_setups and not @is_unwinding {
+      @steps[index].stage is :owed and @steps[index].setup == :exited(0)
+    }
   }
   claim if @test is not none { @is_unwinding }
   claim if @running is some(:test) { not @is_unwinding }
@@ -61,6 +63,12 @@ spec fn is_due(plan: Plan, steps: [Progress], index: Size) -> Bool {
   }
 }
 
+spec fn are_standing(steps: [Progress], count: Int) -> Bool {
+  count <= steps.size and every index in 0..count {
+    steps[index].stage is :owed and steps[index].setup == :exited(0)
+  }
+}
+
 pub fn Run.new(take plan: Plan) -> Run {
   claim every step in result.steps { step.stage is :untouched }
 
@@ -71,7 +79,11 @@ pub fn Run.is_owed(self, index: Size) -> Bool {
   index < @steps.size and @steps[index].stage is :owed
 }
 
-pub fn Run.is_clean(self) -> Bool { @steps.all(step => step.stage is not :owed) }
+pub fn Run.is_clean(self) -> Bool {
+  claim result == every index in 0..@steps.size { not @is_owed(index) }
+
+  @steps.all(step => step.stage is not :owed)
+}
 
 pub fn Run.is_unfinished(self) -> Bool { @running is not none or not @is_clean() }
 
@@ -108,9 +120,15 @@ pub fn Run.values_for(self, job: Job) -> Values {
 }
 
 pub fn Run.allows(self, event: Event) -> Bool {
-  claim if event is :began(:undo(index)) {
+  claim if event is :began(:undo(index)) | :waived(index) {
     result == (@running is none and is_due(@plan, @steps, index))
   }
+
+  claim if event is :ended(job, _, _) { result == (@running == job) }
+
+  // A setup or the test starts only while all the steps before it have passed and still stand.
+  claim if result and event is :began(:setup(index)) { are_standing(@steps, index) }
+  claim if result and event is :began(:test) { are_standing(@steps, @steps.size) }
 
   if @running is some(running) { return event is :ended(job, _, _) and job == running }
   match event {
@@ -136,6 +154,7 @@ spec fn settles(event: Event, index: Int) -> Bool {
 pub fn Run.apply(edit self, event: Event) {
   require @allows(event)
   claim @plan == old @plan
+  claim if event is :began(job) { @running == job } else { @running is none }
 
   // An undo is owed from the moment that its setup may begin, until it's settled, and at no other
   // time.
