@@ -18,6 +18,9 @@ claim before shell.execute(call, _) {
   last Journal.record(_, event) returned _ and event == :began(call.job)
 }
 
+// Each command is run just as `call_for` describes it, with its own line and values.
+claim before shell.execute(call, _) { last runner.call_for returned made and identical(made, call) }
+
 // What's recorded for a command is how that command ended. For one that an earlier invocation
 // started, that's unknown.
 claim before Journal.record(_, event) {

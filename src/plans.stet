@@ -81,16 +81,44 @@ pub fn Plan.needs(self, index: Int, other: Int) -> Bool {
   0 <= other < index < @steps.size and @steps[index].needs.has(@steps[other].name)
 }
 
-// For each step, whether it's the one at `index`, or one that it relies on through any chain of
-// needs.
+// Whether the step at `other` is the one at `index`, or one that it needs through any chain.
+pub spec fn Plan.relies_on(self, index: Int, other: Int) -> Bool {
+  decreases max(index - other, 0)
+
+  other == index
+    or any between in other + 1..index + 1 { @needs(between, other) and @relies_on(index, between) }
+}
+
+// For each step, whether the one at `index` relies on it.
 pub fn Plan.support_of(self, index: Size) -> List<Bool> {
-  var names = Set<Text>(), is_support = List.filled(@steps.size, false)
-  names.add(@steps[index].name)
-  for other, step in reverse @steps {
-    if not names.has(step.name) { continue }
+  claim result.size == @steps.size
+  claim every other in 0..@steps.size { result[other] == @relies_on(index, other) }
+
+  var needed = Set<Text>(), is_support = List.filled(@steps.size, false)
+  for other in reverse 0..index + 1 {
+    invariant is_support.size == @steps.size
+    invariant every at in 0..@steps.size {
+      is_support[at] == (at >= other and @relies_on(index, at))
+    }
+
+    invariant every name: Text {
+      needed.has(name) == any at in 0..@steps.size {
+        is_support[at] and @steps[at].needs.any(need => need == name)
+      }
+    }
+
+    if other != index and not needed.has(@steps[other].name) { continue }
     is_support[other] = true
-    for need in step.needs { names.add(need) }
+    add_names(edit needed, @steps[other].needs)
   }
 
   is_support
+}
+
+fn add_names(edit set: Set<Text>, names: [StepName]) {
+  claim every name: Text {
+    set.has(name) == ((old set).has(name) or names.any(listed => listed == name))
+  }
+
+  for name in names { set.add(name) }
 }

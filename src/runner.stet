@@ -50,8 +50,25 @@ pub fn set_up_and_test(edit journal: Journal, edit signal: Interrupts) {
   end(edit journal, :test, outcome)
 }
 
+spec fn keeps_debts(before: Run, after: Run) -> Bool {
+  every step in 0..before.steps.size {
+    if before.is_owed(step) { after.is_owed(step) }
+  }
+}
+
 fn set_up(edit journal: Journal, index: Size, edit signal: Interrupts) {
   proved require journal.run.allows(:began(:setup(index)))
+  claim journal.run.test == old journal.run.test
+  claim if succeeds or fails io.Error { Journal.record never failed }
+  claim keeps_debts(old journal.run, journal.run)
+  claim every shell.execute(call, _) returned outcome {
+    call.job == :setup(index) and (outcome is :not_started(_) or journal.run.is_owed(index))
+  }
+
+  // The values that are recorded are the ones that were read from its output.
+  claim before Journal.record(_, event) {
+    if event is :ended(_, _, recorded) { last values.read returned scanned and recorded == scanned }
+  }
 
   output = values.new_output(journal.state)
   call = begin(edit journal, :setup(index))
@@ -142,6 +159,10 @@ pub fn waive(edit journal: Journal, name: Str) {
 
 // Closes the record of the command that was running when its wrapper died, if there's one.
 fn end_unseen_job(edit journal: Journal) {
+  claim keeps_debts(old journal.run, journal.run)
+  claim journal.run.test == old journal.run.test or journal.run.test is some(:unknown(_))
+  claim if succeeds { journal.run.running is none and Journal.record never failed }
+
   job = journal.run.running else return
   stop_strays(journal, job)
   printed = if job is :setup(index) { salvage_values(journal, index) } else { Map() }
@@ -187,6 +208,10 @@ fn end(edit journal: Journal, job: Job, outcome: Outcome, printed: Values = Map(
 
 // A setup passes only if it printed every value that it promised.
 fn collect_values(output: io.File, promised: [ValueName], outcome: Outcome) -> (Outcome, Values) {
+  claim if succeeds and result.0 is :exited(0) {
+    every name in promised { result.1.has(name) }
+  }
+
   printed = values.read(output, promised, setup_passed: outcome is :exited(0))
   if outcome is :exited(0)
       and promised.first_where(name => not printed.has(name)) is some(missing) {
@@ -196,8 +221,30 @@ fn collect_values(output: io.File, promised: [ValueName], outcome: Outcome) -> (
   (outcome, printed)
 }
 
+// Whether the call has its job's own line, timeout and values, and its run's folder and id.
+spec fn is_call_of(journal: Journal, call: shell.Call) -> Bool {
+  opaque
+
+  plan = journal.run.plan
+  is_planned = match call.job {
+    :setup(index) => plan.steps.get(index) is some(step)
+      and call.line == step.setup
+      and call.timeout == (step.timeout else forever)
+    :test => call.line == plan.test and call.timeout == (plan.test_timeout else forever)
+    :undo(index) => plan.steps.get(index) is some(step)
+      and call.line == step.undo
+      and call.timeout == (step.timeout else forever)
+  }
+
+  is_planned
+    and journal.run.are_values_for(call.job, call.values)
+    and call.folder == journal.header.folder
+    and call.run_id == journal.header.id
+}
+
 fn call_for(journal: Journal, job: Job) -> shell.Call {
   claim result.job == job
+  claim is_call_of(journal, result)
 
   plan = journal.run.plan
   (line, timeout) = match job {

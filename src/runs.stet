@@ -104,7 +104,33 @@ pub fn Run.held_back_by(self, index: Size) -> Size? {
 
 // A step gets no value from one that it doesn't rely on, since nothing would keep that one
 // standing.
+pub spec fn Run.may_see(self, job: Job, step: Int) -> Bool {
+  match job {
+    :setup(index) | :undo(index) => @plan.relies_on(index, step)
+    :test => true
+  }
+}
+
+// Whether `given` has each name that's printed by a step which the job may see, and no other, and
+// has the value that such a step printed for it.
+pub spec fn Run.are_values_for(self, job: Job, given: Values) -> Bool {
+  opaque
+
+  (every step in 0..@steps.size {
+    if @may_see(job, step) {
+      every name, _ in @steps[step].values { given.has(name) }
+    }
+  })
+    and every name, value in given {
+      any step in 0..@steps.size {
+        @may_see(job, step) and @steps[step].values.get(name) == value
+      }
+    }
+}
+
 pub fn Run.values_for(self, job: Job) -> Values {
+  claim @are_values_for(job, result)
+
   is_visible = match job {
     :setup(index) | :undo(index) => @plan.support_of(index)
     :test => List.filled(@steps.size, true)
@@ -168,6 +194,15 @@ pub fn Run.apply(edit self, event: Event) {
   claim if event is :ended(:undo(index), :exited(0), _) { @steps[index].stage is :undone }
   claim every index in 0..@steps.size {
     if (old @steps)[index].stage is :undone { @steps[index].stage is :undone }
+  }
+
+  // A step's values are those that its setup ended with.
+  claim every index in 0..@steps.size {
+    if event is :ended(:setup(step), _, printed) and step == index {
+      @steps[index].values == printed
+    } else {
+      @steps[index].values == (old @steps)[index].values
+    }
   }
 
   // The test's result is kept, and nothing that happens later changes it.

@@ -19,3 +19,24 @@ test "a value that's empty, or that no variable can hold, isn't taken" {
   expect scan(["DIR=old\nDIR=\n"]).is_empty()
   expect scan(["DIR=a", [0], "\n"]).is_empty()
 }
+
+table Fragment | text: Str {
+  dir          | "DIR="
+  port         | "PORT="
+  name         | "DIR"
+  word         | "a"
+  equals       | "="
+  space        | " "
+  newline      | "\n"
+}
+
+test "the values match a plain reading of the output" (fragments: List<Fragment>) {
+  output = fragments.map(fragment => Text(fragment.text)).join("") + "\n"
+  found = scan([output.bytes])
+  for name in names {
+    printed = output.lines().filter_map(line => line.strip_prefix("{name}=")).last() else ""
+    expect found.get(name) == if printed.is_empty() { none } else { printed }
+  }
+
+  expect found.keys().all(name => names.has(name))
+}
