@@ -1,0 +1,260 @@
+// Random histories of one state folder, against a model. The model is worked out from README.md
+// and NOTES.md, and shares no logic with the program.
+import exec { Script, ScriptStep }
+import json
+import random
+import server/scenarios { becomes_true, power_loss, run_command, start_command, wait, write_file }
+import ./main
+import ./plans { Plan, Step }
+
+with scenarios
+
+const step_count = 4
+const time_limit = 10s
+
+// The caller has a variable by each name that a step may print.
+const caller_variables = "V0=caller V1=caller V2=caller V3=caller"
+
+// What becomes of a command. The last three happen to the wrapper while the command runs.
+table Fate    | report: Str               | exit_code: Int {
+  passes      | "passed"                  | 0
+  exits_3     | "failed with exit code 3" | 3
+  times_out   | "timed out"               | 124
+  cant_start  | "couldn't start"          | 121
+  terminated  | "interrupted"             | 121
+  killed      | "result unknown"          | 121
+  power_fails | "result unknown"          | 121
+}
+
+type Printing = whole_line | no_newline | nothing
+type Standing = absent | owed | undone | waived
+
+data Fixture { needs: List<Int>, prints: Bool, standing: Standing = :absent, value: Text? = none }
+
+// The latest run. Its number is in each of its lines and values, and is 0 until there's been one.
+data ModelRun { number: Int = 0, fixtures: List<Fixture> = [], test: Fate? = none }
+
+fn ModelRun.relies_on(self, later: Int, index: Int) -> Bool {
+  @fixtures[later].needs.any(need => need == index or @relies_on(need, index))
+}
+
+fn ModelRun.is_held_back(self, index: Int) -> Bool {
+  for later, fixture in @fixtures {
+    if fixture.standing is :owed and @relies_on(later, index) { return true }
+  }
+
+  false
+}
+
+fn ModelRun.can_settle(self, index: Int) -> Bool {
+  @fixtures.get(index)?.standing == :owed and not @is_held_back(index)
+}
+
+fn ModelRun.cleanup_code(self) -> Int {
+  if @fixtures.any(fixture => fixture.standing is :owed) { 122 } else { 0 }
+}
+
+// A command's line and the variables that it sees. `step` is none for the test.
+fn ModelRun.describe(self, line: Str, step: Int?) -> Text {
+  var text = copy line
+  for index, fixture in @fixtures {
+    is_visible = if step is some(own) { own == index or @relies_on(own, index) } else { true }
+    if not fixture.prints {
+      text.add(" V{index}=caller")
+    } else if is_visible and fixture.value is some(value) {
+      text.add(" V{index}={value}")
+    }
+  }
+
+  text
+}
+
+fn ModelRun.plan(self) -> Plan {
+  var steps = List<Step>()
+  for index, fixture in @fixtures {
+    steps.push(Step {
+      name: "s{index}",
+      setup: "up {@number}.{index}",
+      undo: "down {@number}.{index}",
+      needs: fixture.needs.map(need => "s{need}"),
+      prints: if fixture.prints { ["V{index}"] } else { [] },
+      timeout: time_limit,
+    })
+  }
+
+  Plan { steps, test: "test {@number}", test_timeout: time_limit }
+}
+
+// How each line of `status` begins.
+fn ModelRun.status(self) -> List<Text> {
+  if @number == 0 { return [] }
+  var lines: List<Text> = [
+    "run: ended",
+    "test: {@test?.report else "not run"}",
+    "cleanup: {if @cleanup_code() == 0 { "complete" } else { "incomplete" }}",
+  ]
+  for index, fixture in reverse @fixtures {
+    if fixture.standing is :absent { continue }
+    lines.push(
+      "  s{index}: {if @is_held_back(index) { "held back" } else { fixture.standing.name }}"
+    )
+  }
+
+  lines
+}
+
+// Plays an invocation ahead of the program. It draws each command's fate and scripts it.
+data Model {
+  rng: random.Rng,
+  run: ModelRun = ModelRun {},
+  commands: List<Text> = [],      // Every command that should have started, in order.
+  blows: List<(Int, Fate)> = [],  // What to do to this invocation, and after how many commands.
+}
+
+fn Model.has_died(self) -> Bool { @blows.any(blow => blow.1 is :killed | :power_fails) }
+
+fn Model.start(edit self, line: Str, step: Int?, output: Str = "") -> Fate {
+  // Most setups have to pass, or few runs would reach the test.
+  odds = if line.starts_with("up") { 8 } else { 3 }
+  fate = if @rng.below(odds) == 0 { Fate.all[1 + @rng.below(Fate.all.size - 1)] } else { :passes }
+  duration = match fate {
+    :passes | :exits_3 | :cant_start => 0s
+    :terminated => time_limit / 2
+    :times_out | :killed | :power_fails => 1h
+  }
+
+  var steps: List<ScriptStep> = [:sleep(duration)]
+  if not output.is_empty() { steps.insert(0, :stdout(output)) }
+  code = if fate is :exits_3 { 3 } else { 0 }
+  Exec.register_once("/bin/sh", Script { steps, code, runnable: fate is not :cant_start }, [line])
+  @commands.push(@run.describe(line, step))
+  if fate is :terminated | :killed | :power_fails { @blows.push((@commands.size, fate)) }
+  fate
+}
+
+// Returns whether the setup passed.
+fn Model.set_up(edit self, index: Int) -> Bool {
+  value = "{@run.number}.{index}"
+  printing = if @rng.below(5) == 0 { Printing.all[1 + @rng.below(2)] } else { :whole_line }
+  fate = @start("up {value}", index, match printing {
+    :whole_line => "V{index}={value}\n"
+    :no_newline => "V{index}={value}"
+    :nothing => ""
+  })
+
+  if fate is :cant_start { return false }
+
+  edit fixture = @run.fixtures[index]
+  fixture.standing = :owed
+  if printing is :whole_line or (printing is :no_newline and fate is :passes) {
+    fixture.value = value
+  }
+
+  fate is :passes and (fixture.value is not none or not fixture.prints)
+}
+
+fn Model.unwind(edit self) -> Int {
+  for index in reverse 0..@run.fixtures.size {
+    if @has_died() or not @run.can_settle(index) { continue }
+
+    // A signal doesn't stop an undo.
+    if @start("down {@run.number}.{index}", index) is :passes | :terminated {
+      @run.fixtures[index].standing = :undone
+    }
+  }
+
+  @run.cleanup_code()
+}
+
+fn Model.draw_run(edit self) -> ModelRun {
+  var run = ModelRun { number: @run.number + 1 }
+  for index in 0..step_count {
+    var needs = List<Int>()
+    for earlier in 0..index {
+      if @rng.below(5) < 2 { needs.push(earlier) }
+    }
+
+    run.fixtures.push(Fixture { needs, prints: @rng.below(4) > 0 })
+  }
+
+  run
+}
+
+fn Model.run_plan(edit self) -> Int {
+  next = @draw_run()
+  write_file("plan", json.encode(next.plan()))
+  if @unwind() != 0 or not @blows.is_empty() { return 121 }
+
+  @run = next
+  var passed = 0
+  while passed < step_count and @set_up(passed) { passed += 1 }
+  if passed == step_count { @run.test = @start("test {@run.number}", none) }
+  cleanup_code = @unwind()
+  if @run.test == :passes { cleanup_code } else { @run.test?.exit_code else 121 }
+}
+
+fn Model.waive(edit self, index: Int) -> Int {
+  if not @run.can_settle(index) { return 125 }
+  @run.fixtures[index].standing = :waived
+  0
+}
+
+// Draws the next invocation, and returns its arguments and its exit code if nothing strikes it.
+fn Model.draw_invocation(edit self) -> (Text, Int) {
+  @blows.clear()
+  step = @rng.below(step_count)
+  match @rng.below(if @run.cleanup_code() == 0 { 8 } else { 5 }) {
+    0 => ("recover", @unwind())
+    1 | 2 if @run.cleanup_code() != 0 or step == 0 => ("waive s{step}", @waive(step))
+    else => ("run plan", @run_plan())
+  }
+}
+
+// Each command that the program has started, with the variables that its line would see.
+fn started() -> List<Text> {
+  var commands = List<Text>()
+  for at, words in Exec.calls {
+    var text = copy words[words.size - 2]
+    for index in 0..step_count {
+      if words[2].contains("unset V{index};") { continue }
+      given = Exec.start_settings[at].env.first_where(variable => variable.name == "V{index}")
+      text.add(" V{index}={given?.value else "caller"}")
+    }
+
+    commands.push(text)
+  }
+
+  commands
+}
+
+fn check_invocation(edit model: Model) {
+  (arguments, code) = model.draw_invocation()
+  wrapper = start_command("{caller_variables} {arguments}")
+  for (count, fate) in model.blows {
+    expect becomes_true(5m, () => Exec.calls.size >= count)
+    wait(1s)
+    match fate {
+      :power_fails => power_loss()
+      :killed => wrapper.signal(:kill)
+      else => wrapper.signal(:term)
+    }
+  }
+
+  exit_code = wrapper.wait_for_exit(5m)
+  expect started() == model.commands
+  if not model.has_died() {
+    expect exit_code == if model.blows.is_empty() { code } else { 143 }
+  }
+
+  status = run_command("status")
+  lines = status.stdout.lines()
+  expect status.exit_code == model.run.cleanup_code() and lines.size == model.run.status().size
+  for at, start in model.run.status() { expect lines[at].first_bytes(start.size) == start }
+}
+
+test "runs, crashes, signals, recoveries and waivers match a simple model" (seed: u64) {
+  scenarios.run(main.main, autostart: false, files: [("/proc/1/environ", "")], () => {
+    var model = Model { rng: random.new(seed) }
+    for _ in 0..10 { check_invocation(edit model) }
+  })
+}
