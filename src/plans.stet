@@ -59,21 +59,62 @@ fn is_timeout(timeout: time.Seconds?) -> Bool {
   if timeout is some(time_limit) { time_limit > 0s } else { true }
 }
 
+// Whether each need of the first `count` steps names an earlier step, and `needs` finds it.
+spec fn has_known_needs(plan: Plan, count: Int) -> Bool {
+  every index in 0..min(count, plan.steps.size) {
+    every need in plan.steps[index].needs {
+      any other in 0..index { plan.steps[other].name == need and plan.needs(index, other) }
+    }
+  }
+}
+
+// Whether no two of the first `count` steps have the same name, or print the same one.
+spec fn has_distinct_names(steps: [Step], count: Int) -> Bool {
+  every later in 0..min(count, steps.size) {
+    every index in 0..later {
+      steps[index].name != steps[later].name
+        and every name in steps[index].prints { not steps[later].prints.has(name) }
+    }
+  }
+}
+
 pub fn parse(source: [u8]) -> Plan {
+  claim if succeeds { has_known_needs(result, result.steps.size) }
+  claim if succeeds { has_distinct_names(result.steps, result.steps.size) }
+
   plan = json.decode_strict<Plan>(source) catch e { fail PlanError.malformed("{e}") }
   var earlier_steps = Set<Text>(), values = Set<Text>()
-  for step in plan.steps {
+  for done, step in plan.steps {
+    invariant has_known_needs(plan, done) and has_distinct_names(plan.steps, done)
+    invariant every name: Text {
+      earlier_steps.has(name) == any at in 0..done { plan.steps[at].name == name }
+    }
+
+    invariant every at in 0..done {
+      every name in plan.steps[at].prints { values.has(name) }
+    }
+
     for need in step.needs {
       if not earlier_steps.has(need) { fail PlanError.unknown_need(step.name, need) }
     }
 
     if not earlier_steps.add(step.name) { fail PlanError.repeated_step(step.name) }
-    for name in step.prints {
-      if not values.add(name) { fail PlanError.repeated_value(name) }
-    }
+    add_printed(edit values, step.prints)
   }
 
   plan
+}
+
+fn add_printed(edit values: Set<Text>, names: [ValueName]) {
+  claim if succeeds {
+    every name in names { values.has(name) and not (old values).has(name) }
+  }
+
+  claim every name in old values { values.has(name) }
+
+  for name in names {
+    if not values.add(name) { fail PlanError.repeated_value(name) }
+  }
 }
 
 // Whether the step at `index` lists the one at `other` in its needs.
