@@ -5,6 +5,10 @@ import time
 // Linux passes no longer argument or variable to a program (MAX_ARG_STRLEN, less the final NUL).
 pub const max_argument_bytes = 131_071
 
+// Every POSIX shell sets these as it starts, so a command would get the shell's value and not the
+// printed one. It's `parse` that refuses them, so that an older journal can still be read.
+const shell_variables: List<Text> = ["IFS", "OPTIND", "PPID", "PWD"]
+
 pub type StepName = Text where is_step_name(it), "must be letters, digits, _ and -"
 pub type ValueName = Text where is_value_name(it), "must be a shell variable, and not UNWIND_*"
 
@@ -31,6 +35,7 @@ pub type PlanError =
   | malformed(reason: Text)
   | repeated_step(name: Text)
   | repeated_value(name: Text)
+  | shell_variable(name: Text)
   | unknown_need(step: Text, need: Text)
 
 pub PlanError is Shown {
@@ -39,6 +44,7 @@ pub PlanError is Shown {
       :malformed(reason) => "the plan is invalid: {reason}"
       :repeated_step(name) => "the plan has two steps named {name}"
       :repeated_value(name) => "the plan prints {name} twice"
+      :shell_variable(name) => "the plan prints {name}, which the shell sets itself"
       :unknown_need(step, need) => "step {step} needs {need}, which isn't an earlier step"
     }
   }
@@ -113,6 +119,7 @@ fn add_printed(edit values: Set<Text>, names: [ValueName]) {
   claim every name in old values { values.has(name) }
 
   for name in names {
+    if shell_variables.has(name) { fail PlanError.shell_variable(name) }
     if not values.add(name) { fail PlanError.repeated_value(name) }
   }
 }

@@ -32,6 +32,11 @@ test "no step or value is named twice" {
   ]) fails :repeated_value("X")
 }
 
+test "a value can't have a name that the shell would overwrite" {
+  name = each("IFS", "OPTIND", "PPID", "PWD")
+  expect parse_steps([`"name": "a", "prints": ["` + name + `"]`]) fails :shell_variable(_)
+}
+
 test "a bad name, timeout or field is refused" {
   fields = each(
     `"name": ""`,

@@ -51,3 +51,12 @@ expect_exit 121 "$PROGRAM" run plan
 expect_text err "test: not run (setup a: printed no usable DIR)"
 expect_text err "cleanup: incomplete"
 [ -e plan ] || fail "the undo ran with an empty value"
+
+begin_case "a value named PWD is refused, since its undo would get the run's own folder"
+cat > plan <<'PLAN'
+{"test": "true",
+ "steps": [{"name": "a", "prints": ["PWD"], "setup": "echo PWD=fixture", "undo": "rm $PWD/plan"}]}
+PLAN
+expect_exit 125 "$PROGRAM" run plan
+expect_lines err "unwind: the plan prints PWD, which the shell sets itself"
+[ -e plan ] || fail "the undo ran with the shell's PWD"
