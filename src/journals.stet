@@ -76,6 +76,8 @@ pub fn look(state: Path) -> Glimpse? {
 
 // Opens the latest run's journal, to add to it. The caller holds the lock.
 pub fn reopen(state: Path) -> Journal? {
+  claim before read(_) { shell.wait_for_turn returned _ }
+
   if not io.exists(journal_path(state)) { return none }
   turn = shell.wait_for_turn(state)
   Replayed { header, run, size } = try read(state)

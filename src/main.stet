@@ -42,6 +42,14 @@ spec fn is_fair_record(job: Job, actual: Outcome, recorded: Outcome) -> Bool {
     or (job is :setup(_) and recorded is :unknown(_))
 }
 
+// A command that may have outlived its tracker stays recorded as running, which bars every undo,
+// until a search for its processes has found none.
+claim before Journal.record(_, event) {
+  if event is :ended(job, :killed(_) | :unknown(_), _) {
+    last runner.stop_strays(_, stopped) returned _ and stopped == job
+  }
+}
+
 // Nothing is recorded once the run in memory may be ahead of the disk.
 claim before Journal.record(_, _) {
   Journal.record never failed and Journal.note_unsaved_test never called

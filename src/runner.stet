@@ -170,6 +170,8 @@ fn end_unseen_job(edit journal: Journal) {
 }
 
 fn stop_strays(journal: Journal, job: Job) {
+  claim if succeeds { strays.stop returned _ }
+
   strays.stop(journal.header.id, reports.title(journal.run, job), shell.grace)
 }
 

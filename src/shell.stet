@@ -30,6 +30,8 @@ pub type Turn { file: io.File, descriptor: net.Conn }
 fn turn_path(state: Path) -> Path { "{state}/command.lock" }
 
 pub fn wait_for_turn(state: Path) -> Turn {
+  claim if succeeds { io.File.lock returned _ }
+
   file = io.open_to_write(turn_path(state))
   file.lock(wait: grace + strays.time_to_die) catch io.Error { reason: :busy, .. } {
     fail StillRunning {}

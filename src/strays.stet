@@ -22,6 +22,8 @@ pub fn mark_name(run_id: Str) -> Text { "UNWIND_JOB_{run_id}" }
 
 // Returns once no process has the mark of the job with this title.
 pub fn stop(run_id: Str, title: Str, grace: Duration) {
+  claim if succeeds { last find returned found and found.is_empty() }
+
   mark = "{mark_name(run_id)}={title}"
   signal_and_wait(find(mark), :term, grace)
 

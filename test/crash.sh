@@ -60,3 +60,52 @@ kill -KILL "$(cat tracker)"
 kill_wrapper
 expect_exit 1 flock -n test.lock true
 expect_exit 0 "$PROGRAM" recover
+
+cat > "$top/slow_to_stop" <<'SCRIPT'
+trap 'sleep 1; echo late >> log; exit' TERM
+touch ready
+for _ in $(seq 600); do sleep 0.1; done
+SCRIPT
+
+# With no mark in its environment, only the lock that its tracker holds shows that it's there.
+begin_case "an undo waits for a command that has cleared its environment"
+cat > plan <<'PLAN'
+{"test": "exec env -i sh ../slow_to_stop",
+ "steps": [{"name": "a", "setup": "true", "undo": "echo undo >> log"}]}
+PLAN
+start_wrapper
+kill_wrapper
+expect_exit 0 "$PROGRAM" recover
+expect_lines log late undo
+
+begin_case "it also waits once the state folder has been made again"
+cat > plan <<'PLAN'
+{"test": "exec env -i sh ../slow_to_stop",
+ "steps": [{"name": "a", "setup": "rm -r .unwind", "undo": "echo undo >> log"}]}
+PLAN
+start_wrapper
+kill_wrapper
+expect_exit 0 "$PROGRAM" recover
+expect_lines log late undo
+
+begin_case "strays get SIGTERM first, and other steps' and other runs' servers are left alone"
+cat > other <<'PLAN'
+{"test": "true", "steps": [
+  {"name": "a", "setup": "exec 9> other.lock; flock 9; sleep 60 & echo $! >> pids", "undo": "true"}
+]}
+PLAN
+cat > plan <<'PLAN'
+{"test": "true", "steps": [
+  {"name": "ab", "setup": "exec 9> ab.lock; flock 9; sleep 60 & echo $! >> pids", "undo": "true"},
+  {"name": "a", "setup": "echo $PPID > tracker; setsid sh ../slow_to_stop & wait",
+   "undo": "echo undo >> log"}
+]}
+PLAN
+expect_exit 0 "$PROGRAM" --state other.state run other
+start_wrapper
+kill -KILL "$(cat tracker)"
+expect_exit 121 wait "$wrapper"
+expect_lines log late undo
+expect_exit 1 flock -n ab.lock true
+expect_exit 1 flock -n other.lock true
+while read -r pid; do kill "$pid"; done < pids
