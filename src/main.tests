@@ -31,6 +31,8 @@ fn started() -> List<Text> { Exec.calls.map(words => words[words.size - 2]) }
 
 fn history() -> Text { started().join(", ") }
 
+fn deny(paths: List<Text>) { main_host().edit_disk((edit disk) => disk.denied = paths) }
+
 fn crash_during(line: Str) {
   next_time(line, Script { steps: [:sleep(1h)] })
   wrapper = start_command("run plan")
@@ -205,9 +207,9 @@ test "a damaged journal is kept, and nothing is run from it" {
 test "a journal that can't be read isn't taken for none" {
   with_plan(samples.plan(), () => {
     crash_during("up mail")
-    main_host().edit_disk((edit disk) => disk.denied = [".unwind/journal"])
+    deny([".unwind/journal"])
     expect run_command(each("recover", "run plan", "status")).exit_code == 125
-    main_host().edit_disk((edit disk) => disk.denied = [])
+    deny([])
     expect run_command("recover").exit_code == 0
     expect history() == "up disk, up mail, down mail, down disk"
   })
@@ -388,5 +390,46 @@ test "a value that's printed early in a long setup survives a power cut" {
     expect Exec.start_settings[1].env.any(
       given => given.name == "DIR" and given.value == "/fixture"
     )
+  })
+}
+
+test "an undo isn't run without its values just because they can't be read for now" {
+  var plan = samples.plan()
+  plan.steps[0].prints = ["DIR"]
+  with_plan(plan, () => {
+    crash_during("up disk")
+    deny([".unwind/setup.stdout"])
+    expect run_command("recover").exit_code == 122 and history() == "up disk"
+    deny([])
+    expect run_command("recover").exit_code == 0 and history() == "up disk, down disk"
+  })
+}
+
+test "a run unwinds if there's nowhere to put a setup's output" {
+  with_plan(samples.plan(), () => {
+    next_time("up disk", Script { steps: [:sleep(1h)] })
+    wrapper = start_command("run plan")
+    wait(1m)
+    deny([".unwind/setup.stdout"])
+    expect wrapper.wait_for_exit(2h) == 121 and history() == "up disk, down disk"
+  })
+}
+
+test "a run's commands share its id, even after a crash, and the next run has another" {
+  with_plan(Plan { steps: [samples.step("db")], test: "test" }, () => {
+    crash_during("test")
+    expect run_command("run plan").exit_code == 0
+    ids = Exec.start_settings.filter_map(
+      start => copy start.env.first_where(given => given.name == "UNWIND_RUN")?.value
+    )
+    expect ids == [ids[0], ids[0], ids[0], ids[3], ids[3], ids[3]] and ids[0] != ids[3]
+  })
+}
+
+test "only the test gets standard input, and not if that's a terminal" (has_terminal: Bool) {
+  with_plan(Plan { steps: [samples.step("db")], test: "test" }, () => {
+    expect run_command("run plan", has_terminal: has_terminal).exit_code == 0
+    expect Exec.start_settings.map(start => start.input is :inherit)
+      == [false, not has_terminal, false]
   })
 }

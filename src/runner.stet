@@ -23,6 +23,11 @@ pub fn set_up_and_test(edit journal: Journal, edit signal: Interrupts) {
 
   claim if succeeds { Journal.record never failed }
 
+  // No setup or test begins without a new look for a signal.
+  claim before begin(_, _) {
+    last Interrupts.has_come returned false and after end returned _ { Interrupts.has_come called }
+  }
+
   // Every setup that may have run leaves its undo owed.
   claim every shell.execute(call, _) returned outcome {
     if call.job is :setup(index) and outcome is not :not_started(_) { journal.run.is_owed(index) }
@@ -64,6 +69,9 @@ fn set_up(edit journal: Journal, index: Size, edit signal: Interrupts) {
   claim every shell.execute(call, _) returned outcome {
     call.job == :setup(index) and (outcome is :not_started(_) or journal.run.is_owed(index))
   }
+
+  // Once it's recorded as begun, recovery takes whatever is in the output file for its values.
+  claim before Journal.record(_, _) { values.new_output returned _ }
 
   // The values that are recorded are the ones that were read from its output.
   claim before Journal.record(_, event) {
