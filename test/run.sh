@@ -34,9 +34,18 @@ expect_lines out "unwind: setup a: passed" y
 [ ! -e fixture ] || fail "the fixture was left"
 
 begin_case "a state folder that others can write is refused"
-mkdir -m 777 .unwind
-expect_exit 125 "$PROGRAM" recover
-expect_text err "writable by nobody else"
+mkdir .unwind
+for mode in 777 770 707; do
+  chmod "$mode" .unwind
+  expect_exit 125 "$PROGRAM" recover
+  expect_text err "writable by nobody else"
+done
+
+begin_case "a new state folder and its journal are private, whatever the umask"
+echo '{"test": "true", "steps": []}' > plan
+(umask 0 && expect_exit 0 "$PROGRAM" run plan)
+expect_exit 0 stat -c %a .unwind .unwind/journal
+expect_lines out 700 600
 
 begin_case "SIGTERM reaches the test, and ends the wrapper once it has unwound"
 cat > plan <<'PLAN'
