@@ -144,11 +144,7 @@ pub fn Plan.support_of(self, index: Size) -> List<Bool> {
 
   var needed = Set<Text>(), is_support = List.filled(@steps.size, false)
   for other in reverse 0..index + 1 {
-    invariant is_support.size == @steps.size
-    invariant every at in 0..@steps.size {
-      is_support[at] == (at >= other and @relies_on(index, at))
-    }
-
+    // `needed` has the needs of the steps that have been found so far.
     invariant every name: Text {
       needed.has(name) == any at in 0..@steps.size {
         is_support[at] and @steps[at].needs.any(need => need == name)

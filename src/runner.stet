@@ -111,6 +111,9 @@ pub fn unwind(edit journal: Journal) {
   for index in reverse 0..journal.run.steps.size {
     invariant journal.run.running is none and journal.run.plan == old journal.run.plan
 
+    // An undo changes only its own step, so those that have been passed stay as they were left.
+    invariant every step in index..journal.run.steps.size { is_seen_to(journal.run, step) }
+
     if journal.run.allows(:began(:undo(index))) { undo(edit journal, index) }
   }
 }
@@ -127,6 +130,7 @@ spec fn is_seen_to(run: Run, step: Size) -> Bool {
 
 fn undo(edit journal: Journal, index: Size) {
   proved require journal.run.allows(:began(:undo(index)))
+  claim journal.run.test == old journal.run.test
 
   call = begin(edit journal, :undo(index))
   outcome = shell.execute(call, journal.turn)
