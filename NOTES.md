@@ -5,6 +5,9 @@
   code is about cleanup alone, so that it suits a CI job's "always" step. Its report gives both.
 - **Should a new run start while an earlier one's undo still fails?** For now it doesn't, since the
   new fixtures could collide with the old ones. `waive` is the way out.
+- **Should the journal be kept outside the working folder by default?** Rule 1 needs it to survive.
+  If a command removes the state folder, and before the next record unwind is killed or another run
+  starts there, what the first run owed is forgotten. For now, `--state` is the way to avoid that.
 
 ## Rules that must always hold
 1. **Nothing that I set up is forgotten.** Once a setup may have begun, its undo is owed until it
@@ -24,6 +27,8 @@
   its output elsewhere, since unwind stops reading it. What the test leaves running is stopped.
 - A command that's stopped gets SIGTERM, and SIGKILL 5 seconds later. If a killed run's command is
   still there 30 seconds after that, recovery fails, and undoes nothing.
+- If a killed test's processes can't be stopped or looked for, that run reports the test as killed,
+  and undoes nothing. The result isn't saved, so later reports give it as unknown.
 - If the process that tracks a command is killed, the command's processes are found by their
   variable `UNWIND_JOB_<run id>`. One that has dropped it, or is another user's, is then missed.
 - Only the test gets standard input, and not if that's a terminal. No command can prompt at one.

@@ -80,23 +80,45 @@ To abandon an undo that hangs, press Ctrl-\\, and recover later.
 
 ## What's proved, and what's tested
 
-Proved, for every plan and every sequence of events:
+Proved, for every plan and however its commands end:
 
-- No command starts until the intention to run it has been recorded, and the journal synced.
+- No command starts until the intention to run it has been added to the journal, and synced. Once a
+  record has failed, nothing more is recorded or started.
+- What's recorded for a command is how it ended. But a setup that exits with 0 fails if a value is
+  missing, and the result is unknown for a command that an earlier invocation left running. A
+  setup's may be recorded as unknown too, which keeps its undo owed.
+- A command is recorded as never started only if its start was refused before anything ran. Which
+  errors mean that is taken from the documentation of Stet's `exec`.
 - An undo is owed from when its setup may begin until it succeeds, it's waived or the setup is found
   never to have started, and at no other time. One that's recorded as finished stays finished.
-- The rules allow an undo just when it's owed, no step that needs it is owed, and no command is
-  recorded as running. That each record obeys the rules is checked as it's written and as it's read.
+- The rules allow an undo or a waiver just when it's owed, no step that needs it is owed, and no
+  command is recorded as running. They allow a setup or the test only while every earlier setup has
+  passed and still stands. Every record that's written obeys them.
 - Each pass of cleanup goes in reverse order. Unless unwind itself fails, it tries every undo that's
   owed and isn't held back. Recovery runs only undos.
-- Nothing changes the test's result once it's recorded. The exit code that's worked out for a run is
-  the test's own if that wasn't 0, and is 0 just when the test passed and nothing is owed.
+- Each command is given its own line and timeout, and its run's folder. Of the recorded values, it's
+  given those of its own step and the steps that it relies on, and no others. The test is given all.
+- If the test fails, unwind exits with the code in the table, whatever happens to the cleanup or the
+  journal. That leaves out an unwind that itself ends by a signal or a panic. Nothing changes the
+  test's result once it's recorded.
+- A run counts as a success only if its test passed, and each setup that may have run was followed
+  by its undo, which passed. A recovery counts as one only if each undo that was owed ran and passed.
+- A new run replaces a journal that was read as owing something only after such a recovery.
+- In a plan that's accepted, each need names an earlier step, no two steps have the same name, and
+  no two print the same name.
 
-Only tested:
+Checked as the journal is read: each record's checksum, and that it obeys the rules.
 
-- Reading the plan and its needs, and whole runs against a model of the rules.
-- That the journal reads back as it was written, and isn't replaced while it owes anything. Those
-  tests simulate kills, power cuts, failing disks and invocations that race.
-- With real processes: giving each command its line and its values, and that a command which was cut
-  off is gone, with all that it started, before any undo begins.
-- Signals, timeouts, and the report and the exit code that reach the user.
+The proofs are about one invocation, and stop where it calls the system. These are only tested:
+
+- That a valid plan is accepted and does get run. That, and how invocations follow one another, is
+  compared with a model on random histories of runs, values, timeouts, signals, kills, power cuts,
+  recoveries and waivers.
+- That the journal reads back as it was written, and the state folder's locks, privacy and repair.
+  Those tests simulate kills, power cuts, failing disks and invocations that race.
+- Finding values in a setup's output, also after a crash, and getting a command's line and values
+  into its shell. For an undo, so is passing on the status that `exec` gave.
+- With real processes, that a command which was cut off is gone, with all that it started, before
+  any undo begins. It's proved only that one which was killed, or whose result is unknown, stays
+  recorded as running until a search for its processes has found none.
+- Signals, timeouts, the report's text, and the exit code when the test didn't fail.
