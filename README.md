@@ -116,8 +116,10 @@ The proofs are about one invocation, and stop where it calls the system. These a
   recoveries and waivers.
 - That the journal reads back as it was written, and the state folder's locks, privacy and repair.
   Those tests simulate kills, power cuts, failing disks and invocations that race.
-- Finding values in a setup's output, also after a crash, and getting a command's line and values
-  into its shell. For an undo, so is passing on the status that `exec` gave.
+- Finding values in a setup's output, also after a crash.
+- Starting a command's shell with the line, timeout, folder and values that were chosen for it, and
+  without the caller's variables of the names that steps print. For an undo, so is passing on the
+  status that `exec` gave.
 - With real processes, that a command which was cut off is gone, with all that it started, before
   any undo begins. It's proved only that one which was killed, or whose result is unknown, stays
   recorded as running until a search for its processes has found none.
