@@ -109,3 +109,29 @@ expect_lines log late undo
 expect_exit 1 flock -n ab.lock true
 expect_exit 1 flock -n other.lock true
 while read -r pid; do kill "$pid"; done < pids
+
+# This one takes a while to obey SIGTERM, and kills its tracker meanwhile.
+cat > "$top/kills_tracker" <<'SCRIPT'
+trap 'trap "" TERM; kill -KILL "$1"; sleep 1; echo late >> log; exit' TERM
+touch ready
+for _ in $(seq 600); do sleep 0.1; done
+SCRIPT
+
+begin_case "an undo waits for a setup that timed out, if its tracker is killed as it's stopped"
+cat > plan <<'PLAN'
+{"test": "true", "steps": [
+  {"name": "a", "timeout": 2, "setup": "sh ../kills_tracker $PPID & wait", "undo": "echo undo >> log"}
+]}
+PLAN
+expect_exit 121 "$PROGRAM" run plan
+expect_lines log late undo
+
+begin_case "so it does for a test that's interrupted"
+cat > plan <<'PLAN'
+{"test": "sh ../kills_tracker $PPID & wait",
+ "steps": [{"name": "a", "setup": "true", "undo": "echo undo >> log"}]}
+PLAN
+start_wrapper
+kill -TERM "$wrapper"
+expect_exit 143 wait "$wrapper"
+expect_lines log late undo
