@@ -42,10 +42,11 @@ spec fn is_fair_record(job: Job, actual: Outcome, recorded: Outcome) -> Bool {
     or (job is :setup(_) and recorded is :unknown(_))
 }
 
-// A command that may have outlived its tracker stays recorded as running, which bars every undo,
-// until a search for its processes has found none.
+// Unless a command exited by itself or never started, it stays recorded as running, which bars
+// every undo, until a search for its processes has found none.
 claim before Journal.record(_, event) {
-  if event is :ended(job, :killed(_) | :unknown(_), _) {
+  if event is :ended(job, outcome, _)
+      and outcome is not :exited(_) | :missing_value(_) | :not_started(_) {
     last runner.stop_strays(_, stopped) returned _ and stopped == job
   }
 }
