@@ -27,8 +27,8 @@
   its output elsewhere, since unwind stops reading it. What the test leaves running is stopped.
 - A command that's stopped gets SIGTERM, and SIGKILL 5 seconds later. If a killed run's command is
   still there 30 seconds after that, recovery fails, and undoes nothing.
-- If a killed test's processes can't be stopped or looked for, that run reports the test as killed,
-  and undoes nothing. The result isn't saved, so later reports give it as unknown.
+- If a test was killed or stopped, and its processes can't be ended or looked for, that run reports
+  its result, and undoes nothing. The result isn't saved, so later reports give it as unknown.
 - If the process that tracks a command is killed, the command's processes are found by their
   variable `UNWIND_JOB_<run id>`. One that has dropped it, or is another user's, is then missed.
 - Only the test gets standard input, and not if that's a terminal. No command can prompt at one.

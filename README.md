@@ -121,6 +121,6 @@ The proofs are about one invocation, and stop where it calls the system. These a
   without the caller's variables of the names that steps print. For an undo, so is passing on the
   status that `exec` gave.
 - With real processes, that a command which was cut off is gone, with all that it started, before
-  any undo begins. It's proved only that one which was killed, or whose result is unknown, stays
-  recorded as running until a search for its processes has found none.
+  any undo begins. It's proved only that one which didn't exit by itself stays recorded as running
+  until a search for its processes has found none.
 - Signals, timeouts, the report's text, and the exit code when the test didn't fail.

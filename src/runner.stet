@@ -207,8 +207,8 @@ fn end(edit journal: Journal, job: Job, outcome: Outcome, printed: Values = Map(
   proved require journal.run.running == job
   claim journal.run.test == if job is :test { outcome } else { old journal.run.test }
 
-  // If only the command's tracker was killed, this is how it shows.
-  if outcome is :killed(_) | :unknown(_) {
+  // Any other outcome can hide that the command's tracker was killed, and has left it running.
+  if outcome is not :exited(_) | :missing_value(_) | :not_started(_) {
     stop_strays(journal, job) catch e {
       // On the disk the command has to stay running, so that recovery stops it before any undo.
       if job is :test { journal.note_unsaved_test(outcome) }
