@@ -50,6 +50,16 @@ test "a state folder that's removed is made again, with all of its records" {
   expect read("state")?.run == journal.run
 }
 
+test "a state folder that's made again has a reserve too" {
+  begin_run()
+  var journal = reopen("state") else panic("there's a journal")
+  io.remove_tree("state")
+  journal.record(:ended(:setup(0), :exited(1), Map()))
+  Fs.free_bytes = 0
+  journal.record(:began(:undo(0)))
+  expect read("state")?.run == journal.run
+}
+
 test "another run's journal isn't written over when the folder has been made again" {
   begin_run()
   var journal = reopen("state") else panic("there's a journal")

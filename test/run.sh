@@ -113,3 +113,26 @@ expect_text err "a: owed (undo: couldn't start"
 mkdir work
 expect_exit 0 "$PROGRAM" --state "$state" recover
 expect_lines log a
+
+begin_case "cleanup goes on if the test replaces the working folder, state folder and all"
+mkdir work
+cat > plan <<'PLAN'
+{"test": "cd ..; rm -r work; mkdir work",
+ "steps": [{"name": "a", "setup": "true", "undo": "echo undo >> ../log"}]}
+PLAN
+expect_exit 0 env -C work "$PROGRAM" run ../plan
+expect_exit 0 env -C work "$PROGRAM" recover
+expect_text err "a: undone"
+expect_lines log undo
+
+begin_case "restoring a snapshot of the working folder doesn't take the journal back in time"
+mkdir work
+cat > plan <<'PLAN'
+{"test": "cp -a ../snapshot/. .", "steps": [
+  {"name": "a", "setup": "cp -a . ../snapshot", "undo": "echo a >> ../log"},
+  {"name": "b", "setup": "true", "undo": "echo b >> ../log"}
+]}
+PLAN
+expect_exit 0 env -C work "$PROGRAM" run ../plan
+expect_exit 0 env -C work "$PROGRAM" recover
+expect_lines log b a
