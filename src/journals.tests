@@ -60,6 +60,64 @@ test "a state folder that's made again has a reserve too" {
   expect read("state")?.run == journal.run
 }
 
+// What a command may do to the state folder. An older copy is from any earlier moment of the run.
+type Mishap =
+  | nothing
+  | journal_removed
+  | folder_emptied
+  | folder_removed
+  | folder_replaced
+  | older_journal_moved_in
+  | older_journal_written_over
+  | older_folder_restored
+
+fn Mishap.strike(self, older_journal: [u8]) {
+  if self is :folder_removed | :folder_replaced | :older_folder_restored { io.remove_tree("state") }
+  if self is :folder_replaced | :older_folder_restored { io.make_private_folders("state") }
+  match self {
+    :nothing | :folder_removed | :folder_replaced => {}
+    :journal_removed => io.remove("state/journal")
+    :folder_emptied => for name in io.list_names("state") { io.remove("state/{name}") }
+    :older_journal_moved_in => io.save("state/journal", older_journal)
+    :older_journal_written_over => if io.read("state/journal") != older_journal {
+      file = io.open_to_write("state/journal")
+      file.resize(0)
+      file.write_at(0, older_journal)
+    }
+    :older_folder_restored => {
+      io.save("state/journal", older_journal)
+      io.save("state/command.lock", "")
+    }
+  }
+}
+
+fn is_locked(path: Path) -> Bool {
+  _ = io.lock(path, 0s) catch io.Error { reason: :busy, .. } { return true }
+  false
+}
+
+test "whatever befalls the state folder, the next record leaves it whole and locked" (
+  blows: [(Mishap, u8); 4],
+) {
+  _lock = lock("state")
+  var journal = create("state", Header { id: "one", folder: "/work", plan: samples.plan() })
+  var copies = List<List<u8>>()
+  for index, (mishap, age) in blows {
+    copies.push(io.read("state/journal"))
+    journal.record(:began(:setup(index)))
+    copies.push(io.read("state/journal"))
+    mishap.strike(copies[Int(age) % copies.size])
+    journal.record(:ended(:setup(index), :exited(0), Map()))
+    expect read("state")?.run == journal.run
+    expect is_locked("state/") and is_locked("state/command.lock")
+  }
+
+  Fs.free_bytes = 0
+  journal.record(:began(:undo(3)))
+  Disk.restart(0)
+  expect read("state")?.run == journal.run
+}
+
 test "another run's journal isn't written over when the folder has been made again" {
   begin_run()
   var journal = reopen("state") else panic("there's a journal")
