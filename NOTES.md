@@ -43,6 +43,6 @@
   in use after 2 seconds.
 - A bad last record is taken for a torn write, and dropped. After any other damage nothing is run
   until the user cleans up and removes the journal.
-- If the disk fills, a reserve is freed for the journal, and if the state folder is removed during a
-  run, it's made again at the next record. If the journal still can't be written, unwind stops, and
-  leaves the cleanup to the next invocation.
+- If the disk fills, a reserve is freed for the journal. If the state folder is removed during a run,
+  or replaced by an older copy, it's put back at the next record, with any folders above it. If the
+  journal still can't be written, unwind stops, and leaves the cleanup to the next invocation.

@@ -1,6 +1,7 @@
 // The state folder, and the journal in it. Every change to a run goes through `Journal.record`.
 import file_details
 import io
+import system
 import unix
 import ./outcomes { Outcome }
 import ./records { Header, Replayed }
@@ -32,7 +33,17 @@ pub unique type Journal {
   pub readonly run: Run,
   pub readonly turn: shell.Turn,
   log: io.Appender,
+  // All that has been recorded, in case a command removes or replaces the file.
+  contents: List<u8>,
+  place: Place,
   remade_folder_lock: io.Lock? = none,
+}
+
+// The folder that's locked, whatever its name comes to mean.
+data Place { real_path: Text, stat: io.Stat }
+
+fn place_of(state: Path) -> Place {
+  Place { real_path: io.real_path(state), stat: io.stat(state) else fail io.error(state, :missing) }
 }
 
 fn journal_path(state: Path) -> Path { "{state}/journal" }
@@ -40,6 +51,10 @@ fn reserve_path(state: Path) -> Path { "{state}/journal.reserve" }
 
 // A few disk blocks, and over twice what each step's undo records take.
 fn reserve_bytes(header: Header) -> Size { 16_384 + 256 * header.plan.steps.size }
+
+fn save_reserve(state: Path, header: Header) {
+  io.save(reserve_path(state), List.filled(reserve_bytes(header), u8(0)), durable: false)
+}
 
 // Makes the folder if need be, and keeps other invocations out until the result is dropped.
 pub fn lock(state: Path) -> io.Lock {
@@ -84,7 +99,7 @@ pub fn reopen(state: Path) -> Journal? {
   var log = io.open_appender(journal_path(state))
   log.cut_to(size)
   log.sync()
-  Journal { state, header, run, turn, log }
+  Journal { state, header, run, turn, contents: log.file.read_all(), log, place: place_of(state) }
 }
 
 // Replaces the latest run's journal, which must owe nothing. The caller holds the lock.
@@ -92,10 +107,11 @@ pub fn create(state: Path, take header: Header) -> Journal {
   claim if succeeds { result.run.test is none }
 
   turn = shell.wait_for_turn(state)
-  io.save(reserve_path(state), List.filled(reserve_bytes(header), u8(0)), durable: false)
-  io.save_private(journal_path(state), header.line())
+  save_reserve(state, header)
+  contents = header.line().into_bytes()
+  io.save_private(journal_path(state), contents)
   log = io.open_appender(journal_path(state))
-  Journal { state, run: Run.new(header.plan), header, turn, log }
+  Journal { state, run: Run.new(header.plan), header, turn, log, contents, place: place_of(state) }
 }
 
 // Returns once the event is on the disk.
@@ -126,12 +142,22 @@ pub fn Journal.note_unsaved_test(edit self, outcome: Outcome) {
   @run.apply(:ended(:test, outcome, Map()))
 }
 
+// Fixtures have to come down even if a command fills the disk, removes the state folder as
+// `git clean` does, or puts back an older copy of it.
 fn Journal.append(edit self, line: Str) {
-  saved_size = @log.size
   {
     @write(line) catch e {
-      @repair(e, saved_size)
-      @write(line)
+      if e.reason is :full {
+        io.remove(reserve_path(@state), durable: false)
+        @log.cut_to(@contents.size)
+        @write(line)
+      } else if e.reason is :changed {
+        @put_back()
+        @write(line)
+        save_reserve(@state, @header) catch _ {}  // The run can go on without one.
+      } else {
+        fail e
+      }
     }
   } catch e {
     fail Unwritable { reason: "{e}" }
@@ -141,20 +167,26 @@ fn Journal.append(edit self, line: Str) {
 fn Journal.write(edit self, line: Str) {
   @log.add(line)
   @log.sync()
+  @contents.extend(line)
 }
 
-// Fixtures have to come down even if the test fills the disk, or removes the state folder, as
-// `git clean` does.
-fn Journal.repair(edit self, failure: io.Error, saved_size: Size) {
-  if failure.reason is :full {
-    io.remove(reserve_path(@state), durable: false)
-    @log.cut_to(saved_size)
-    return
+// Fails rather than write over anything that another invocation has recorded.
+fn Journal.put_back(edit self) {
+  if not (io.stat(@state) is some(folder) and folder.is_same_file(@place.stat)) { @lock_anew() }
+  path = journal_path(@state)
+  found = io.read(path) catch io.Error { reason: :missing, .. } { List<u8>() }
+  if not @contents.starts_with(found) { fail io.error(path, :changed) }
+  @turn.renew(@state)
+  io.save_private(path, @contents)
+  @log = io.open_appender(path)
+}
+
+fn Journal.lock_anew(edit self) {
+  @remade_folder_lock = lock(@state) catch io.Error { reason: :missing, .. } {
+    // Our own working folder was removed, so a relative path leads nowhere.
+    @state = system.any_path(@place.real_path)
+    lock(@state)
   }
 
-  if io.exists(journal_path(@state)) { fail failure }
-  if not io.exists(@state) { @remade_folder_lock = lock(@state) }
-  @turn.renew(@state)
-  io.save_private(journal_path(@state), @log.file.read_exact(0, saved_size) else fail failure)
-  @log = io.open_appender(journal_path(@state))
+  @place = place_of(@state)
 }

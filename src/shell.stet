@@ -43,9 +43,10 @@ pub fn wait_for_turn(state: Path) -> Turn {
   }
 }
 
-// Takes the lock again if its file has been removed.
+// Takes the lock again if its file has been removed or replaced.
 pub fn Turn.renew(edit self, state: Path) {
-  if not io.exists(turn_path(state)) { self = wait_for_turn(state) }
+  is_held = io.stat(turn_path(state)) is some(named) and named.is_same_file(@file.stat())
+  if not is_held { self = wait_for_turn(state) }
 }
 
 pub fn execute(call: Call, turn: Turn) -> Outcome {
