@@ -135,3 +135,17 @@ start_wrapper
 kill -TERM "$wrapper"
 expect_exit 143 wait "$wrapper"
 expect_lines log late undo
+
+begin_case "a copy of the project doesn't take the original's live run for a crash"
+mkdir project
+cd project
+cat > plan <<'PLAN'
+{"test": "touch ready; timeout 20 sh -c 'until [ -e go ]; do sleep 0.1; done'",
+ "steps": [{"name": "a", "setup": "true", "undo": "echo undo >> log"}]}
+PLAN
+start_wrapper
+cp -a . ../copy
+expect_exit 125 env -C ../copy "$PROGRAM" run plan
+touch go
+expect_exit 0 wait "$wrapper"
+expect_lines log undo
