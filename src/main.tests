@@ -186,6 +186,62 @@ test "a live run's fixtures are left alone" {
   })
 }
 
+fn copy_journal(folder: Str) {
+  write_file("{folder}/journal", read_file(".unwind/journal") else panic("there's a journal"))
+}
+
+type Original = live | crashed | recovered
+
+test "a copy of the state folder runs nothing, whenever it was made" (
+  moment: Crash,
+  original: Original,
+) {
+  with_plan(samples.plan(), () => {
+    next_time(moment.line, Script { steps: [:sleep(1h)] })
+    wrapper = start_command("run plan")
+    wait(1m)
+    copy_journal("copy")
+    if original is not :live { wrapper.signal(:kill) }
+    if original is :recovered { expect run_command("recover").exit_code == 0 }
+
+    before = history()
+    ran = run_command("--state copy {each("recover", "run plan", "waive mail")}")
+    expect ran.exit_code == 125 and ran.stderr.contains("is a copy of")
+    expect history() == before
+  })
+}
+
+test "a state folder that was moved is recovered, even if a new run has taken its place" (
+  has_new_run: Bool,
+) {
+  with_plan(samples.plan(), () => {
+    crash_during("up disk")
+    copy_journal("moved")
+    main_host().edit_disk((edit disk) => { _ = disk.files.swap_remove(".unwind/journal") })
+    if has_new_run { crash_during("test") }
+    expect run_command("--state moved recover").exit_code == 0
+    expect history().ends_with("down disk")
+  })
+}
+
+test "a copy that's ahead of the original is recovered" {
+  with_plan(samples.plan(), () => {
+    crash_during("up mail")
+    copy_journal("copy")
+    write_file(".unwind/journal", (read_file("copy/journal") else "").lines()[0] + "\n")
+    expect run_command("--state copy recover").exit_code == 0
+    expect history() == "up disk, up mail, down mail, down disk"
+  })
+}
+
+test "a copy that owes nothing can start a run of its own" {
+  with_plan(samples.plan(), () => {
+    expect run_command("run plan").exit_code == 0
+    copy_journal("copy")
+    expect run_command("--state copy run plan").exit_code == 0
+  })
+}
+
 test "recoveries that race run each undo once" {
   with_plan(samples.plan(), () => {
     crash_during("test")
