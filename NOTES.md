@@ -41,6 +41,7 @@
   stay in the state folder until the next run, so it's made private.
 - A state folder that's another user's, or that others can write, is refused. So is one that's still
   in use after 2 seconds.
+- A copy of a state folder with an unfinished run is refused, while the original still has that run.
 - A bad last record is taken for a torn write, and dropped. After any other damage nothing is run
   until the user cleans up and removes the journal.
 - If the disk fills, a reserve is freed for the journal. If the state folder is removed during a run,

@@ -8,13 +8,15 @@ import ./records { Header, Replayed }
 import ./runs { Event, Run }
 import ./shell
 
-pub type StateError = busy | untrusted
+pub type StateError = busy | untrusted | copied(original: Text)
 
 pub StateError is Shown {
   fn text(self) -> Text {
     match self {
       :busy => "another unwind is using the state folder"
       :untrusted => "the state folder has to be yours, and writable by nobody else"
+      :copied(original) =>
+        "the state folder is a copy of {original}, so remove it, and leave the cleanup to that one"
     }
   }
 }
@@ -99,7 +101,23 @@ pub fn reopen(state: Path) -> Journal? {
   var log = io.open_appender(journal_path(state))
   log.cut_to(size)
   log.sync()
-  Journal { state, header, run, turn, contents: log.file.read_all(), log, place: place_of(state) }
+  contents = log.file.read_all()
+  if run.is_unfinished() and header.state is some(home) and is_copy(state, contents, home) {
+    fail StateError.copied(home)
+  }
+
+  Journal { state, header, run, turn, log, contents, place: place_of(state) }
+}
+
+// Whether the journal in `home` is another file, and has all that this one has. A copy's locks say
+// nothing of the original's run, which may be live, or may have been finished since.
+fn is_copy(state: Path, contents: [u8], home: Str) -> Bool {
+  path = journal_path(system.any_path(home))
+  original = io.read(path) catch io.Error { reason: :missing | :not_folder | :denied, .. } {
+    return false
+  }
+
+  original.starts_with(contents) and not io.is_same_file(path, journal_path(state))
 }
 
 // Replaces the latest run's journal, which must owe nothing. The caller holds the lock.

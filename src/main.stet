@@ -146,7 +146,13 @@ fn start_run(state: Path, plan: Plan, edit signal: Interrupts) -> u8 {
     }
   }
 
-  header = Header { id: codec.hex(Random.bytes(8)), folder: io.real_path("."), plan }
+  header = Header {
+    id: codec.hex(Random.bytes(8)),
+    folder: io.real_path("."),
+    plan,
+    state: io.real_path(state),
+  }
+
   var journal = journals.create(state, header)
   report_after(edit journal, reports.exit_code, (edit started) => {
     runner.set_up_and_test(edit started, edit signal)

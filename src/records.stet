@@ -8,8 +8,9 @@ import ./runs { Event, Run }
 
 const checksum_digits = 8
 
-// The header holds all that recovery needs, so the plan's file may change or go.
-pub data Header { id: Text, folder: Text, plan: Plan }
+// The header holds all that recovery needs, so the plan's file may change or go. `state` is the
+// state folder that the run began with, which older journals don't give.
+pub data Header { id: Text, folder: Text, plan: Plan, state: Text? = none }
 
 Header is Json { is_saved = true }
 
