@@ -136,3 +136,24 @@ PLAN
 expect_exit 0 env -C work "$PROGRAM" run ../plan
 expect_exit 0 env -C work "$PROGRAM" recover
 expect_lines log b a
+
+# It's left behind by a test, and takes 3 seconds to obey SIGTERM.
+cat > "$top/lingers" <<'SCRIPT'
+trap 'trap "" TERM; sleep 0.5; touch ready; sleep 2.5; echo gone >> log; exit' TERM
+touch started
+for _ in $(seq 600); do sleep 0.1; done
+SCRIPT
+
+# Writes a plan with this timeout, whose test leaves that running and then runs this line.
+write_lingering_plan() {
+  cat > plan <<PLAN
+{"test": "sh ../lingers & sleep 0.3; until [ -e started ]; do sleep 0.1; done; $2",
+ "test_timeout": $1,
+ "steps": [{"name": "a", "setup": "true", "undo": "echo undo >> log"}]}
+PLAN
+}
+
+begin_case "a test that fails in time has failed, though its time runs out as its leftovers stop"
+write_lingering_plan 3 "exit 3"
+expect_exit 3 "$PROGRAM" run plan
+expect_lines log gone undo
