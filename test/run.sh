@@ -153,7 +153,31 @@ write_lingering_plan() {
 PLAN
 }
 
-begin_case "a test that fails in time has failed, though its time runs out as its leftovers stop"
-write_lingering_plan 3 "exit 3"
-expect_exit 3 "$PROGRAM" run plan
-expect_lines log gone undo
+# The arguments are how the test ends, and the exit code and the report that this has to give.
+check_ending() {
+  begin_case "a test that ends by '$1' keeps its result, if its time runs out as its leftovers stop"
+  write_lingering_plan 3 "$1"
+  expect_exit "$2" "$PROGRAM" run plan
+  expect_text err "test: $3"
+  expect_lines log gone undo
+
+  begin_case "so it does if a signal comes then"
+  write_lingering_plan null "$1"
+  start_wrapper
+  kill -TERM "$wrapper"
+  expect_exit 143 wait "$wrapper"
+  expect_text wrapper.log "test: $3"
+  expect_lines log gone undo
+}
+
+check_ending "exit 3" 3 "failed with exit code 3"
+check_ending "exit 0" 0 "passed"
+check_ending 'kill -KILL $$' 137 "killed by signal 9"
+
+begin_case "a test that ends only because it's stopped has timed out, whatever it exits with"
+for own_code in 0 3; do
+  cat > plan <<PLAN
+{"test": "trap 'exit $own_code' TERM; sleep 60 & wait", "test_timeout": 0.5, "steps": []}
+PLAN
+  expect_exit 124 "$PROGRAM" run plan
+done
