@@ -25,6 +25,8 @@
 - A step can't be waived while a step that needs it is owed.
 - A setup or an undo that exits by itself may leave a server running. An undo's server has to send
   its output elsewhere, since unwind stops reading it. What the test leaves running is stopped.
+- A test's result is settled when its shell ends, even if a timeout or a signal comes while what it
+  left running is being stopped.
 - A command that's stopped gets SIGTERM, and SIGKILL 5 seconds later. If a killed run's command is
   still there 30 seconds after that, recovery fails, and undoes nothing.
 - If a test was killed or stopped, and its processes can't be ended or looked for, that run reports

@@ -3,6 +3,8 @@ import exec
 import io
 import net
 import system
+import tasks
+import unix
 import ./outcomes { Outcome }
 import ./plans { ValueName }
 import ./runs { Job, Values }
@@ -50,11 +52,15 @@ pub fn Turn.renew(edit self, state: Path) {
 }
 
 pub fn execute(call: Call, turn: Turn) -> Outcome {
-  // The command is tried once, and the result is how that try ended.
+  // The command is tried once, and the result is how that try ended. A test that was cut off has
+  // its shell's result only if that was seen to exit.
   claim exec.run.calls.size + exec.run_streaming.calls.size == 1
   claim (any exec.run returned ended { describes(result, ended.status) })
     or (any exec.run failed e { describes(result, e.result.status) })
     or (any run_relayed returned ended { describes(result, ended.status) })
+    or (call.job is :test and sees_exit returned true and any exec.run failed e {
+      e.result.stop_result is some(own) and is_own_end(result, own)
+    })
 
   var env =
     call.values.map((name, value) => exec.Variable { name: system.any_setting(name), value })
@@ -79,15 +85,49 @@ pub fn execute(call: Call, turn: Turn) -> Outcome {
     extra_fds: [turn.descriptor.id()],
   }
 
-  ended = if call.job is :undo(_) {
-    run_relayed(call, options)
-  } else {
-    exec.run(command(call), options, call.timeout, stop: exec.StopOptions { grace }) catch e {
-      e.result
-    }
-  }
+  outcome_of(match call.job {
+    :setup(_) => run(call, options).status
+    :test => run_test(call, options)
+    :undo(_) => run_relayed(call, options).status
+  })
+}
 
-  outcome_of(ended.status)
+fn run(call: Call, options: exec.Start, sends_pid: Bool = false) -> exec.RunResult {
+  stop = exec.StopOptions { grace }
+  exec.run(command(call, sends_pid), options, call.timeout, stop: stop) catch e { e.result }
+}
+
+// To exec, a test runs until all that it started is gone. But once its shell has ended it has a
+// result, and a timeout or a signal that comes as its leftovers are stopped mustn't replace that.
+fn run_test(call: Call, take options: exec.Start) -> exec.ExitStatus {
+  :ok(reader, writer) = Exec.pipe() else return run(call, options).status
+  options.extra_fds.push(writer.id())
+  deadline = Clock.monotonic() + call.timeout
+  (ended, was_in_time) = tasks.race(
+    () => run(call, options, sends_pid: true),
+    () => {
+      answer = sees_exit(reader) and not tasks.is_canceled() and Clock.monotonic() < deadline
+      _ = tasks.sleep(forever)  // To return now would cancel the run.
+      answer
+    },
+  )
+
+  if not was_in_time or ended.status is not :timed_out | :canceled { return ended.status }
+  match ended.stop_result {
+    some(:exited(code)) => :exited(code)
+    some(:killed(signal)) => :killed(signal)
+    else => ended.status
+  }
+}
+
+// Reads a pid, and waits for that process to exit. Returns false if it isn't seen to.
+fn sees_exit(pid_pipe: net.Conn) -> Bool {
+  var line = List<u8>()
+  :ok(_) = Net.read(pid_pipe, edit line, 32) else return false
+  pid = line.trim().to_int() else return false
+  if pid <= 0 { return false }
+  :ok(process) = Machine.process(pid) else return false
+  ProcessControl.wait_for_exit(pid, process.start_time else return false) is :exited
 }
 
 // An undo's output is relayed, or a closed terminal or pipe would fail it at its first write.
@@ -104,10 +144,12 @@ fn run_relayed(call: Call, options: exec.Start) -> exec.RunResult {
 }
 
 // An outer shell closes the turn's descriptor, which a server would otherwise hold for good, and
-// unsets variables. It then becomes the shell that runs the line.
-fn command(call: Call) -> Command {
+// unsets variables. It may send its pid to the next descriptor. It then becomes the shell that runs
+// the line.
+fn command(call: Call, sends_pid: Bool = false) -> Command {
   var launcher = call.unset.map(name => "unset {name}; ").join("")
-  launcher.add(`exec "$@" 3>&-`)
+  if sends_pid { launcher.add("echo $$ >&4; ") }
+  launcher.add(`exec "$@" 3>&- 4>&-`)
   exec.any_program("/bin/sh", [
     "-c",
     launcher,
@@ -137,6 +179,14 @@ spec fn describes(outcome: Outcome, status: exec.ExitStatus) -> Bool {
     :not_started(_) => is_refused_start(status)
     :unknown(_) =>
       status is :failed(cause) and cause is not :canceled and not is_refused_start(status)
+  }
+}
+
+spec fn is_own_end(outcome: Outcome, own: exec.StopResult) -> Bool {
+  match own {
+    :exited(code) => describes(outcome, :exited(code))
+    :killed(signal) => describes(outcome, :killed(signal))
+    else => false
   }
 }
 
