@@ -60,3 +60,15 @@ PLAN
 expect_exit 125 "$PROGRAM" run plan
 expect_lines err "unwind: the plan prints PWD, which the shell sets itself"
 [ -e plan ] || fail "the undo ran with the shell's PWD"
+
+begin_case "other users can't read a value, even in a state folder that's open to them"
+mkdir -m 755 .unwind
+cat > plan <<'PLAN'
+{"test": "true",
+ "steps": [{"name": "a", "prints": ["KEY"], "setup": "echo KEY=$((6 * 7))secret", "undo": "true"}]}
+PLAN
+(umask 022 && expect_exit 0 "$PROGRAM" run plan)
+grep -l 42secret .unwind/* > holders
+while read -r holder; do
+  [ "$(stat -c %a "$holder")" = 600 ] || fail "others can read $holder"
+done < holders
