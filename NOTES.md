@@ -40,7 +40,7 @@
 - A plan can't print `PWD`, `IFS`, `PPID` or `OPTIND`, which every shell overwrites. Where /bin/sh is
   bash, it overwrites others too, such as `RANDOM`, and those aren't refused.
 - A value survives a kill as soon as it's printed, and a power cut about 0.2 seconds later. Values
-  stay in the state folder until the next run, so it's made private.
+  stay in the state folder until the next run, in files that only you can read.
 - A state folder that's another user's, or that others can write, is refused. So is one that's still
   in use after 2 seconds.
 - A copy of a state folder with an unfinished run is refused, while the original still has that run.

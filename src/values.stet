@@ -14,8 +14,9 @@ pub fn output_path(state: Path) -> Path { "{state}/setup.stdout" }
 
 // Call this before a setup is journaled, so that recovery can't take older output for its own.
 pub fn new_output(state: Path) -> io.File {
-  io.remove(output_path(state))  // An earlier setup's server may still have the old one open.
-  io.open_to_write(output_path(state))
+  // It has to be a new file, since an earlier setup's server may still have the old one open.
+  io.save_private(output_path(state), "")
+  io.open_to_write(output_path(state), create: false)
 }
 
 // Runs until it's canceled, so that a power cut in a long setup doesn't lose what it printed early.
