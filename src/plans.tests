@@ -33,7 +33,7 @@ test "no step or value is named twice" {
 }
 
 test "a value can't have a name that the shell would overwrite" {
-  name = each("IFS", "OPTIND", "PPID", "PWD")
+  name = each("IFS", "OPTIND", "PPID", "PWD", "BASH", "OLDPWD", "RANDOM", "SECONDS")
   expect parse_steps([`"name": "a", "prints": ["` + name + `"]`]) fails :shell_variable(_)
 }
 
