@@ -72,3 +72,18 @@ grep -l 42secret .unwind/* > holders
 while read -r holder; do
   [ "$(stat -c %a "$holder")" = 600 ] || fail "others can read $holder"
 done < holders
+
+# /bin/sh may be either, so this asks each that's installed. It starts two, as unwind does.
+begin_case "each name that dash or bash knows is refused, or keeps its value"
+for shell in $(command -v dash || true) $(command -v bash || true); do
+  ln -sf "$shell" sh
+  known=$(env -i ./sh -c 'compgen -v 2> /dev/null || set' | sed 's/=.*//' | grep -E '^\w+$')
+  for name in $known OLDPWD PS1 PS2; do
+    cat > plan <<PLAN
+{"test": "true", "steps": [{"name": "a", "prints": ["$name"], "setup": "true", "undo": "true"}]}
+PLAN
+    "$PROGRAM" check plan > out 2> err || continue
+    seen=$(env "$name=mine" ./sh -c 'exec "$@"' unwind ./sh -euc "true; echo \"\$$name\"" || true)
+    [ "$seen" = mine ] || fail "$name is accepted, but $shell makes it '$seen'"
+  done
+done
