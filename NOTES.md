@@ -37,8 +37,7 @@
 - The last line for a value counts. If it's empty, has a NUL or is 128 KiB or more, the value wasn't
   printed. A final line with no newline counts only if the setup exited with 0.
 - Only one step may print a name, and no command inherits a variable of that name from the caller.
-- A plan can't print `PWD`, `IFS`, `PPID` or `OPTIND`, which every shell overwrites. Where /bin/sh is
-  bash, it overwrites others too, such as `RANDOM`, and those aren't refused.
+- A plan can't print a name that dash or bash overwrites, such as `PWD` or `RANDOM`, nor `BASH_*`.
 - A value survives a kill as soon as it's printed, and a power cut about 0.2 seconds later. Values
   stay in the state folder until the next run, in files that only you can read.
 - A state folder that's another user's, or that others can write, is refused. So is one that's still

@@ -5,9 +5,13 @@ import time
 // Linux passes no longer argument or variable to a program (MAX_ARG_STRLEN, less the final NUL).
 pub const max_argument_bytes = 131_071
 
-// Every POSIX shell sets these as it starts, so a command would get the shell's value and not the
-// printed one. It's `parse` that refuses them, so that an older journal can still be read.
-const shell_variables: List<Text> = ["IFS", "OPTIND", "PPID", "PWD"]
+// dash or bash sets or clears these, so a command would get the shell's value and not the printed
+// one. It's `parse` that refuses them, so that an older journal can still be read.
+const shell_variables: List<Text> = [
+  "BASH", "BASHOPTS", "BASHPID", "COMP_WORDBREAKS", "EPOCHREALTIME", "EPOCHSECONDS", "HISTCMD",
+  "IFS", "LINENO", "OLDPWD", "OPTERR", "OPTIND", "POSIXLY_CORRECT", "PPID", "PS1", "PS2", "PS4",
+  "PWD", "RANDOM", "SECONDS", "SHELLOPTS", "SHLVL", "SRANDOM", "_",
+]
 
 pub type StepName = Text where is_step_name(it), "must be letters, digits, _ and -"
 pub type ValueName = Text where is_value_name(it), "must be a shell variable, and not UNWIND_*"
@@ -119,7 +123,10 @@ fn add_printed(edit values: Set<Text>, names: [ValueName]) {
   claim every name in old values { values.has(name) }
 
   for name in names {
-    if shell_variables.has(name) { fail PlanError.shell_variable(name) }
+    if shell_variables.has(name) or name.starts_with("BASH_") {
+      fail PlanError.shell_variable(name)
+    }
+
     if not values.add(name) { fail PlanError.repeated_value(name) }
   }
 }
