@@ -87,3 +87,12 @@ PLAN
     [ "$seen" = mine ] || fail "$name is accepted, but $shell makes it '$seen'"
   done
 done
+
+begin_case "a setup that wipes a value by opening its output again gets a warning"
+cat > plan <<'PLAN'
+{"test": "true", "steps": [
+  {"name": "a", "prints": ["DIR"], "setup": "echo DIR=x; echo made > /dev/stdout", "undo": "true"}
+]}
+PLAN
+expect_exit 121 "$PROGRAM" run plan
+expect_text err "DIR may have been printed and lost"
