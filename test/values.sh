@@ -96,3 +96,37 @@ cat > plan <<'PLAN'
 PLAN
 expect_exit 121 "$PROGRAM" run plan
 expect_text err "DIR may have been printed and lost"
+
+begin_case "however a setup opens its output again, a value reaches its undo or there's a warning"
+for reopen in '> /dev/stdout' '>> /dev/stdout' '1<> /dev/stdout' '| tee /dev/fd/1 /dev/stdout'; do
+  for ending in true false 'touch ready; sleep 60'; do
+    cat > plan <<PLAN
+{"test": "true", "steps": [{
+  "name": "a",
+  "prints": ["DIR"],
+  "setup": "echo DIR=x; seq 100 $reopen; $ending",
+  "undo": "echo \${DIR-unset} > log; touch ready"
+}]}
+PLAN
+    rm -f ready log
+    start_wrapper
+    case $ending in
+      touch*) kill_wrapper ;;
+      *) wait "$wrapper" || true ;;
+    esac
+    expect_exit 0 "$PROGRAM" recover
+    cat err >> wrapper.log
+    if grep -q "DIR may have been printed and lost" wrapper.log; then
+      expect_lines log unset
+    else
+      expect_lines log x
+    fi
+  done
+done
+
+begin_case "there's no such warning for a value that was never printed"
+cat > plan <<'PLAN'
+{"test": "true", "steps": [{"name": "a", "prints": ["DIR"], "setup": "seq 9", "undo": "true"}]}
+PLAN
+expect_exit 121 "$PROGRAM" run plan
+if grep -q lost err; then fail "nothing was lost: $(cat err)"; fi
