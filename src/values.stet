@@ -10,12 +10,15 @@ import ./runs { Values }
 
 const sync_interval = 200ms
 
+// The file begins with this, unless the setup has opened it again and written over it.
+const first_line = "# A setup's standard output follows.\n"
+
 pub fn output_path(state: Path) -> Path { "{state}/setup.stdout" }
 
 // Call this before a setup is journaled, so that recovery can't take older output for its own.
 pub fn new_output(state: Path) -> io.File {
   // It has to be a new file, since an earlier setup's server may still have the old one open.
-  io.save_private(output_path(state), "")
+  io.save_private(output_path(state), first_line)
   io.open_to_write(output_path(state), create: false)
 }
 
@@ -36,6 +39,14 @@ pub fn read(output: io.File, names: [ValueName], setup_passed: Bool) -> Values {
   }
 
   if setup_passed { scanner.end_line() }
+  if names.first_where(name => not scanner.values.has(name)) is some(missing)
+      and output.read_exact(0, first_line.size) != first_line.bytes {
+    io.print_error(
+      "unwind: {missing} may have been printed and lost, since the setup wrote over its output, as "
+        + "`> /dev/stdout` does. Check that its undo leaves nothing behind."
+    )
+  }
+
   scanner.values
 }
 
