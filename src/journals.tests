@@ -129,6 +129,16 @@ test "another run's journal isn't written over when the folder has been made aga
   expect read("state")?.header == other
 }
 
+test "nor is what another invocation has added to a copy of this run's journal" {
+  begin_run()
+  var journal = reopen("state") else panic("there's a journal")
+  added = journal.header.event_line(:ended(:setup(0), Outcome.unseen(), Map()))
+  theirs = concat([io.read("state/journal"), added])
+  io.save("state/journal", theirs)
+  expect journal.record(:ended(:setup(0), :exited(0), Map())) fails Unwritable { .. }
+  expect io.read("state/journal") == theirs
+}
+
 test "a state folder that's another user's is refused" {
   Fs.user = Process.user() + 1
   expect lock("state") fails :untrusted
