@@ -134,6 +134,9 @@ fn run_plan(state: Path, plan: Plan, edit signal: Interrupts) -> u8 {
 fn start_run(state: Path, plan: Plan, edit signal: Interrupts) -> u8 {
   claim if succeeds { passes_on_failure(result) } else { has_run_no_test() }
 
+  // The cleanup follows, however the setups and the test went, unless unwind itself has failed.
+  claim after runner.set_up_and_test returned _ { runner.unwind called }
+
   // A run succeeds only if its test passed, and all that it set up was then undone.
   claim if succeeds and result == 0 {
     any shell.execute(call, _) returned :exited(0) { call.job is :test }

@@ -131,6 +131,9 @@ spec fn is_seen_to(run: Run, step: Size) -> Bool {
 fn undo(edit journal: Journal, index: Size) {
   proved require journal.run.allows(:began(:undo(index)))
   claim journal.run.test == old journal.run.test
+  claim if succeeds {
+    any shell.execute(call, _) returned _ { call.job == :undo(index) }
+  }
 
   call = begin(edit journal, :undo(index))
   outcome = shell.execute(call, journal.turn)
@@ -140,6 +143,7 @@ fn undo(edit journal: Journal, index: Size) {
 // Finishes a run that another invocation began. It never runs a setup or the test.
 pub fn recover(edit journal: Journal) {
   claim before shell.execute(call, _) { call.job is :undo(_) }
+  claim if succeeds { unwind returned _ }
 
   end_unseen_job(edit journal)
   unwind(edit journal)
