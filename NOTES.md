@@ -7,7 +7,20 @@
   new fixtures could collide with the old ones. `waive` is the way out.
 - **Should the journal be kept outside the working folder by default?** Rule 1 needs it to survive.
   If a command removes the state folder, and before the next record unwind is killed or another run
-  starts there, what the first run owed is forgotten. For now, `--state` is the way to avoid that.
+  starts there, what the first run owed is forgotten. If it restores an older copy instead, the later
+  records are. For now, `--state` is the way to avoid that.
+- **Should an undo run if its run's working folder is gone?** For now it can't start until you make
+  that folder again, which holds up new runs on a CI that wipes its checkout. unwind could make it,
+  but an undo such as `rm -f data` would then pass even if the folder had only been moved.
+- **Should a setup's output go through a relay?** For now it's a plain file, so a value survives a
+  kill at once, but `> /dev/stdout` wipes the values so far. unwind warns, the undo runs without
+  them, and if that passes the cleanup counts as complete. A relay could lose a value when killed.
+- **Should what a failed setup leaves running be stopped?** For now it isn't, so that its undo can
+  stop a server properly. But a background job can then make a fixture after the undo has passed.
+- **Should a state folder work only where its run began?** For now it may be moved. So once the
+  original has begun another run, an unfinished copy passes for a move, and repeats its undos.
+- **Should more than one bad line at the journal's end stop recovery?** For now they're all dropped,
+  since a power cut can leave any bytes there. If they were records, an undo is repeated or forgotten.
 
 ## Rules that must always hold
 1. **Nothing that I set up is forgotten.** Once a setup may have begun, its undo is owed until it
@@ -34,8 +47,11 @@
 - If the process that tracks a command is killed, the command's processes are found by their
   variable `UNWIND_JOB_<run id>`. One that has dropped it, or is another user's, is then missed.
 - Only the test gets standard input, and not if that's a terminal. No command can prompt at one.
+- Commands don't inherit variables named `STET_*`, or descriptors beyond the standard three.
+- An undo's timeout includes any wait for unwind's standard error to be read.
 - The last line for a value counts. If it's empty, has a NUL or is 128 KiB or more, the value wasn't
   printed. A final line with no newline counts only if the setup exited with 0.
+- A command can't start if its values together pass Linux's limit, which is usually 2 MiB.
 - Only one step may print a name, and no command inherits a variable of that name from the caller.
 - A plan can't print a name that dash or bash overwrites, such as `PWD` or `RANDOM`, nor `BASH_*`.
 - A value survives a kill as soon as it's printed, and a power cut about 0.2 seconds later. Values
@@ -43,8 +59,8 @@
 - A state folder that's another user's, or that others can write, is refused. So is one that's still
   in use after 2 seconds.
 - A copy of a state folder with an unfinished run is refused, while the original still has that run.
-- A bad last record is taken for a torn write, and dropped. After any other damage nothing is run
-  until the user cleans up and removes the journal.
+- Damage with no good record after it is taken for a torn write, and dropped. After any other damage
+  nothing is run until the user cleans up and removes the journal.
 - If the disk fills, a reserve is freed for the journal. If the state folder is removed during a run,
   or replaced by an older copy, it's put back at the next record, with any folders above it. If the
   journal still can't be written, unwind stops, and leaves the cleanup to the next invocation.

@@ -12,7 +12,8 @@ starts it, so if it's killed or the power fails, the next invocation finishes th
 If an undo can never succeed, clean up by hand, give it up with `unwind waive STEP`, and recover.
 
 The journal is in `.unwind`, or in the folder that `--state` names. One run uses a folder at a time.
-If your CI wipes its checkout between jobs, keep the folder outside it.
+If your CI wipes its checkout between jobs, keep the folder outside it. An undo still needs the
+folder where its run began, so make that again before you recover.
 
 ## A plan
 
@@ -87,7 +88,8 @@ Proved, for every plan and however its commands end:
   record has failed, nothing more is recorded or started.
 - What's recorded for a command is how it ended. But a setup that exits with 0 fails if a value is
   missing, and the result is unknown for a command that an earlier invocation left running. A
-  setup's may be recorded as unknown too, which keeps its undo owed.
+  setup's may be recorded as unknown too, which keeps its undo owed. Telling whether a test ended
+  before its timeout or a signal is only tested.
 - A command is recorded as never started only if its start was refused before anything ran. Which
   errors mean that is taken from the documentation of Stet's `exec`.
 - An undo is owed from when its setup may begin until it succeeds, it's waived or the setup is found
@@ -95,8 +97,8 @@ Proved, for every plan and however its commands end:
 - The rules allow an undo or a waiver just when it's owed, no step that needs it is owed, and no
   command is recorded as running. They allow a setup or the test only while every earlier setup has
   passed and still stands. Every record that's written obeys them.
-- Each pass of cleanup goes in reverse order. Unless unwind itself fails, it tries every undo that's
-  owed and isn't held back. Recovery runs only undos.
+- Unless unwind itself fails, a run or a recovery tries every undo that's owed and isn't held back,
+  however the setups and the test went. Undos go in reverse order. Recovery runs only undos.
 - Each command is given its own line and timeout, and its run's folder. Of the recorded values, it's
   given those of its own step and the steps that it relies on, and no others. The test is given all.
 - If the test fails, unwind exits with the code in the table, whatever happens to the cleanup or the
@@ -115,8 +117,9 @@ The proofs are about one invocation, and stop where it calls the system. These a
 - That a valid plan is accepted and does get run. That, and how invocations follow one another, is
   compared with a model on random histories of runs, values, timeouts, signals, kills, power cuts,
   recoveries and waivers.
-- That the journal reads back as it was written, and the state folder's locks, privacy and repair.
-  Those tests simulate kills, power cuts, failing disks and invocations that race.
+- That the journal reads back as it was written, the state folder's locks, privacy and repair, and
+  refusing a copy of it. Those tests simulate kills, power cuts, failing disks and invocations that
+  race.
 - Finding values in a setup's output, also after a crash.
 - Starting a command's shell with the line, timeout, folder and values that were chosen for it, and
   without the caller's variables of the names that steps print. For an undo, so is passing on the
