@@ -7,8 +7,8 @@
   new fixtures could collide with the old ones. `waive` is the way out.
 - **Should the journal be kept outside the working folder by default?** Rule 1 needs it to survive.
   If a command removes the state folder, and before the next record unwind is killed or another run
-  starts there, what the first run owed is forgotten. If it restores an older copy instead, the later
-  records are. For now, `--state` is the way to avoid that.
+  starts there, what the first run owed is forgotten. If it restores an older copy instead, the
+  later records are. For now, `--state` is the way to avoid that.
 - **Should an undo run if its run's working folder is gone?** For now it can't start until you make
   that folder again, which holds up new runs on a CI that wipes its checkout. unwind could make it,
   but an undo such as `rm -f data` would then pass even if the folder had only been moved.
@@ -20,7 +20,8 @@
 - **Should a state folder work only where its run began?** For now it may be moved. So once the
   original has begun another run, an unfinished copy passes for a move, and repeats its undos.
 - **Should more than one bad line at the journal's end stop recovery?** For now they're all dropped,
-  since a power cut can leave any bytes there. If they were records, an undo is repeated or forgotten.
+  since a power cut can leave any bytes there. If they were records, an undo is repeated or
+  forgotten.
 
 ## Rules that must always hold
 1. **Nothing that I set up is forgotten.** Once a setup may have begun, its undo is owed until it
@@ -61,6 +62,6 @@
 - A copy of a state folder with an unfinished run is refused, while the original still has that run.
 - Damage with no good record after it is taken for a torn write, and dropped. After any other damage
   nothing is run until the user cleans up and removes the journal.
-- If the disk fills, a reserve is freed for the journal. If the state folder is removed during a run,
-  or replaced by an older copy, it's put back at the next record, with any folders above it. If the
-  journal still can't be written, unwind stops, and leaves the cleanup to the next invocation.
+- If the disk fills, a reserve is freed for the journal. If the state folder is removed during a
+  run, or replaced by an older copy, it's put back at the next record, with any folders above it. If
+  the journal still can't be written, unwind stops, and leaves the cleanup to the next invocation.

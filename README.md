@@ -105,7 +105,8 @@ Proved, for every plan and however its commands end:
   journal. That leaves out an unwind that itself ends by a signal or a panic. Nothing changes the
   test's result once it's recorded.
 - A run counts as a success only if its test passed, and each setup that may have run was followed
-  by its undo, which passed. A recovery counts as one only if each undo that was owed ran and passed.
+  by its undo, which passed. A recovery counts as one only if each undo that was owed ran and
+  passed.
 - A new run replaces a journal that was read as owing something only after such a recovery.
 - In a plan that's accepted, each need names an earlier step, no two steps have the same name, and
   no two print the same name.
