@@ -88,14 +88,34 @@ PLAN
   done
 done
 
-begin_case "a setup that wipes a value by opening its output again gets a warning"
+begin_case "a step whose setup wiped a value stays owed until it's waived"
 cat > plan <<'PLAN'
-{"test": "true", "steps": [
-  {"name": "a", "prints": ["DIR"], "setup": "echo DIR=x; echo made > /dev/stdout", "undo": "true"}
+{"test": "echo tested", "steps": [
+  {"name": "other", "setup": "mkdir other", "undo": "rmdir other"},
+  {"name": "net", "setup": "mkdir net", "undo": "rmdir net"},
+  {"name": "box", "needs": ["net"], "prints": ["BOX"],
+   "setup": "echo BOX=box1; mkdir box1; echo made > /dev/stdout",
+   "undo": "if [ -n \"${BOX-}\" ]; then rmdir \"$BOX\"; fi"}
 ]}
 PLAN
 expect_exit 121 "$PROGRAM" run plan
-expect_text err "DIR may have been printed and lost"
+[ ! -s out ] || fail "the test ran"
+mv err warning
+expect_exit 122 "$PROGRAM" recover
+expect_text err "box: owed (BOX was lost)"
+expect_text warning "Clean up by hand, and then waive box."
+expect_exit 122 "$PROGRAM" status
+expect_lines out \
+  "run: ended" \
+  "test: not run (setup box: printed no usable BOX)" \
+  "cleanup: incomplete" \
+  "  box: owed (BOX was lost)" \
+  "  net: held back by box" \
+  "  other: undone"
+expect_exit 0 "$PROGRAM" waive box
+expect_text err "box: waived"
+expect_exit 0 "$PROGRAM" recover
+expect_text err "net: undone"
 
 begin_case "however a setup opens its output again, a value reaches its undo or there's a warning"
 for reopen in '> /dev/stdout' '>> /dev/stdout' '1<> /dev/stdout' '| tee /dev/fd/1 /dev/stdout'; do
