@@ -26,10 +26,17 @@ table Fate    | report: Str               | exit_code: Int {
   power_fails | "result unknown"          | 121
 }
 
-type Printing = whole_line | no_newline | nothing
+// With the last two, a setup prints its value and then writes over its output.
+type Printing = whole_line | no_newline | nothing | wiped | wiped_and_printed
 type Standing = absent | owed | undone | waived
 
-data Fixture { needs: List<Int>, prints: Bool, standing: Standing = :absent, value: Text? = none }
+data Fixture {
+  needs: List<Int>,
+  prints: Bool,
+  standing: Standing = :absent,
+  value: Text? = none,
+  has_lost_value: Bool = false,
+}
 
 // The latest run. Its number is in each of its lines and values, and is 0 until there's been one.
 data ModelRun { number: Int = 0, fixtures: List<Fixture> = [], test: Fate? = none }
@@ -95,9 +102,9 @@ fn ModelRun.status(self) -> List<Text> {
   ]
   for index, fixture in reverse @fixtures {
     if fixture.standing is :absent { continue }
-    lines.push(
-      "  s{index}: {if @is_held_back(index) { "held back" } else { fixture.standing.name }}"
-    )
+    var state = Text(if @is_held_back(index) { "held back" } else { fixture.standing.name })
+    if fixture.standing is :owed and fixture.has_lost_value { state.add(" (V{index} was lost)") }
+    lines.push("  s{index}: {state}")
   }
 
   lines
@@ -107,18 +114,19 @@ fn ModelRun.status(self) -> List<Text> {
 data Model {
   rng: random.Rng,
   run: ModelRun = ModelRun {},
-  commands: List<Text> = [],      // Every command that should have started, in order.
+  commands: List<Text> = [],  // Every command that should have started, in order.
   blows: List<(Int, Fate)> = [],  // What to do to this invocation, and after how many commands.
+  overwrites: List<(Int, Text)> = [],  // What to put in place of a setup's output, and when.
 }
 
 fn Model.has_died(self) -> Bool { @blows.any(blow => blow.1 is :killed | :power_fails) }
 
-fn Model.start(edit self, line: Str, step: Int?, output: Str = "") -> Fate {
+fn Model.start(edit self, line: Str, step: Int?, output: Str = "", lasts: Duration = 0s) -> Fate {
   // Most setups have to pass, or few runs would reach the test.
   odds = if line.starts_with("up") { 8 } else { 3 }
   fate = if @rng.below(odds) == 0 { Fate.all[1 + @rng.below(Fate.all.size - 1)] } else { :passes }
   duration = match fate {
-    :passes | :exits_3 | :cant_start => 0s
+    :passes | :exits_3 | :cant_start => lasts
     :terminated => time_limit / 2
     :times_out | :killed | :power_fails => 1h
   }
@@ -135,18 +143,24 @@ fn Model.start(edit self, line: Str, step: Int?, output: Str = "") -> Fate {
 // Returns whether the setup passed.
 fn Model.set_up(edit self, index: Int) -> Bool {
   value = "{@run.number}.{index}"
-  printing = if @rng.below(5) == 0 { Printing.all[1 + @rng.below(2)] } else { :whole_line }
-  fate = @start("up {value}", index, match printing {
-    :whole_line => "V{index}={value}\n"
+  printing = if @rng.below(3) == 0 { Printing.all[1 + @rng.below(4)] } else { :whole_line }
+  output = match printing {
+    :whole_line | :wiped | :wiped_and_printed => "V{index}={value}\n"
     :no_newline => "V{index}={value}"
     :nothing => ""
-  })
+  }
 
+  wipes = printing is :wiped | :wiped_and_printed
+  fate = @start("up {value}", index, output, lasts: if wipes { time_limit / 2 } else { 0s })
   if fate is :cant_start { return false }
+  if wipes {
+    @overwrites.push((@commands.size, if printing is :wiped { "made\n" } else { output }))
+  }
 
   edit fixture = @run.fixtures[index]
   fixture.standing = :owed
-  if printing is :whole_line or (printing is :no_newline and fate is :passes) {
+  fixture.has_lost_value = fixture.prints and printing is :wiped
+  if printing is :whole_line | :wiped_and_printed or (printing is :no_newline and fate is :passes) {
     fixture.value = value
   }
 
@@ -155,7 +169,7 @@ fn Model.set_up(edit self, index: Int) -> Bool {
 
 fn Model.unwind(edit self) -> Int {
   for index in reverse 0..@run.fixtures.size {
-    if @has_died() or not @run.can_settle(index) { continue }
+    if @has_died() or not @run.can_settle(index) or @run.fixtures[index].has_lost_value { continue }
 
     // A signal doesn't stop an undo.
     if @start("down {@run.number}.{index}", index) is :passes | :terminated {
@@ -202,6 +216,7 @@ fn Model.waive(edit self, index: Int) -> Int {
 // Draws the next invocation, and returns its arguments and its exit code if nothing strikes it.
 fn Model.draw_invocation(edit self) -> (Text, Int) {
   @blows.clear()
+  @overwrites.clear()
   step = @rng.below(step_count)
   match @rng.below(if @run.cleanup_code() == 0 { 8 } else { 5 }) {
     0 => ("recover", @unwind())
@@ -230,6 +245,12 @@ fn started() -> List<Text> {
 fn check_invocation(edit model: Model) {
   (arguments, code) = model.draw_invocation()
   wrapper = start_command("{caller_variables} {arguments}")
+  for (count, contents) in model.overwrites {
+    expect becomes_true(5m, () => Exec.calls.size >= count)
+    wait(1s)
+    write_file(".unwind/setup.stdout", contents)
+  }
+
   for (count, fate) in model.blows {
     expect becomes_true(5m, () => Exec.calls.size >= count)
     wait(1s)

@@ -117,36 +117,57 @@ expect_text err "box: waived"
 expect_exit 0 "$PROGRAM" recover
 expect_text err "net: undone"
 
-begin_case "however a setup opens its output again, a value reaches its undo or there's a warning"
-for reopen in '> /dev/stdout' '>> /dev/stdout' '1<> /dev/stdout' '| tee /dev/fd/1 /dev/stdout'; do
-  for ending in true false 'touch ready; sleep 60'; do
-    cat > plan <<PLAN
+# Runs a step that prints A and B, makes a fixture, and goes on by the first line and then the
+# second. The third argument is the value that this loses, if any. Its undo needs both.
+check_overwriting() {
+  begin_case "'$1; $2' loses ${3:-nothing}"
+  cat > plan <<PLAN
 {"test": "true", "steps": [{
   "name": "a",
-  "prints": ["DIR"],
-  "setup": "echo DIR=x; seq 100 $reopen; $ending",
-  "undo": "echo \${DIR-unset} > log; touch ready"
+  "prints": ["A", "B"],
+  "setup": "echo A=fix; echo B=ture; mkdir fixture; $1; $2",
+  "undo": "touch undo_ran ready; rm -rf \"./\${A-no}\${B-no}\""
 }]}
 PLAN
-    rm -f ready log
-    start_wrapper
-    case $ending in
-      touch*) kill_wrapper ;;
-      *) wait "$wrapper" || true ;;
-    esac
+  case $2 in
+    touch*) start_wrapper; kill_wrapper ;;
+    *) "$PROGRAM" run plan 2> err || true ;;
+  esac
+  if [ -n "$3" ]; then
+    for command in status recover status recover; do
+      expect_exit 122 "$PROGRAM" "$command"
+      cat out >> err
+      expect_text err "  a: owed ($3 was lost)"
+    done
+    expect_exit 121 "$PROGRAM" run plan
+    expect_text err "Clean up by hand, and then waive a."
+    expect_exit 0 "$PROGRAM" waive a
     expect_exit 0 "$PROGRAM" recover
-    cat err >> wrapper.log
-    if grep -q "DIR may have been printed and lost" wrapper.log; then
-      expect_lines log unset
-    else
-      expect_lines log x
-    fi
-  done
+    [ ! -e undo_ran ] || fail "the undo ran without $3"
+  else
+    expect_exit 0 "$PROGRAM" recover
+    [ ! -e fixture ] || fail "the cleanup is complete, and the fixture is still there"
+  fi
+}
+
+for ending in true false 'touch ready; sleep 60'; do
+  check_overwriting 'seq 100 > /dev/stdout' "$ending" A
+  check_overwriting ': > /dev/stdout' "$ending" A
+  check_overwriting 'seq 100 1<> /dev/stdout' "$ending" A
+  check_overwriting 'seq 100 | tee /dev/fd/1 /dev/stdout' "$ending" A
+  check_overwriting 'echo A=fix > /dev/stdout' "$ending" B
+  check_overwriting 'echo B=ture > /dev/stdout; echo A=fix' "$ending" ''
+  check_overwriting 'seq 100 >> /dev/stdout' "$ending" ''
 done
 
-begin_case "there's no such warning for a value that was never printed"
+# Until the setup has ended, that file is the only record of its values.
+check_overwriting 'rm .unwind/setup.stdout' true ''
+check_overwriting 'rm .unwind/setup.stdout' 'touch ready; sleep 60' A
+
+begin_case "a value that was never printed isn't lost"
 cat > plan <<'PLAN'
 {"test": "true", "steps": [{"name": "a", "prints": ["DIR"], "setup": "seq 9", "undo": "true"}]}
 PLAN
 expect_exit 121 "$PROGRAM" run plan
 if grep -q lost err; then fail "nothing was lost: $(cat err)"; fi
+expect_text err "a: undone"
