@@ -12,9 +12,6 @@
 - **Should an undo run if its run's working folder is gone?** For now it can't start until you make
   that folder again, which holds up new runs on a CI that wipes its checkout. unwind could make it,
   but an undo such as `rm -f data` would then pass even if the folder had only been moved.
-- **Should a setup's output go through a relay?** For now it's a plain file, so a value survives a
-  kill at once, but `> /dev/stdout` wipes the values so far. unwind warns, the undo runs without
-  them, and if that passes the cleanup counts as complete. A relay could lose a value when killed.
 - **Should what a failed setup leaves running be stopped?** For now it isn't, so that its undo can
   stop a server properly. But a background job can then make a fixture after the undo has passed.
 - **Should a state folder work only where its run began?** For now it may be moved. So once the
@@ -31,6 +28,7 @@
 4. **Undos run in reverse order,** and never while the test or a setup is still running.
 5. **A failed undo holds back the steps that it relies on, and no others.**
 6. **A failed test is reported as failed,** whatever happens to the cleanup.
+7. **A step whose value was lost stays owed until I waive it,** across any crash.
 
 ## Other rules
 - A setup that fails, times out or is cut off is undone. One that certainly never started isn't.
@@ -52,6 +50,10 @@
 - An undo's timeout includes any wait for unwind's standard error to be read.
 - The last line for a value counts. If it's empty, has a NUL or is 128 KiB or more, the value wasn't
   printed. A final line with no newline counts only if the setup exited with 0.
+- A missing value is lost if the setup's output no longer begins with the line that unwind put there,
+  or if that file is gone after a crash. The report names the first in `prints`. A loss goes unseen
+  if that line is kept or put back, as by restoring an older copy of the state folder.
+- Each run or recovery that passes over a step for a lost value warns of it.
 - A command can't start if its values together pass Linux's limit, which is usually 2 MiB.
 - Only one step may print a name, and no command inherits a variable of that name from the caller.
 - A plan can't print a name that dash or bash overwrites, such as `PWD` or `RANDOM`, nor `BASH_*`.

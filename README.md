@@ -47,8 +47,9 @@ This is example.json:
   back, and so are those of the steps that they need. All other undos go ahead.
 - **`prints`** lists the values that the setup has to print, as lines of `NAME=value`. They become
   variables for its undo, for the steps that rely on it and for the test. A setup's standard output
-  isn't shown, so write messages to standard error. It's a file, so `> /dev/stdout` would wipe the
-  values so far, and unwind could only warn of that.
+  isn't shown, so write messages to standard error. It's a file, so `> /dev/stdout` wipes the values
+  so far. If one is then missing, it's lost, and the report says `box: owed (BOX was lost)`. That
+  step's undo is never run, and it holds back what it needs until you clean up by hand and waive it.
 - **`timeout`** is in seconds, for the setup and again for the undo. By default there's none.
 
 **Write each undo so that it can follow a setup that did only part of its work, or none, and can be

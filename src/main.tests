@@ -456,8 +456,38 @@ test "an undo isn't run without its values just because they can't be read for n
     crash_during("up disk")
     deny([".unwind/setup.stdout"])
     expect run_command("recover").exit_code == 122 and history() == "up disk"
+    expect run_command("status").stdout.ends_with("disk: owed\n")
     deny([])
     expect run_command("recover").exit_code == 0 and history() == "up disk, down disk"
+  })
+}
+
+test "whatever fails, a step whose value was lost stays owed until it's waived" {
+  var plan = Plan { steps: [samples.step("disk"), samples.step("db", ["disk"])], test: "test" }
+  plan.steps[1].prints = ["DIR"]
+  with_plan(plan, () => {
+    next_time("up db", Script { steps: [:stdout("DIR=/fixture\n"), :sleep(3s)] })
+    wrapper = start_command("run plan")
+    wait(1s)
+    write_file(".unwind/setup.stdout", "made\n")
+    wait(1s)
+    if each(false, true) { wrapper.signal(:kill) }
+    simulate(() => {
+      expect wrapper.wait_for_exit(1m) != 0
+      expect run_command("recover").exit_code != 0
+    })
+
+    power_loss()
+    for command in ["status", "recover"] {
+      ran = run_command(command)
+      expect ran.exit_code == 122
+      expect (ran.stdout + ran.stderr).ends_with(
+        "db: owed (DIR was lost)\n  disk: held back by db\n"
+      )
+    }
+
+    expect run_command("waive db").exit_code == 0 and run_command("recover").exit_code == 0
+    expect history() == "up disk, up db, down disk"
   })
 }
 

@@ -38,6 +38,11 @@ pub fn title(run: Run, job: Job) -> Text {
   }
 }
 
+pub fn loss_warning(step: Str, value: Str) -> Text {
+  "{value} was lost from the output of setup {step}, as happens with `> /dev/stdout`. "
+    + "Its undo won't be run. Clean up by hand, and then waive {step}."
+}
+
 // Steps are listed in the order of their undos, and only if their setups may have begun.
 pub fn summary(run: Run) -> Text {
   var lines: List<Text> = [
@@ -70,6 +75,7 @@ fn step_state(run: Run, index: Size) -> Text? {
     :waived => "waived"
     :owed if run.running == :undo(index) => "being undone"
     :owed if run.held_back_by(index) is some(later) => "held back by {run.plan.steps[later].name}"
+    :owed if run.steps[index].lost is some(name) => "owed ({name} was lost)"
     :owed if run.steps[index].undo is some(outcome) => "owed (undo: {outcome})"
     :owed => "owed"
   }

@@ -6,10 +6,10 @@ import ./journals { Journal }
 import ./outcomes { Outcome }
 import ./plans { ValueName }
 import ./reports
-import ./runs { Job, Run, Values }
+import ./runs { Job, Run }
 import ./shell
 import ./strays
-import ./values
+import ./values { Printed }
 
 // Stops at the first setup that doesn't pass, or at a signal.
 pub fn set_up_and_test(edit journal: Journal, edit signal: Interrupts) {
@@ -75,7 +75,9 @@ fn set_up(edit journal: Journal, index: Size, edit signal: Interrupts) {
 
   // The values that are recorded are the ones that were read from its output.
   claim before Journal.record(_, event) {
-    if event is :ended(_, _, recorded) { last values.read returned scanned and recorded == scanned }
+    if event is :ended(_, _, recorded) {
+      last values.read returned scanned and recorded == scanned.values
+    }
   }
 
   output = values.new_output(journal.state)
@@ -88,7 +90,8 @@ fn set_up(edit journal: Journal, index: Size, edit signal: Interrupts) {
   end(edit journal, :setup(index), outcome, printed)
 }
 
-// Tries each undo that's owed once, last step first, apart from those that are held back.
+// Tries each undo that's owed once, last step first, apart from those that are held back or
+// have lost a value.
 pub fn unwind(edit journal: Journal) {
   require journal.run.running is none
   claim if succeeds { Journal.record never failed }
@@ -103,7 +106,7 @@ pub fn unwind(edit journal: Journal) {
     if (old journal.run).is_owed(step) { journal.run.is_owed(step) or has_undone(step) }
   }
 
-  // No undo is passed over, unless a step that needs it is still owed.
+  // No undo is passed over, unless its value was lost or a step that needs it is still owed.
   claim if succeeds {
     every step in 0..journal.run.steps.size { is_seen_to(journal.run, step) }
   }
@@ -114,7 +117,11 @@ pub fn unwind(edit journal: Journal) {
     // An undo changes only its own step, so those that have been passed stay as they were left.
     invariant every step in index..journal.run.steps.size { is_seen_to(journal.run, step) }
 
-    if journal.run.allows(:began(:undo(index))) { undo(edit journal, index) }
+    if journal.run.allows(:began(:undo(index))) {
+      undo(edit journal, index)
+    } else if journal.run.is_owed(index) and journal.run.steps[index].lost is some(name) {
+      io.print_error("unwind: {reports.loss_warning(journal.run.plan.steps[index].name, name)}")
+    }
   }
 }
 
@@ -125,6 +132,7 @@ pub spec fn has_undone(step: Size) -> Bool {
 spec fn is_seen_to(run: Run, step: Size) -> Bool {
   not run.is_owed(step)
     or undo(_, step) returned _
+    or run.steps[step].lost is not none
     or any later in step + 1..run.steps.size { run.is_owed(later) and run.plan.needs(later, step) }
 }
 
@@ -181,22 +189,25 @@ fn end_unseen_job(edit journal: Journal) {
 
   job = journal.run.running else return
   stop_strays(journal, job)
-  printed = if job is :setup(index) { salvage_values(journal, index) } else { Map() }
-  journal.record(:ended(job, Outcome.unseen(), printed))
+  printed = match job {
+    :setup(index) => values.salvage(journal.state, journal.run.plan.steps[index].prints)
+    :test | :undo(_) => Printed {}
+  }
+
+  record_end(edit journal, job, Outcome.unseen(), printed)
+}
+
+fn record_end(edit journal: Journal, job: Job, outcome: Outcome, printed: Printed) {
+  proved require journal.run.running == job
+
+  if job is :setup(index) and printed.lost is some(name) { journal.record(:lost(index, name)) }
+  journal.record(:ended(job, outcome, printed.values))
 }
 
 fn stop_strays(journal: Journal, job: Job) {
   claim if succeeds { strays.stop returned _ }
 
   strays.stop(journal.header.id, reports.title(journal.run, job), shell.grace)
-}
-
-fn salvage_values(journal: Journal, index: Size) -> Values {
-  output = io.open(values.output_path(journal.state)) catch io.Error { reason: :missing, .. } {
-    return Map()
-  }
-
-  values.read(output, journal.run.plan.steps[index].prints, setup_passed: false)
 }
 
 fn begin(edit journal: Journal, job: Job) -> shell.Call {
@@ -207,7 +218,7 @@ fn begin(edit journal: Journal, job: Job) -> shell.Call {
   call_for(journal, job)
 }
 
-fn end(edit journal: Journal, job: Job, outcome: Outcome, printed: Values = Map()) {
+fn end(edit journal: Journal, job: Job, outcome: Outcome, printed: Printed = Printed {}) {
   proved require journal.run.running == job
   claim journal.run.test == if job is :test { outcome } else { old journal.run.test }
 
@@ -220,19 +231,19 @@ fn end(edit journal: Journal, job: Job, outcome: Outcome, printed: Values = Map(
     }
   }
 
-  journal.record(:ended(job, outcome, printed))
+  record_end(edit journal, job, outcome, printed)
   io.print_error("unwind: {reports.title(journal.run, job)}: {outcome}")
 }
 
 // A setup passes only if it printed every value that it promised.
-fn collect_values(output: io.File, promised: [ValueName], outcome: Outcome) -> (Outcome, Values) {
+fn collect_values(output: io.File, promised: [ValueName], outcome: Outcome) -> (Outcome, Printed) {
   claim if succeeds and result.0 is :exited(0) {
-    every name in promised { result.1.has(name) }
+    every name in promised { result.1.values.has(name) }
   }
 
   printed = values.read(output, promised, setup_passed: outcome is :exited(0))
   if outcome is :exited(0)
-      and promised.first_where(name => not printed.has(name)) is some(missing) {
+      and promised.first_where(name => not printed.values.has(name)) is some(missing) {
     return (:missing_value(missing), printed)
   }
 

@@ -8,7 +8,8 @@ pub type Job = setup(Size) | test | undo(Size)
 pub type Values = Map<ValueName, Text>
 
 // `began` is an intention. It's recorded before the command starts, which it may never do.
-pub type Event = began(Job) | ended(Job, Outcome, Values) | waived(Size)
+// `lost` comes before its setup's `ended`, so that no crash can leave that setup ended without it.
+pub type Event = began(Job) | lost(Size, ValueName) | ended(Job, Outcome, Values) | waived(Size)
 
 pub Event is Json { is_saved = true }
 
@@ -20,6 +21,7 @@ pub data Progress {
   setup: Outcome? = none,
   undo: Outcome? = none,
   values: Values = Map(),
+  lost: ValueName? = none,
 }
 
 pub type Run {
@@ -55,6 +57,13 @@ pub type Run {
     index == @passed_setups and index < @steps.size and @steps[index].stage is :owed
   }
   claim if @running is some(:undo(index)) { @is_unwinding and is_due(@plan, @steps, index) }
+
+  // An undo can pass without its value and leave the fixture, so it's never run or counted as done.
+  claim every index in 0..@steps.size {
+    if @steps[index].lost is not none {
+      @running != :undo(index) and @steps[index].stage is not :undone
+    }
+  }
 
 // A step's undo is due if it's owed, and no step that needs it is.
 spec fn is_due(plan: Plan, steps: [Progress], index: Size) -> Bool {
@@ -146,7 +155,11 @@ pub fn Run.values_for(self, job: Job) -> Values {
 }
 
 pub fn Run.allows(self, event: Event) -> Bool {
-  claim if event is :began(:undo(index)) | :waived(index) {
+  claim if event is :began(:undo(index)) {
+    result == (@running is none and is_due(@plan, @steps, index) and @steps[index].lost is none)
+  }
+
+  claim if event is :waived(index) {
     result == (@running is none and is_due(@plan, @steps, index))
   }
 
@@ -156,6 +169,7 @@ pub fn Run.allows(self, event: Event) -> Bool {
   claim if result and event is :began(:setup(index)) { are_standing(@steps, index) }
   claim if result and event is :began(:test) { are_standing(@steps, @steps.size) }
 
+  if event is :lost(index, _) { return @running == :setup(index) }
   if @running is some(running) { return event is :ended(job, _, _) and job == running }
   match event {
     :began(:setup(index)) => not @is_unwinding
@@ -163,8 +177,10 @@ pub fn Run.allows(self, event: Event) -> Bool {
       and index < @steps.size
       and @steps[index].stage is :untouched
     :began(:test) => not @is_unwinding and @passed_setups == @steps.size
-    :began(:undo(index)) | :waived(index) => @is_owed(index) and @held_back_by(index) is none
-    :ended(_, _, _) => false
+    :began(:undo(index)) =>
+      @is_owed(index) and @held_back_by(index) is none and @steps[index].lost is none
+    :waived(index) => @is_owed(index) and @held_back_by(index) is none
+    :lost(_, _) | :ended(_, _, _) => false
   }
 }
 
@@ -180,7 +196,11 @@ spec fn settles(event: Event, index: Int) -> Bool {
 pub fn Run.apply(edit self, event: Event) {
   require @allows(event)
   claim @plan == old @plan
-  claim if event is :began(job) { @running == job } else { @running is none }
+  claim match event {
+    :began(job) => @running == job
+    :lost(_, _) => @running == old @running
+    :ended(_, _, _) | :waived(_) => @running is none
+  }
 
   // An undo is owed from the moment that its setup may begin, until it's settled, and at no other
   // time.
@@ -205,6 +225,21 @@ pub fn Run.apply(edit self, event: Event) {
     }
   }
 
+  // A loss is never forgotten, and once its setup has ended, only a waiver settles that step.
+  claim every index in 0..@steps.size {
+    if event is :lost(step, name) and step == index {
+      @steps[index].lost == name
+    } else {
+      @steps[index].lost == (old @steps)[index].lost
+    }
+  }
+
+  claim every index in 0..@steps.size {
+    if (old self).is_owed(index) and @steps[index].lost is not none and not @is_owed(index) {
+      event == :waived(index) or old @running == :setup(index)
+    }
+  }
+
   // The test's result is kept, and nothing that happens later changes it.
   claim if event is :ended(:test, outcome, _) { @test == outcome } else { @test == old @test }
   claim if old @test is not none { @test == old @test }
@@ -215,6 +250,7 @@ pub fn Run.apply(edit self, event: Event) {
       if job is :setup(index) { @steps[index].stage = :owed }
       if job is :undo(_) { @is_unwinding = true }
     }
+    :lost(index, name) => @steps[index].lost = name
     :ended(:setup(index), outcome, values) => {
       @running = none
       @steps[index].setup = outcome

@@ -30,24 +30,35 @@ pub fn keep_synced(output: io.File) {
   }
 }
 
+// `lost` is the first missing name, if the setup may have printed it and then wiped it.
+pub data Printed { values: Values = Map(), lost: ValueName? = none }
+
 // Unless the setup passed, a last line with no newline doesn't count. It may be only the start of
 // a value, as /tmp/ is of /tmp/fixture, and an undo would remove that.
-pub fn read(output: io.File, names: [ValueName], setup_passed: Bool) -> Values {
+pub fn read(output: io.File, names: [ValueName], setup_passed: Bool) -> Printed {
   var scanner = Scanner { names }
   if not names.is_empty() {
     output.read_with(max_bytes: output.size(), piece => scanner.add(piece))
   }
 
   if setup_passed { scanner.end_line() }
-  if names.first_where(name => not scanner.values.has(name)) is some(missing)
+  var printed = Printed { values: scanner.values }
+  if names.first_where(name => not printed.values.has(name)) is some(missing)
       and output.read_exact(0, first_line.size) != first_line.bytes {
-    io.print_error(
-      "unwind: {missing} may have been printed and lost, since the setup wrote over its output, as "
-        + "`> /dev/stdout` does. Check that its undo leaves nothing behind."
-    )
+    printed.lost = missing
   }
 
-  scanner.values
+  printed
+}
+
+// Reads the output of a setup that wasn't seen to end.
+pub fn salvage(state: Path, names: [ValueName]) -> Printed {
+  // The file was there when the setup began, so if it's gone, what was in it is lost.
+  output = io.open(output_path(state)) catch io.Error { reason: :missing, .. } {
+    return Printed { lost: names.first() }
+  }
+
+  read(output, names, setup_passed: false)
 }
 
 type Scanner { names: [ValueName], line: List<u8> = [], values: Values = Map() }
