@@ -42,13 +42,17 @@ spec fn is_fair_record(job: Job, actual: Outcome, recorded: Outcome) -> Bool {
     or (job is :setup(_) and recorded is :unknown(_))
 }
 
-// Unless a command exited by itself or never started, it stays recorded as running, which bars
-// every undo, until a search for its processes has found none.
+// A command stays recorded as running, which bars every undo, until a search for its processes has
+// found none. Only one that never started, a setup that passed, and a test or an undo that exited
+// by itself need no search.
 claim before Journal.record(_, event) {
-  if event is :ended(job, outcome, _)
-      and outcome is not :exited(_) | :missing_value(_) | :not_started(_) {
+  if event is :ended(job, outcome, _) and not needs_no_search(job, outcome) {
     last runner.stop_strays(_, stopped) returned _ and stopped == job
   }
+}
+
+spec fn needs_no_search(job: Job, outcome: Outcome) -> Bool {
+  outcome is :not_started(_) | :exited(0) or (job is not :setup(_) and outcome is :exited(_))
 }
 
 // Nothing is recorded once the run in memory may be ahead of the disk.

@@ -19,3 +19,70 @@ expect_lines out \
   "cleanup: complete" \
   "  box: undone" \
   "  server: undone"
+
+# This holds a lock for as long as it runs. When it's stopped, it still names and makes a fixture.
+cat > "$top/job" <<'SCRIPT'
+exec 9> lock
+flock 9
+trap 'trap "" TERM; touch ready; sleep 0.5; echo BOX=box; mkdir box; printf PORT=8; exit' TERM
+touch started
+for _ in $(seq 600); do sleep 0.1; done
+SCRIPT
+
+# Writes a plan whose second setup starts that job by the first line, and then runs the second.
+write_failing_plan() {
+  cat > plan <<PLAN
+{"test": "true", "steps": [
+  {"name": "server", "setup": "exec 9> server.lock; flock 9; sleep 60 & echo \$! > pid",
+   "undo": "if flock -n server.lock true; then exit 1; fi; kill \$(cat pid)"},
+  {"name": "box", "prints": ["BOX", "PORT"], "timeout": 3,
+   "setup": "$1; until [ -e started ]; do sleep 0.05; done; $2",
+   "undo": "flock -n lock true; rmdir \$BOX; [ -z \"\${PORT-}\" ]"}
+]}
+PLAN
+}
+
+# The arguments are how the setup ends, and how that has to be reported.
+check_failure() {
+  for start in 'sh ../job & true' '(setsid sh ../job &)'; do
+    begin_case "after '$start; $1', the job is gone before the undo, which gets its whole lines"
+    write_failing_plan "$start" "$1"
+    expect_exit 121 "$PROGRAM" run plan
+    expect_text err "test: not run (setup box: $2)"
+    expect_text err "cleanup: complete"
+  done
+
+  begin_case "so it is if unwind is killed as it stops the job"
+  write_failing_plan 'sh ../job & true' "$1"
+  start_wrapper
+  kill_wrapper
+  expect_exit 0 "$PROGRAM" recover
+}
+
+check_failure 'exit 1' "failed with exit code 1"
+check_failure 'exit 0' "printed no usable BOX"
+check_failure 'kill -KILL $PPID; sleep 60' "killed by signal 9"
+check_failure 'sleep 60' "timed out"
+
+begin_case "a job that ignores SIGTERM is killed, and a signal doesn't cut that short"
+cat > plan <<'PLAN'
+{"test": "true", "steps": [{
+  "name": "a",
+  "setup": "trap '' TERM; exec 9> lock; flock 9; (sleep 1; touch ready; sleep 60) & exit 1",
+  "undo": "flock -n lock true"
+}]}
+PLAN
+start_wrapper
+kill -TERM "$wrapper"
+expect_exit 143 wait "$wrapper"
+expect_text wrapper.log "test: not run (setup a: failed with exit code 1)"
+expect_text wrapper.log "cleanup: complete"
+
+begin_case "a setup that exits with 0 and lacks a value still passes on a last line with no newline"
+cat > plan <<'PLAN'
+{"test": "true", "steps": [
+  {"name": "a", "prints": ["A", "B"], "setup": "sleep 60 & printf A=1", "undo": "echo $A > log"}
+]}
+PLAN
+expect_exit 121 "$PROGRAM" run plan
+expect_lines log 1
