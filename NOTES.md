@@ -12,8 +12,6 @@
 - **Should an undo run if its run's working folder is gone?** For now it can't start until you make
   that folder again, which holds up new runs on a CI that wipes its checkout. unwind could make it,
   but an undo such as `rm -f data` would then pass even if the folder had only been moved.
-- **Should what a failed setup leaves running be stopped?** For now it isn't, so that its undo can
-  stop a server properly. But a background job can then make a fixture after the undo has passed.
 - **Should a state folder work only where its run began?** For now it may be moved. So once the
   original has begun another run, an unfinished copy passes for a move, and repeats its undos.
 - **Should more than one bad line at the journal's end stop recovery?** For now they're all dropped,
@@ -29,14 +27,17 @@
 5. **A failed undo holds back the steps that it relies on, and no others.**
 6. **A failed test is reported as failed,** whatever happens to the cleanup.
 7. **A step whose value was lost stays owed until I waive it,** across any crash.
+8. **No undo begins while a failed setup's jobs are still running.**
 
 ## Other rules
 - A setup that fails, times out or is cut off is undone. One that certainly never started isn't.
 - Each invocation tries an owed undo once. It uses the plan in the journal, and not the plan's file.
 - A run isn't resumed after a crash. The result of a test that was running then is unknown.
 - A step can't be waived while a step that needs it is owed.
-- A setup or an undo that exits by itself may leave a server running. An undo's server has to send
-  its output elsewhere, since unwind stops reading it. What the test leaves running is stopped.
+- An undo that exits by itself may leave a server running, which has to send its output elsewhere,
+  since unwind stops reading it. What the test leaves running is stopped.
+- A failed setup's undo gets the values that its jobs printed until they were stopped. One that comes
+  after the setup's shell has ended doesn't make it pass.
 - A test's result is settled when its shell ends, even if a timeout or a signal comes while what it
   left running is being stopped.
 - A command that's stopped gets SIGTERM, and SIGKILL 5 seconds later. If a killed run's command is
@@ -49,7 +50,8 @@
 - Commands don't inherit variables named `STET_*`, or descriptors beyond the standard three.
 - An undo's timeout includes any wait for unwind's standard error to be read.
 - The last line for a value counts. If it's empty, has a NUL or is 128 KiB or more, the value wasn't
-  printed. A final line with no newline counts only if the setup exited with 0.
+  printed. A final line with no newline counts only if the setup exited with 0, and no job added to
+  its output as it was stopped.
 - A missing value is lost if the setup's output no longer begins with the line that unwind put there,
   or if that file is gone after a crash. The report names the first in `prints`. A loss goes unseen
   if that line is kept or put back, as by restoring an older copy of the state folder.

@@ -52,6 +52,12 @@ This is example.json:
   step's undo is never run, and it holds back what it needs until you clean up by hand and waive it.
 - **`timeout`** is in seconds, for the setup and again for the undo. By default there's none.
 
+A setup that passes may leave a server running, for its undo to stop. If a setup doesn't pass, all
+that it left running is stopped before any undo begins, by SIGTERM and then SIGKILL 5 seconds later.
+Those processes are found by their variable `UNWIND_JOB_<run id>`. **One that has dropped it may be
+missed,** as after `env -i` or when a server writes its title over its environment. So may one that
+hides its environment, or is another user's. Have the undo stop such a process itself.
+
 **Write each undo so that it can follow a setup that did only part of its work, or none, and can be
 repeated.** A crash can come just before a setup starts, or just before an undo's success is
 recorded. So print a name before you create the thing, and allow for its being unset, as `scratch`

@@ -4,7 +4,6 @@ import tasks
 import ./interrupts { Interrupts }
 import ./journals { Journal }
 import ./outcomes { Outcome }
-import ./plans { ValueName }
 import ./reports
 import ./runs { Job, Run }
 import ./shell
@@ -25,7 +24,8 @@ pub fn set_up_and_test(edit journal: Journal, edit signal: Interrupts) {
 
   // No setup or test begins without a new look for a signal.
   claim before begin(_, _) {
-    last Interrupts.has_come returned false and after end returned _ { Interrupts.has_come called }
+    last Interrupts.has_come returned false
+      and after record_end returned _ { Interrupts.has_come called }
   }
 
   // Every setup that may have run leaves its undo owed.
@@ -80,14 +80,50 @@ fn set_up(edit journal: Journal, index: Size, edit signal: Interrupts) {
     }
   }
 
+  // A job may print until it's stopped, so the output is read after that.
+  claim before Journal.record(_, _) {
+    after stop_strays returned _ { values.read returned _ }
+  }
+
   output = values.new_output(journal.state)
   call = begin(edit journal, :setup(index))
-  ended = signal.may_cancel(() => {
-    tasks.cancel_when(() => shell.execute(call, journal.turn), () => values.keep_synced(output))
-  })
+  (outcome, printed) = tasks.cancel_when(
+    () => {
+      ended = signal.may_cancel(() => shell.execute(call, journal.turn))
+      settle_setup(journal, index, output, ended)
+    },
+    () => values.keep_synced(output),
+  )
 
-  (outcome, printed) = collect_values(output, journal.run.plan.steps[index].prints, ended)
-  end(edit journal, :setup(index), outcome, printed)
+  record_end(edit journal, :setup(index), outcome, printed)
+  announce(journal.run, :setup(index), outcome)
+}
+
+// A setup passes only if it printed every value that it promised. If it doesn't pass, all that it
+// left running is stopped, or that could make a fixture after the undo.
+fn settle_setup(
+  journal: Journal,
+  index: Size,
+  output: io.File,
+  ended: Outcome,
+) -> (Outcome, Printed) {
+  claim if succeeds and result.0 is :exited(0) {
+    every name in journal.run.plan.steps[index].prints { result.1.values.has(name) }
+  }
+
+  promised = journal.run.plan.steps[index].prints
+  size_at_end = output.size()
+  var outcome = ended
+  if ended is :exited(0) {
+    printed = values.read(output, promised, is_finished: true)
+    missing =
+      promised.first_where(name => not printed.values.has(name)) else return (ended, printed)
+    outcome = :missing_value(missing)
+  }
+
+  if ended is not :not_started(_) { stop_strays(journal, :setup(index)) }
+  is_finished = ended is :exited(0) and output.size() == size_at_end
+  (outcome, values.read(output, promised, is_finished))
 }
 
 // Tries each undo that's owed once, last step first, apart from those that are held back or
@@ -218,12 +254,13 @@ fn begin(edit journal: Journal, job: Job) -> shell.Call {
   call_for(journal, job)
 }
 
-fn end(edit journal: Journal, job: Job, outcome: Outcome, printed: Printed = Printed {}) {
+// Closes the record of the test or an undo.
+fn end(edit journal: Journal, job: Job, outcome: Outcome) {
   proved require journal.run.running == job
   claim journal.run.test == if job is :test { outcome } else { old journal.run.test }
 
   // Any other outcome can hide that the command's tracker was killed, and has left it running.
-  if outcome is not :exited(_) | :missing_value(_) | :not_started(_) {
+  if outcome is not :exited(_) | :not_started(_) {
     stop_strays(journal, job) catch e {
       // On the disk the command has to stay running, so that recovery stops it before any undo.
       if job is :test { journal.note_unsaved_test(outcome) }
@@ -231,23 +268,12 @@ fn end(edit journal: Journal, job: Job, outcome: Outcome, printed: Printed = Pri
     }
   }
 
-  record_end(edit journal, job, outcome, printed)
-  io.print_error("unwind: {reports.title(journal.run, job)}: {outcome}")
+  record_end(edit journal, job, outcome, Printed {})
+  announce(journal.run, job, outcome)
 }
 
-// A setup passes only if it printed every value that it promised.
-fn collect_values(output: io.File, promised: [ValueName], outcome: Outcome) -> (Outcome, Printed) {
-  claim if succeeds and result.0 is :exited(0) {
-    every name in promised { result.1.values.has(name) }
-  }
-
-  printed = values.read(output, promised, setup_passed: outcome is :exited(0))
-  if outcome is :exited(0)
-      and promised.first_where(name => not printed.values.has(name)) is some(missing) {
-    return (:missing_value(missing), printed)
-  }
-
-  (outcome, printed)
+fn announce(run: Run, job: Job, outcome: Outcome) {
+  io.print_error("unwind: {reports.title(run, job)}: {outcome}")
 }
 
 // Whether the call has its job's own line, timeout and values, and its run's folder and id.

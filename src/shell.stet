@@ -77,8 +77,8 @@ pub fn execute(call: Call, turn: Turn) -> Outcome {
     error: :inherit,
     folder: system.any_path(call.folder),
     env,
-    // A setup may leave a server running, and an undo may restart one. What the test leaves is
-    // stopped, or it would go on using the fixtures as they're taken down.
+    // A setup that passes may leave a server running, and an undo may restart one. What the test
+    // leaves is stopped, or it would go on using the fixtures as they're taken down.
     group: if call.job is :test { :tree(0s) } else { :tree_until_exit },
     parent_death_signal: :term,
     ends_group: :after(grace),

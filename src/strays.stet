@@ -1,4 +1,4 @@
-// Finds what's left of a command whose tracker was killed along with the wrapper, as by
+// Finds what's left of a setup that failed, or of a command whose tracker was killed, as by
 // `kill -9 $(pidof unwind)`. Each command has a mark in its environment, which its descendants
 // inherit and /proc shows.
 import io

@@ -33,15 +33,15 @@ pub fn keep_synced(output: io.File) {
 // `lost` is the first missing name, if the setup may have printed it and then wiped it.
 pub data Printed { values: Values = Map(), lost: ValueName? = none }
 
-// Unless the setup passed, a last line with no newline doesn't count. It may be only the start of
-// a value, as /tmp/ is of /tmp/fixture, and an undo would remove that.
-pub fn read(output: io.File, names: [ValueName], setup_passed: Bool) -> Printed {
+// Unless the writer is known to have finished, a last line with no newline doesn't count. It may be
+// only the start of a value, as /tmp/ is of /tmp/fixture, and an undo would remove that.
+pub fn read(output: io.File, names: [ValueName], is_finished: Bool) -> Printed {
   var scanner = Scanner { names }
   if not names.is_empty() {
     output.read_with(max_bytes: output.size(), piece => scanner.add(piece))
   }
 
-  if setup_passed { scanner.end_line() }
+  if is_finished { scanner.end_line() }
   var printed = Printed { values: scanner.values }
   if names.first_where(name => not printed.values.has(name)) is some(missing)
       and output.read_exact(0, first_line.size) != first_line.bytes {
@@ -58,7 +58,7 @@ pub fn salvage(state: Path, names: [ValueName]) -> Printed {
     return Printed { lost: names.first() }
   }
 
-  read(output, names, setup_passed: false)
+  read(output, names, is_finished: false)
 }
 
 type Scanner { names: [ValueName], line: List<u8> = [], values: Values = Map() }
