@@ -46,6 +46,8 @@
   its result, and undoes nothing. The result isn't saved, so later reports give it as unknown.
 - If the process that tracks a command is killed, the command's processes are found by their
   variable `UNWIND_JOB_<run id>`. One that has dropped it, or is another user's, is then missed.
+- A search for a command's processes waits up to a second for one that's in the middle of an exec. It
+  can miss one that keeps starting another and exiting.
 - Only the test gets standard input, and not if that's a terminal. No command can prompt at one.
 - Commands don't inherit variables named `STET_*`, or descriptors beyond the standard three.
 - An undo's timeout includes any wait for unwind's standard error to be read.

@@ -14,6 +14,9 @@ pub StillRunning is Shown {
 // How long a process may take to go after SIGKILL, as one that's stuck in a disk call can.
 pub const time_to_die = 30s
 
+// How long a search waits for one process to get through an exec.
+const time_to_exec = 1s
+
 // The start time tells a process from a later one with the same pid.
 data Stray { pid: Int, start_time: Int } where pid > 1
 
@@ -37,7 +40,7 @@ pub fn stop(run_id: Str, title: Str, grace: Duration) {
   }
 }
 
-// A process shows no variables while it's in the middle of an exec, so one search can miss it.
+// One search can miss a process that starts another and exits, as a daemon does.
 fn is_still_clear(mark: Str) -> Bool {
   _ = tasks.sleep(50ms)
   find(mark).is_empty()
@@ -63,8 +66,33 @@ fn find(mark: Str) -> List<Stray> {
 
     // These fail for a process that has just exited, or that's another user's.
     :ok(process) = Machine.process(pid) else return none
-    variables = io.read("/proc/{name}/environ") catch _ { return none }
+    variables = variables_of(pid) catch _ { return none }
     if not variables.split(0).any(variable => variable == mark.bytes) { return none }
     Stray { pid, start_time: try process.start_time }
   })
+}
+
+// A process shows no variables while it's in the middle of an exec.
+fn variables_of(pid: Int) -> List<u8> {
+  deadline = Clock.monotonic() + time_to_exec
+  loop {
+    variables = io.read("/proc/{pid}/environ")
+    if not variables.is_empty() or has_no_variables(pid) or Clock.monotonic() > deadline {
+      return variables
+    }
+
+    _ = tasks.sleep(1ms)
+  }
+}
+
+// That's so of a process with no memory, such as a kernel thread, and of one whose code has been
+// loaded with an empty environment.
+fn has_no_variables(pid: Int) -> Bool {
+  stat = io.read("/proc/{pid}/stat")
+  (_, some(after_name)) = stat.cut_last(')') else return false
+
+  // These are vsize, startcode, env_start and env_end, which proc(5) counts from the pid.
+  fields = after_name.words().list()
+  (memory_size, code_start) = (fields.get(23 - 3), fields.get(26 - 3))
+  memory_size == "0".bytes or (code_start != "0".bytes and fields.get(50 - 3) == fields.get(51 - 3))
 }
