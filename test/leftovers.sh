@@ -86,3 +86,14 @@ cat > plan <<'PLAN'
 PLAN
 expect_exit 121 "$PROGRAM" run plan
 expect_lines log 1
+
+begin_case "a quick test keeps its result, with 60 of them at once"
+cat > plan <<'PLAN'
+{"steps": [], "test": "trap '' TERM; sleep 20 & echo tested; exit 3", "test_timeout": 4}
+PLAN
+for n in $(seq 60); do
+  ("$PROGRAM" --state "state.$n" run plan >> out 2>> err || echo $? >> codes) &
+done
+wait
+yes 3 | head -n 60 | diff - codes
+yes tested | head -n 60 | diff - out
