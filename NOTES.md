@@ -28,6 +28,8 @@
 6. **A failed test is reported as failed,** whatever happens to the cleanup.
 7. **A step whose value was lost stays owed until I waive it,** across any crash.
 8. **No undo begins while a failed setup's jobs are still running.**
+9. **A test whose shell ended in time keeps its own result,** however quick it was and however busy
+   the machine is.
 
 ## Other rules
 - A setup that fails, times out or is cut off is undone. One that certainly never started isn't.
@@ -39,7 +41,8 @@
 - A failed setup's undo gets the values that its jobs printed until they were stopped. One that comes
   after the setup's shell has ended doesn't make it pass.
 - A test's result is settled when its shell ends, even if a timeout or a signal comes while what it
-  left running is being stopped.
+  left running is being stopped. If unwind is late to act on either, a test whose shell has ended by
+  then keeps its result too.
 - A command that's stopped gets SIGTERM, and SIGKILL 5 seconds later. If a killed run's command is
   still there 30 seconds after that, recovery fails, and undoes nothing.
 - If a test was killed or stopped, and its processes can't be ended or looked for, that run reports

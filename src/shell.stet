@@ -13,6 +13,8 @@ import ./strays { StillRunning }
 // How long a command has between SIGTERM and SIGKILL.
 pub const grace = 5s
 
+const terminal_stops = [21, 22]  // SIGTTIN and SIGTTOU
+
 pub data Call {
   job: Job,
   title: Text,
@@ -52,15 +54,12 @@ pub fn Turn.renew(edit self, state: Path) {
 }
 
 pub fn execute(call: Call, turn: Turn) -> Outcome {
-  // The command is tried once, and the result is how that try ended. A test that was cut off has
-  // its shell's result only if that was seen to exit.
-  claim exec.run.calls.size + exec.run_streaming.calls.size == 1
+  // The command is tried once, and the result is how that try ended.
+  claim exec.run.calls.size + run_test.calls.size + exec.run_streaming.calls.size == 1
   claim (any exec.run returned ended { describes(result, ended.status) })
     or (any exec.run failed e { describes(result, e.result.status) })
+    or (any run_test returned status { describes(result, status) })
     or (any run_relayed returned ended { describes(result, ended.status) })
-    or (call.job is :test and sees_exit returned true and any exec.run failed e {
-      e.result.stop_result is some(own) and is_own_end(result, own)
-    })
 
   var env =
     call.values.map((name, value) => exec.Variable { name: system.any_setting(name), value })
@@ -92,42 +91,71 @@ pub fn execute(call: Call, turn: Turn) -> Outcome {
   })
 }
 
-fn run(call: Call, options: exec.Start, sends_pid: Bool = false) -> exec.RunResult {
+fn run(call: Call, options: exec.Start) -> exec.RunResult {
   stop = exec.StopOptions { grace }
-  exec.run(command(call, sends_pid), options, call.timeout, stop: stop) catch e { e.result }
+  exec.run(command(call), options, call.timeout, stop: stop) catch e { e.result }
 }
 
 // To exec, a test runs until all that it started is gone. But once its shell has ended it has a
 // result, and a timeout or a signal that comes as its leftovers are stopped mustn't replace that.
-fn run_test(call: Call, take options: exec.Start) -> exec.ExitStatus {
-  :ok(reader, writer) = Exec.pipe() else return run(call, options).status
-  options.extra_fds.push(writer.id())
-  deadline = Clock.monotonic() + call.timeout
-  (ended, was_in_time) = tasks.race(
-    () => run(call, options, sends_pid: true),
-    () => {
-      answer = sees_exit(reader) and not tasks.is_canceled() and Clock.monotonic() < deadline
-      _ = tasks.sleep(forever)  // To return now would cancel the run.
-      answer
-    },
-  )
+// The shell is looked at just before the test would be stopped, so it's no matter how late that is.
+fn run_test(call: Call, options: exec.Start) -> exec.ExitStatus {
+  claim exec.start.calls.size == 1
+  claim if is_refused_start(result) {
+    any exec.start returned answer {
+      if result is :failed(cause) {
+        answer is :failed(same) and same == cause
+      } else {
+        answer is :not_runnable
+      }
+    }
+  }
 
-  if not was_in_time or ended.status is not :timed_out | :canceled { return ended.status }
-  match ended.stop_result {
-    some(:exited(code)) => :exited(code)
-    some(:killed(signal)) => :killed(signal)
-    else => ended.status
+  // An exit code or a signal is the test's own, and never what came of stopping it.
+  claim if result is :exited(code) { last Exec.wait returned :exited(own) and own == code }
+  claim if result is :killed(signal) { last Exec.wait returned :killed(own) and own == signal }
+  claim if result is :exited(_) | :killed(_) { exec.stop never called }
+
+  // A test is reported as cut off only if its shell was then found not to have ended.
+  claim if result is :timed_out | :canceled { last has_shell_ended returned false }
+
+  child = match exec.start(command(call), options) {
+    :started(started) => started
+    :not_runnable => return :not_runnable
+    :failed(cause) => return :failed(cause)
+  }
+
+  var status = tasks.limit_waits(call.timeout, () => wait_for(child))
+  if status is none and has_shell_ended(child) {
+    // The tracker is stopping the leftovers, and has a time limit of its own.
+    status = tasks.uncanceled(forever, () => wait_for(child)) else :failed(:other)
+  }
+
+  ended = status else if tasks.is_canceled() { :canceled } else { :timed_out }
+  if ended is not :exited(_) | :killed(_) and exec.stop(child, :term, grace) is :timed_out {
+    _ = tasks.uncanceled(strays.time_to_die, () => exec.wait_for_end(child))
+  }
+
+  ended
+}
+
+// Returns none if the wait is cut off.
+fn wait_for(child: exec.Child) -> exec.ExitStatus? {
+  loop {
+    match Exec.wait(child) {
+      :exited(code) => return :exited(code)
+      :killed(signal) => return :killed(signal)
+      :stopped(signal) => if terminal_stops.has(signal) { return :needs_terminal }
+      :timed_out | :canceled => return none
+      :closed | :malformed => return :failed(:other)
+    }
   }
 }
 
-// Reads a pid, and waits for that process to exit. Returns false if it isn't seen to.
-fn sees_exit(pid_pipe: net.Conn) -> Bool {
-  var line = List<u8>()
-  :ok(_) = Net.read(pid_pipe, edit line, 32) else return false
-  pid = line.trim().to_int() else return false
-  if pid <= 0 { return false }
-  :ok(process) = Machine.process(pid) else return false
-  ProcessControl.wait_for_exit(pid, process.start_time else return false) is :exited
+// The tracker doesn't reap the shell until the rest is gone, so its pid can't be another's by now.
+fn has_shell_ended(child: exec.Child) -> Bool {
+  pid = Exec.pid(child)
+  pid > 0 and Machine.process(pid) is :failed(:missing)
 }
 
 // An undo's output is relayed, or a closed terminal or pipe would fail it at its first write.
@@ -144,12 +172,9 @@ fn run_relayed(call: Call, options: exec.Start) -> exec.RunResult {
 }
 
 // An outer shell closes the turn's descriptor, which a server would otherwise hold for good, and
-// unsets variables. It may send its pid to the next descriptor. It then becomes the shell that runs
-// the line.
-fn command(call: Call, sends_pid: Bool = false) -> Command {
-  var launcher = call.unset.map(name => "unset {name}; ").join("")
-  if sends_pid { launcher.add("echo $$ >&4; ") }
-  launcher.add(`exec "$@" 3>&- 4>&-`)
+// unsets variables. It then becomes the shell that runs the line.
+fn command(call: Call) -> Command {
+  launcher = call.unset.map(name => "unset {name}; ").join("") + `exec "$@" 3>&-`
   exec.any_program("/bin/sh", [
     "-c",
     launcher,
@@ -179,14 +204,6 @@ spec fn describes(outcome: Outcome, status: exec.ExitStatus) -> Bool {
     :not_started(_) => is_refused_start(status)
     :unknown(_) =>
       status is :failed(cause) and cause is not :canceled and not is_refused_start(status)
-  }
-}
-
-spec fn is_own_end(outcome: Outcome, own: exec.StopResult) -> Bool {
-  match own {
-    :exited(code) => describes(outcome, :exited(code))
-    :killed(signal) => describes(outcome, :killed(signal))
-    else => false
   }
 }
 

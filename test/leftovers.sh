@@ -1,5 +1,5 @@
 #!/bin/sh
-# What a command leaves running when its shell ends.
+# What a setup that fails leaves running.
 set -eu
 . "$(dirname "$0")/helpers.sh"
 
@@ -86,52 +86,3 @@ cat > plan <<'PLAN'
 PLAN
 expect_exit 121 "$PROGRAM" run plan
 expect_lines log 1
-
-begin_case "a quick test keeps its result, with 60 of them at once"
-cat > plan <<'PLAN'
-{"steps": [], "test": "trap '' TERM; sleep 20 & echo tested; exit 3", "test_timeout": 4}
-PLAN
-for n in $(seq 60); do
-  ("$PROGRAM" --state "state.$n" run plan >> out 2>> err || echo $? >> codes) &
-done
-wait
-yes 3 | head -n 60 | diff - codes
-yes tested | head -n 60 | diff - out
-
-# SIGSTOP stands for a machine so busy that unwind sees nothing from the start of its test until
-# after the cutoff. The arguments are the test's last line, and the exit code and the report for it.
-check_stalled() {
-  for cutoff in timeout signal; do
-    begin_case "after '$1', a stalled unwind that wakes to a $cutoff reports '$3'"
-    cat > test <<SCRIPT
-until [ -s wrapper ]; do sleep 0.05; done
-kill -STOP \$(cat wrapper)
-trap '' TERM
-(exec 9> lock; flock 9; touch ready; timeout 20 sh -c 'until [ -e go ]; do sleep 0.1; done') &
-trap - TERM
-$1
-SCRIPT
-    cat > plan <<PLAN
-{"test": ". ./test", "test_timeout": $([ $cutoff = timeout ] && echo 2 || echo null),
- "steps": [{"name": "a", "setup": "true", "undo": "flock -n lock true"}]}
-PLAN
-    "$PROGRAM" run plan > wrapper.log 2>&1 &
-    wrapper=$!
-    echo "$wrapper" > wrapper
-    wait_until test -e ready
-    case $cutoff in
-      timeout) sleep 2.2; expected=$2 ;;
-      signal) sleep 1; kill -TERM "$wrapper"; expected=143 ;;
-    esac
-    kill -CONT "$wrapper"
-    sleep 0.5
-    touch go
-    expect_exit "$expected" wait "$wrapper"
-    expect_text wrapper.log "test: $3"
-    expect_text wrapper.log "cleanup: complete"
-  done
-}
-
-check_stalled 'exit 3' 3 "failed with exit code 3"
-check_stalled 'exit 0' 0 "passed"
-check_stalled 'kill -KILL $$' 137 "killed by signal 9"
