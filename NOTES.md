@@ -9,9 +9,6 @@
   If a command removes the state folder, and before the next record unwind is killed or another run
   starts there, what the first run owed is forgotten. If it restores an older copy instead, the
   later records are. For now, `--state` is the way to avoid that.
-- **Should an undo run if its run's working folder is gone?** For now it can't start until you make
-  that folder again, which holds up new runs on a CI that wipes its checkout. unwind could make it,
-  but an undo such as `rm -f data` would then pass even if the folder had only been moved.
 - **Should a state folder work only where its run began?** For now it may be moved. So once the
   original has begun another run, an unfinished copy passes for a move, and repeats its undos.
 - **Should more than one bad line at the journal's end stop recovery?** For now they're all dropped,

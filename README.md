@@ -13,7 +13,8 @@ If an undo can never succeed, clean up by hand, give it up with `unwind waive ST
 
 The journal is in `.unwind`, or in the folder that `--state` names. One run uses a folder at a time.
 If your CI wipes its checkout between jobs, keep the folder outside it. An undo still needs the
-folder where its run began, so make that again before you recover.
+folder where its run began. If that's gone, the report gives its full path, so that you can make it
+again and recover.
 
 ## A plan
 

@@ -58,7 +58,7 @@ pub fn execute(call: Call, turn: Turn) -> Outcome {
   claim exec.run.calls.size + run_test.calls.size + exec.run_streaming.calls.size == 1
   claim (any exec.run returned ended { describes(result, ended.status) })
     or (any exec.run failed e { describes(result, e.result.status) })
-    or (any run_test returned status { describes(result, status) })
+    or (any run_test returned ended { describes(result, ended) })
     or (any run_relayed returned ended { describes(result, ended.status) })
 
   var env =
@@ -84,11 +84,13 @@ pub fn execute(call: Call, turn: Turn) -> Outcome {
     extra_fds: [turn.descriptor.id()],
   }
 
-  outcome_of(match call.job {
+  status = match call.job {
     :setup(_) => run(call, options).status
     :test => run_test(call, options)
     :undo(_) => run_relayed(call, options).status
-  })
+  }
+
+  outcome_of(status, call.folder)
 }
 
 fn run(call: Call, options: exec.Start) -> exec.RunResult {
@@ -207,7 +209,7 @@ spec fn describes(outcome: Outcome, status: exec.ExitStatus) -> Bool {
   }
 }
 
-fn outcome_of(status: exec.ExitStatus) -> Outcome {
+fn outcome_of(status: exec.ExitStatus, folder: Str) -> Outcome {
   claim describes(result, status)
 
   // "Never started" cancels a setup's undo, so it's never said of a command that may have run.
@@ -226,7 +228,7 @@ fn outcome_of(status: exec.ExitStatus) -> Outcome {
     :timed_out => :timed_out
     :needs_terminal => :needed_terminal
     :canceled | :failed(:canceled) => :interrupted
-    :failed(:not_folder) => :not_started("the run's working folder is gone")
+    :failed(:not_folder) => :not_started("the run's working folder is gone: {folder}")
     :failed(cause) if cause is :missing | :denied | :too_large => :not_started("{cause}")
     :failed(cause) => :unknown("{cause}")  // The shell may have run, so its undo stays owed.
     :not_runnable => :not_started("/bin/sh isn't a program")

@@ -108,8 +108,9 @@ cat > plan <<'PLAN'
 PLAN
 state=$PWD/state
 expect_exit 121 env -C work "$PROGRAM" --state "$state" run ../plan
-expect_text err "test: not run (setup b: couldn't start: the run's working folder is gone)"
-expect_text err "a: owed (undo: couldn't start"
+reason="couldn't start: the run's working folder is gone: $(pwd -P)/work"
+expect_text err "test: not run (setup b: $reason)"
+expect_text err "a: owed (undo: $reason)"
 mkdir work
 expect_exit 0 "$PROGRAM" --state "$state" recover
 expect_lines log a
