@@ -61,6 +61,13 @@ spec fn keeps_debts(before: Run, after: Run) -> Bool {
   }
 }
 
+// Whether the journal has the step's loss, if there was one.
+spec fn has_noted(index: Size, printed: Printed) -> Bool {
+  if printed.lost is some(name) {
+    last Journal.record(_, event) returned _ and event == :lost(index, name)
+  }
+}
+
 fn set_up(edit journal: Journal, index: Size, edit signal: Interrupts) {
   proved require journal.run.allows(:began(:setup(index)))
   claim journal.run.test == old journal.run.test
@@ -73,10 +80,10 @@ fn set_up(edit journal: Journal, index: Size, edit signal: Interrupts) {
   // Once it's recorded as begun, recovery takes whatever is in the output file for its values.
   claim before Journal.record(_, _) { values.new_output returned _ }
 
-  // The values that are recorded are the ones that were read from its output.
+  // The values that are recorded are the ones that were read from its output, and so is a loss.
   claim before Journal.record(_, event) {
     if event is :ended(_, _, recorded) {
-      last values.read returned scanned and recorded == scanned.values
+      last values.read returned scanned and recorded == scanned.values and has_noted(index, scanned)
     }
   }
 
@@ -222,6 +229,13 @@ fn end_unseen_job(edit journal: Journal) {
   claim keeps_debts(old journal.run, journal.run)
   claim journal.run.test == old journal.run.test or journal.run.test is some(:unknown(_))
   claim if succeeds { journal.run.running is none and Journal.record never failed }
+
+  // A loss is recorded after a crash too.
+  claim before Journal.record(_, event) {
+    if event is :ended(:setup(index), _, _) {
+      last values.salvage returned scanned and has_noted(index, scanned)
+    }
+  }
 
   job = journal.run.running else return
   stop_strays(journal, job)
