@@ -1,19 +1,7 @@
 # Notes
 
 ## Open questions
-- **Should `recover` exit with the failure of the test that it cleans up after?** For now its exit
-  code is about cleanup alone, so that it suits a CI job's "always" step. Its report gives both.
-- **Should a new run start while an earlier one's undo still fails?** For now it doesn't, since the
-  new fixtures could collide with the old ones. `waive` is the way out.
-- **Should the journal be kept outside the working folder by default?** Rule 1 needs it to survive.
-  If a command removes the state folder, and before the next record unwind is killed or another run
-  starts there, what the first run owed is forgotten. If it restores an older copy instead, the
-  later records are. For now, `--state` is the way to avoid that.
-- **Should a state folder work only where its run began?** For now it may be moved. So once the
-  original has begun another run, an unfinished copy passes for a move, and repeats its undos.
-- **Should more than one bad line at the journal's end stop recovery?** For now they're all dropped,
-  since a power cut can leave any bytes there. If they were records, an undo is repeated or
-  forgotten.
+None.
 
 ## Rules that must always hold
 1. **Nothing that I set up is forgotten.** Once a setup may have begun, its undo is owed until it
@@ -35,28 +23,29 @@
 - A step can't be waived while a step that needs it is owed.
 - An undo that exits by itself may leave a server running, which has to send its output elsewhere,
   since unwind stops reading it. What the test leaves running is stopped.
-- A failed setup's undo gets the values that its jobs printed until they were stopped. One that comes
-  after the setup's shell has ended doesn't make it pass.
+- A failed setup's undo gets the values that its jobs printed until they were stopped. One that
+  comes after the setup's shell has ended doesn't make it pass.
 - A test's result is settled when its shell ends, even if a timeout or a signal comes while what it
   left running is being stopped. If unwind is late to act on either, a test whose shell has ended by
   then keeps its result too.
-- A command that's stopped gets SIGTERM, and SIGKILL 5 seconds later. If a killed run's command is
-  still there 30 seconds after that, recovery fails, and undoes nothing.
+- A command that's stopped gets SIGTERM, and SIGKILL 5 seconds later. If a killed run's command or a
+  failed setup's job is still there 30 seconds after that, or can't be looked for, unwind gives up,
+  and undoes nothing. The next invocation tries again.
 - If a test was killed or stopped, and its processes can't be ended or looked for, that run reports
   its result, and undoes nothing. The result isn't saved, so later reports give it as unknown.
-- If the process that tracks a command is killed, the command's processes are found by their
-  variable `UNWIND_JOB_<run id>`. One that has dropped it, or is another user's, is then missed.
-- A search for a command's processes waits up to a second for one that's in the middle of an exec. It
-  can miss one that keeps starting another and exiting.
+- If the process that tracks a command is killed, the command's processes are found as a failed
+  setup's are, and the same ones may be missed.
+- A search for a command's processes waits up to a second for one that's in the middle of an exec.
+  It can miss one that keeps starting another and exiting.
 - Only the test gets standard input, and not if that's a terminal. No command can prompt at one.
 - Commands don't inherit variables named `STET_*`, or descriptors beyond the standard three.
 - An undo's timeout includes any wait for unwind's standard error to be read.
 - The last line for a value counts. If it's empty, has a NUL or is 128 KiB or more, the value wasn't
   printed. A final line with no newline counts only if the setup exited with 0, and no job added to
   its output as it was stopped.
-- A missing value is lost if the setup's output no longer begins with the line that unwind put there,
-  or if that file is gone after a crash. The report names the first in `prints`. A loss goes unseen
-  if that line is kept or put back, as by restoring an older copy of the state folder.
+- A missing value is lost if the setup's output no longer begins with the line that unwind put
+  there, or if that file is gone after a crash. The report names the first in `prints`. A loss goes
+  unseen if that line is kept or put back, as by restoring an older copy of the state folder.
 - Each run or recovery that passes over a step for a lost value warns of it.
 - A command can't start if its values together pass Linux's limit, which is usually 2 MiB.
 - Only one step may print a name, and no command inherits a variable of that name from the caller.
@@ -65,9 +54,6 @@
   stay in the state folder until the next run, in files that only you can read.
 - A state folder that's another user's, or that others can write, is refused. So is one that's still
   in use after 2 seconds.
-- A copy of a state folder with an unfinished run is refused, while the original still has that run.
-- Damage with no good record after it is taken for a torn write, and dropped. After any other damage
-  nothing is run until the user cleans up and removes the journal.
 - If the disk fills, a reserve is freed for the journal. If the state folder is removed during a
   run, or replaced by an older copy, it's put back at the next record, with any folders above it. If
   the journal still can't be written, unwind stops, and leaves the cleanup to the next invocation.

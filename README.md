@@ -9,12 +9,25 @@ starts it, so if it's killed or the power fails, the next invocation finishes th
     tmp/unwind status              # report on the latest run, and change nothing
     tmp/unwind recover             # run the undos that are still owed
 
-If an undo can never succeed, clean up by hand, give it up with `unwind waive STEP`, and recover.
+No new run starts while an earlier one's undo is owed, since their fixtures could collide. If an
+undo can never succeed, clean up by hand, give it up with `unwind waive STEP`, and recover.
+
+## The journal
 
 The journal is in `.unwind`, or in the folder that `--state` names. One run uses a folder at a time.
-If your CI wipes its checkout between jobs, keep the folder outside it. An undo still needs the
-folder where its run began. If that's gone, the report gives its full path, so that you can make it
-again and recover.
+
+- **If your CI wipes its checkout, or a command may, keep the folder outside it.** If a command
+  removes the folder, unwind puts it back at its next record. But if it's killed before then, or
+  another run starts there, what was owed is forgotten. If a command restores an older copy instead,
+  the later records are.
+- **An undo can't start without the folder where its run began.** If that's gone, the report gives
+  its full path, so that you can make it again and recover.
+- **A state folder may be moved, but don't copy it.** A copy with an unfinished run is refused while
+  the original still has that run. Once the original has begun another, the copy passes for a move,
+  and repeats its undos.
+- **Bad lines at the journal's end are all dropped,** since a power cut can leave any bytes there.
+  If they were records, an undo is repeated or forgotten. After any other damage, nothing is run
+  until you clean up and remove the journal.
 
 ## A plan
 
@@ -51,6 +64,7 @@ This is example.json:
   isn't shown, so write messages to standard error. It's a file, so `> /dev/stdout` wipes the values
   so far. If one is then missing, it's lost, and the report says `box: owed (BOX was lost)`. That
   step's undo is never run, and it holds back what it needs until you clean up by hand and waive it.
+  unwind can't see a loss if the setup puts back an older copy of the state folder.
 - **`timeout`** is in seconds, for the setup and again for the undo. By default there's none.
 
 A setup that passes may leave a server running, for its undo to stop. If a setup doesn't pass, all
@@ -83,7 +97,8 @@ Standard output is the test's. The report goes to standard error:
 | 124 | the test timed out |
 | 125 | unwind itself failed: a bad plan, a busy folder or a damaged journal, say |
 
-`recover` and `status` exit with 0 if nothing is owed, with 122 if something is, or with 125.
+`recover` and `status` exit with 0 if nothing is owed, with 122 if something is, or with 125. That's
+about the cleanup alone, so `recover` exits with 0 even after a failed test, which its report shows.
 
 SIGINT, SIGTERM and SIGHUP stop a setup or the test. unwind then cleans up, and ends by that signal.
 To abandon an undo that hangs, press Ctrl-\\, and recover later.
@@ -96,17 +111,24 @@ Proved, for every plan and however its commands end:
   record has failed, nothing more is recorded or started.
 - What's recorded for a command is how it ended. But a setup that exits with 0 fails if a value is
   missing, and the result is unknown for a command that an earlier invocation left running. A
-  setup's may be recorded as unknown too, which keeps its undo owed. Telling whether a test ended
-  before its timeout or a signal is only tested.
+  setup's may be recorded as unknown too, which keeps its undo owed.
+- A test that started is reported as timed out or interrupted only if its shell was then found not
+  to have ended, and its exit code is never what came of stopping it. Finding whether the shell has
+  ended is only tested.
 - A command is recorded as never started only if its start was refused before anything ran. Which
   errors mean that is taken from the documentation of Stet's `exec`.
 - An undo is owed from when its setup may begin until it succeeds, it's waived or the setup is found
   never to have started, and at no other time. One that's recorded as finished stays finished.
-- The rules allow an undo or a waiver just when it's owed, no step that needs it is owed, and no
-  command is recorded as running. They allow a setup or the test only while every earlier setup has
-  passed and still stands. Every record that's written obeys them.
-- Unless unwind itself fails, a run or a recovery tries every undo that's owed and isn't held back,
-  however the setups and the test went. Undos go in reverse order. Recovery runs only undos.
+- The rules allow a waiver just when the undo is owed, no step that needs it is owed, and no command
+  is recorded as running. They allow the undo just then too, unless its step has lost a value. They
+  allow a setup or the test only while every earlier setup has passed and still stands. Every record
+  that's written obeys them.
+- A value that's found to be lost is recorded before its setup's end, also in a recovery. That
+  step's undo is then never run, and if the setup may have started, only a waiver settles it.
+  Finding a loss is only tested.
+- Unless unwind itself fails, a run or a recovery tries every undo that's owed, isn't held back and
+  has lost no value, however the setups and the test went. Undos go in reverse order. Recovery runs
+  only undos.
 - Each command is given its own line and timeout, and its run's folder. Of the recorded values, it's
   given those of its own step and the steps that it relies on, and no others. The test is given all.
 - If the test fails, unwind exits with the code in the table, whatever happens to the cleanup or the
@@ -124,8 +146,8 @@ Checked as the journal is read: each record's checksum, and that it obeys the ru
 The proofs are about one invocation, and stop where it calls the system. These are only tested:
 
 - That a valid plan is accepted and does get run. That, and how invocations follow one another, is
-  compared with a model on random histories of runs, values, timeouts, signals, kills, power cuts,
-  recoveries and waivers.
+  compared with a model on random histories of runs, values, lost values, timeouts, signals, kills,
+  power cuts, recoveries and waivers.
 - That the journal reads back as it was written, the state folder's locks, privacy and repair, and
   refusing a copy of it. Those tests simulate kills, power cuts, failing disks and invocations that
   race.
@@ -133,7 +155,7 @@ The proofs are about one invocation, and stop where it calls the system. These a
 - Starting a command's shell with the line, timeout, folder and values that were chosen for it, and
   without the caller's variables of the names that steps print. For an undo, so is passing on the
   status that `exec` gave.
-- With real processes, that a command which was cut off is gone, with all that it started, before
-  any undo begins. It's proved only that one which didn't exit by itself stays recorded as running
-  until a search for its processes has found none.
+- With real processes, that a command which was cut off, or a setup that didn't pass, is gone with
+  all that it started before any undo begins. It's proved only that it stays recorded as running
+  until a search for its processes has found none. That leaves out a test whose shell had exited.
 - Signals, timeouts, the report's text, and the exit code when the test didn't fail.
