@@ -100,7 +100,7 @@ fn run(call: Call, options: exec.Start) -> exec.RunResult {
 
 // To exec, a test runs until all that it started is gone. But once its shell has ended it has a
 // result, and a timeout or a signal that comes as its leftovers are stopped mustn't replace that.
-// The shell is looked at just before the test would be stopped, so it's no matter how late that is.
+// The shell is looked at just before the test would be stopped, however late that is.
 fn run_test(call: Call, options: exec.Start) -> exec.ExitStatus {
   claim exec.start.calls.size == 1
   claim if is_refused_start(result) {
@@ -120,6 +120,7 @@ fn run_test(call: Call, options: exec.Start) -> exec.ExitStatus {
 
   // A test is reported as cut off only if its shell was then found not to have ended.
   claim if result is :timed_out | :canceled { last has_shell_ended returned false }
+  claim if result is :failed(:canceled) { exec.start returned :failed(:canceled) }
 
   child = match exec.start(command(call), options) {
     :started(started) => started
