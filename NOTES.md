@@ -15,11 +15,27 @@ None.
 8. **No undo begins while a failed setup's jobs are still running.**
 9. **A test whose shell ended in time keeps its own result,** however quick it was and however busy
    the machine is.
+10. **A test runs only on fixtures that all still stand:** never once `down` or any undo has begun,
+    or after a restart, across any crash.
+11. **Nothing of a kept run is undone** until `down`, a new run or a restart ends the keeping.
+12. **Within a run, a later pass never hides that an earlier try failed.**
 
 ## Other rules
 - A setup that fails, times out or is cut off is undone. One that certainly never started isn't.
 - Each invocation tries an owed undo once. It uses the plan in the journal, and not the plan's file.
-- A run isn't resumed after a crash. The result of a test that was running then is unknown.
+- A run isn't resumed after a crash, but one that was kept stays kept. The result of a test that was
+  running then is unknown.
+- `up` cleans up if a signal comes before the keeping is recorded. `run --keep` goes by its test's
+  result, so it keeps the run if a signal comes once the test has failed.
+- `down` has begun once it has recorded that the keeping is over. That's before it searches for a
+  killed try's processes, but after it has waited for the folder and for that try's tracker.
+- `recover` stops what's left of a kept run's killed try, though it undoes nothing.
+- A try counts from when it's journaled, so one that couldn't start counts too, but not as failed.
+  If `test` can't begin a try, it exits with 121 or 125, and never with an earlier try's code.
+- A restart is told by the kernel's boot id. If that can't be read, `up` and `run --keep` are refused
+  before they do anything, and a kept run can only be taken down, or have its values printed.
+- `values` prints a setup's values once its end is recorded. For one that was killed, that's done by
+  the next recovery. It prints their bytes as they were, even if they aren't UTF-8.
 - A step can't be waived while a step that needs it is owed.
 - An undo that exits by itself may leave a server running, which has to send its output elsewhere,
   since unwind stops reading it. What the test leaves running is stopped.
@@ -32,7 +48,8 @@ None.
   failed setup's job is still there 30 seconds after that, or can't be looked for, unwind gives up,
   and undoes nothing. The next invocation tries again.
 - If a test was killed or stopped, and its processes can't be ended or looked for, that run reports
-  its result, and undoes nothing. The result isn't saved, so later reports give it as unknown.
+  its result, and undoes nothing. The result isn't saved, so later reports give it as unknown, and
+  `--keep` doesn't keep the run.
 - If the process that tracks a command is killed, the command's processes are found as a failed
   setup's are, and the same ones may be missed.
 - A search for a command's processes waits up to a second for one that's in the middle of an exec.
@@ -52,8 +69,8 @@ None.
 - A plan can't print a name that dash or bash overwrites, such as `PWD` or `RANDOM`, nor `BASH_*`.
 - A value survives a kill as soon as it's printed, and a power cut about 0.2 seconds later. Values
   stay in the state folder until the next run, in files that only you can read.
-- A state folder that's another user's, or that others can write, is refused. So is one that's still
-  in use after 2 seconds.
+- A state folder that's another user's, or that others can write, is refused, also by `values`. So
+  is one that's still in use after 2 seconds, except by `status` and `values`.
 - If the disk fills, a reserve is freed for the journal. If the state folder is removed during a
   run, or replaced by an older copy, it's put back at the next record, with any folders above it. If
   the journal still can't be written, unwind stops, and leaves the cleanup to the next invocation.
