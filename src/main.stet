@@ -63,7 +63,9 @@ claim before Journal.record(_, _) {
 // A new journal replaces the old one only if that owes nothing, or has just been seen to.
 claim before journals.create(_, _) {
   journals.reopen returned _ and every journals.reopen(_) returned found {
-    if found is some(earlier) and not earlier.run.is_clean() { finish_earlier_run returned 0 }
+    if found is some(earlier) and (earlier.run.is_kept() or not earlier.run.is_clean()) {
+      finish_earlier_run returned 0
+    }
   }
 }
 
@@ -77,12 +79,17 @@ data Options {
 
 type Subcommand =
   | run(plan: cli.File)    // finish any earlier cleanup, then set up, test and undo
-  | recover                // run the undos that are still owed
+  | up(plan: cli.File)     // begin as run does, and keep the fixtures in place of testing
+  | down                   // end the keeping, and then recover
+  | recover                // run the undos that are still owed, unless the run is kept
   | status                 // report on the latest run, and change nothing
   | waive(step: Text)      // give up a step's undo, once you've cleaned up by hand
   | check(plan: cli.File)  // check a plan, and run nothing
 
 Options is cli.Cli { state as "--state FOLDER", command as "COMMAND" }
+
+// What a new run does once its setups have passed.
+type Goal = test | keep
 
 // Does the work and prints the report, even if the journal fails partway.
 fn report_after<E: Shown>(
@@ -101,7 +108,7 @@ fn report_after<E: Shown>(
   if had_trouble and code == 0 { trouble_code } else { code }
 }
 
-fn finish_earlier_run(take journal: Journal) -> u8 {
+fn finish_earlier_run(take journal: Journal, ends_keeping: Bool) -> u8 {
   claim has_run_no_test()
 
   // Recovery succeeds only if each undo that was owed has run and passed, and that's been recorded.
@@ -113,17 +120,25 @@ fn finish_earlier_run(take journal: Journal) -> u8 {
 
   claim if result == 0 { Journal.record never failed }
 
-  report_after(edit journal, reports.cleanup_exit_code, runner.recover)
+  report_after(edit journal, reports.cleanup_exit_code, (edit earlier) => {
+    if ends_keeping { runner.release(edit earlier) }
+    runner.recover(edit earlier)
+  })
 }
 
-fn run_plan(state: Path, plan: Plan, edit signal: Interrupts) -> u8 {
+fn run_file(state: Path, file: Path, goal: Goal) -> u8 {
+  plan = plans.parse(io.read(file))
+  interrupts.deferred((edit signal) => run_plan(state, plan, goal, edit signal))
+}
+
+fn run_plan(state: Path, plan: Plan, goal: Goal, edit signal: Interrupts) -> u8 {
   claim if succeeds { passes_on_failure(result) } else { has_run_no_test() }
   claim if succeeds and result == 0 { start_run returned 0 and Journal.record never failed }
 
   _lock = journals.lock(state)
   if journals.reopen(state) is some(earlier) and earlier.run.is_unfinished() {
     io.print_error("unwind: finishing an earlier run")
-    if finish_earlier_run(earlier) != 0 {
+    if finish_earlier_run(earlier, ends_keeping: true) != 0 {
       io.print_error("unwind: no new run can start until that cleanup is complete")
       return reports.no_result_code
     }
@@ -132,22 +147,23 @@ fn run_plan(state: Path, plan: Plan, edit signal: Interrupts) -> u8 {
     io.print_error("unwind: starting the new run")
   }
 
-  start_run(state, plan, edit signal)
+  start_run(state, plan, goal, edit signal)
 }
 
-fn start_run(state: Path, plan: Plan, edit signal: Interrupts) -> u8 {
+fn start_run(state: Path, plan: Plan, goal: Goal, edit signal: Interrupts) -> u8 {
   claim if succeeds { passes_on_failure(result) } else { has_run_no_test() }
 
-  // The cleanup follows, however the setups and the test went, unless unwind itself has failed.
-  claim after runner.set_up_and_test returned _ { runner.unwind called }
+  // The cleanup follows, however the setups and the test went, unless the run is kept or unwind
+  // itself has failed.
+  claim after pursue(kept, _, _) returned _ { kept.run.is_kept() or runner.unwind called }
 
   // A run succeeds only if its test passed, and all that it set up was then undone.
-  claim if succeeds and result == 0 {
+  claim if succeeds and result == 0 and goal is not :keep {
     any shell.execute(call, _) returned :exited(0) { call.job is :test }
   }
 
   claim if succeeds and result == 0 { Journal.record never failed }
-  claim if succeeds and result == 0 {
+  claim if succeeds and result == 0 and goal is not :keep {
     after shell.execute(call, _) returned outcome {
       if call.job is :setup(index) and outcome is not :not_started(_) { runner.has_undone(index) }
     }
@@ -161,16 +177,29 @@ fn start_run(state: Path, plan: Plan, edit signal: Interrupts) -> u8 {
   }
 
   var journal = journals.create(state, header)
-  report_after(edit journal, reports.exit_code, (edit started) => {
-    runner.set_up_and_test(edit started, edit signal)
-    runner.unwind(edit started)
-  })
+  report_after(
+    edit journal,
+    run => if goal is :keep and run.is_kept() { 0 } else { reports.exit_code(run) },
+    (edit started) => {
+      pursue(edit started, goal, edit signal)
+      if not started.run.is_kept() { runner.unwind(edit started) }
+    },
+  )
 }
 
-fn recover(state: Path) -> u8 {
+// All of a new run but its cleanup.
+fn pursue(edit journal: Journal, goal: Goal, edit signal: Interrupts) {
+  runner.set_up_all(edit journal, edit signal)
+  match goal {
+    :test => runner.try_test(edit journal, edit signal)
+    :keep => if not signal.has_come() { runner.keep(edit journal) }
+  }
+}
+
+fn recover(state: Path, ends_keeping: Bool) -> u8 {
   if not io.exists(state) { return report_no_run() }
   _lock = journals.lock(state)
-  finish_earlier_run(journals.reopen(state) else return report_no_run())
+  finish_earlier_run(journals.reopen(state) else return report_no_run(), ends_keeping)
 }
 
 fn status(state: Path) -> u8 {
@@ -194,11 +223,10 @@ fn report_no_run() -> u8 { io.report(0, "unwind: no run is recorded") }
 fn dispatch(options: Options) -> u8 {
   state: Path = options.state?.path() else ".unwind"
   match options.command {
-    :run(file) => {
-      plan = plans.parse(io.read(file.path()))
-      interrupts.deferred((edit signal) => run_plan(state, plan, edit signal))
-    }
-    :recover => interrupts.deferred(_ => recover(state))
+    :run(file) => run_file(state, file.path(), :test)
+    :up(file) => run_file(state, file.path(), :keep)
+    :down => interrupts.deferred(_ => recover(state, ends_keeping: true))
+    :recover => interrupts.deferred(_ => recover(state, ends_keeping: false))
     :status => status(state)
     :waive(step) => waive(state, step)
     :check(file) => {

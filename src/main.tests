@@ -519,3 +519,68 @@ test "only the test gets standard input, and not if that's a terminal" (has_term
       == [false, not has_terminal, false]
   })
 }
+
+const all_kept = "cleanup: kept\n  app: kept\n  db: kept\n  mail: kept\n  disk: kept\n"
+
+// The scene begins with a kept run of the sample plan.
+fn with_kept_run(scene: fn()) {
+  with_plan(samples.plan(), () => {
+    expect run_command("up plan").exit_code == 0
+    scene()
+  })
+}
+
+test "up keeps the fixtures until down, and nothing else undoes them" {
+  with_kept_run(() => {
+    expect run_command("status")
+      == CommandResult { exit_code: 123, stdout: "run: ended\ntest: not run\n{all_kept}" }
+    recovery = run_command("recover")
+    expect recovery.exit_code == 123 and recovery.stderr.contains("`unwind down` will")
+    expect run_command("waive app").exit_code == 125
+    write_file("plan", "")
+    expect run_command("run plan").exit_code == 125 and run_command("up plan").exit_code == 125
+    expect run_command("status").exit_code == 123 and history() == all_setups
+
+    for _ in 0..2 { expect run_command("down").exit_code == 0 }
+    expect history() == "{all_setups}, {all_undos}"
+  })
+}
+
+test "up cleans up if a setup fails" {
+  with_plan(samples.plan(), () => {
+    next_time("up app", Script { code: 1 })
+    expect run_command("up plan").exit_code == 121
+    expect run_command("status").exit_code == 0 and history() == "{all_setups}, {all_undos}"
+  })
+}
+
+test "a run with no steps is kept too, and a copy of it is refused" {
+  with_plan(Plan { steps: [], test: "test" }, () => {
+    expect run_command("down") == CommandResult { stderr: "unwind: no run is recorded\n" }
+    expect run_command("up plan") == CommandResult { stderr: "test: not run\ncleanup: kept\n" }
+    expect run_command("status").exit_code == 123 and run_command("recover").exit_code == 123
+    copy_journal("copy")
+    expect run_command("--state copy down").exit_code == 125
+    expect run_command("down").exit_code == 0 and run_command("status").exit_code == 0
+  })
+}
+
+test "a new run takes a kept one down first" {
+  with_kept_run(() => {
+    (command, rest) = each(("up plan", ""), ("run plan", ", test, {all_undos}"))
+    expect run_command(command).exit_code == 0
+    expect history() == "{all_setups}, {all_undos}, {all_setups}{rest}"
+  })
+}
+
+test "what down leaves is ordinary cleanup" (is_killed: Bool) {
+  with_kept_run(() => {
+    next_time("down app", Script { steps: [:sleep(1h)], code: 1 })
+    wrapper = start_command("down")
+    wait(1m)
+    if is_killed { wrapper.signal(:kill) }
+    expect wrapper.wait_for_exit(2h) == if is_killed { 137 } else { 122 }
+    expect run_command("status").exit_code == 122
+    expect run_command("recover").exit_code == 0 and history().ends_with("down disk")
+  })
+}

@@ -39,9 +39,9 @@ fn unseal(run_id: Str, line: [u8]) -> [u8]? {
 // This also finds a record that a damaged newline has joined to the one before it.
 fn ends_with_record(run_id: Str, line: [u8]) -> Bool {
   for at in checksum_digits..line.size {
-    if line[at..].starts_with(` {"`) and unseal(run_id, line[at - checksum_digits..]) is not none {
-      return true
-    }
+    // An event is an object, or a string if it holds nothing.
+    is_payload = line[at..].starts_with(` {"`) or line[at..].starts_with(` "`)
+    if is_payload and unseal(run_id, line[at - checksum_digits..]) is not none { return true }
   }
 
   false

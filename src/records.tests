@@ -46,6 +46,16 @@ test "a changed byte before the last record is damage" {
   }
 }
 
+test "a bad record before a release is damage too" {
+  start = Header { id: "one", folder: "/work", plan: Plan { steps: [], test: "test" } }
+  kept = start.line() + start.event_line(:kept)
+  for at in 0..kept.size {
+    var journal = (kept + start.event_line(:released)).into_bytes()
+    journal[at] ^= 1
+    expect replay(journal) fails Damaged { .. }
+  }
+}
+
 test "an empty journal, or one that breaks the rules, is damaged" {
   expect replay("") fails Damaged { line_number: 1 }
   expect replay(journal_of(events() + [:began(:undo(0))])) fails Damaged { line_number: 6 }

@@ -3,13 +3,15 @@ import ./runs { Job, Run }
 
 pub const no_result_code: u8 = 121
 pub const cleanup_owed_code: u8 = 122
+pub const kept_code: u8 = 123
 pub const timed_out_code: u8 = 124  // This and the next are the codes that timeout(1) uses.
 pub const trouble_code: u8 = 125
 
 pub fn cleanup_exit_code(run: Run) -> u8 {
-  claim (result == 0) == every step in run.steps { step.stage is not :owed }
+  claim (result == 0) == (not run.is_kept() and every step in run.steps { step.stage is not :owed })
+  claim (result == 123) == run.is_kept()
 
-  if run.is_clean() { 0 } else { cleanup_owed_code }
+  if run.is_kept() { kept_code } else if run.is_clean() { 0 } else { cleanup_owed_code }
 }
 
 pub fn exit_code(run: Run) -> u8 {
@@ -18,7 +20,9 @@ pub fn exit_code(run: Run) -> u8 {
 
   // Success is reported just when the test passed and nothing is left behind.
   claim (result == 0)
-    == (run.test == :exited(0) and every step in run.steps { step.stage is not :owed })
+    == (run.test == :exited(0)
+      and not run.is_kept()
+      and every step in run.steps { step.stage is not :owed })
 
   match run.test else return no_result_code {
     :exited(0) => cleanup_exit_code(run)
@@ -45,10 +49,7 @@ pub fn loss_warning(step: Str, value: Str) -> Text {
 
 // Steps are listed in the order of their undos, and only if their setups may have begun.
 pub fn summary(run: Run) -> Text {
-  var lines: List<Text> = [
-    "test: {test_state(run)}",
-    "cleanup: {if run.is_clean() { "complete" } else { "incomplete" }}",
-  ]
+  var lines: List<Text> = ["test: {test_state(run)}", "cleanup: {cleanup_state(run)}"]
   for index, step in reverse run.plan.steps {
     if step_state(run, index) is some(state) { lines.push("  {step.name}: {state}") }
   }
@@ -68,11 +69,16 @@ fn test_state(run: Run) -> Text {
   "not run"
 }
 
+fn cleanup_state(run: Run) -> Str {
+  if run.is_kept() { "kept" } else if run.is_clean() { "complete" } else { "incomplete" }
+}
+
 fn step_state(run: Run, index: Size) -> Text? {
   match run.steps[index].stage {
     :untouched => none
     :undone => "undone"
     :waived => "waived"
+    :owed if run.is_kept() => "kept"
     :owed if run.running == :undo(index) => "being undone"
     :owed if run.held_back_by(index) is some(later) => "held back by {run.plan.steps[later].name}"
     :owed if run.steps[index].lost is some(name) => "owed ({name} was lost)"

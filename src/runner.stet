@@ -11,18 +11,12 @@ import ./strays
 import ./values { Printed }
 
 // Stops at the first setup that doesn't pass, or at a signal.
-pub fn set_up_and_test(edit journal: Journal, edit signal: Interrupts) {
-  claim every shell.execute(call, _) returned outcome {
-    if call.job is :test { journal.run.test == outcome }
-  }
-
-  claim if journal.run.test == :exited(0) and old journal.run.test is none {
-    any shell.execute(call, _) returned :exited(0) { call.job is :test }
-  }
-
+pub fn set_up_all(edit journal: Journal, edit signal: Interrupts) {
+  claim every shell.execute(call, _) returned _ { call.job is :setup(_) }
+  claim journal.run.test == old journal.run.test
   claim if succeeds { Journal.record never failed }
 
-  // No setup or test begins without a new look for a signal.
+  // No setup begins without a new look for a signal.
   claim before begin(_, _) {
     last Interrupts.has_come returned false
       and after record_end returned _ { Interrupts.has_come called }
@@ -48,11 +42,35 @@ pub fn set_up_and_test(edit journal: Journal, edit signal: Interrupts) {
       return end_unseen_job(edit journal)
     }
   }
+}
+
+// Runs the test, unless a fixture doesn't stand or a signal has come.
+pub fn try_test(edit journal: Journal, edit signal: Interrupts) {
+  claim every shell.execute(call, _) returned outcome {
+    call.job is :test and journal.run.test == outcome
+  }
+
+  claim if journal.run.test == :exited(0) and old journal.run.test is none {
+    any shell.execute(call, _) returned :exited(0) { call.job is :test }
+  }
+
+  claim if succeeds { Journal.record never failed }
+  claim before begin(_, _) { last Interrupts.has_come returned false }
 
   if signal.has_come() or not journal.run.allows(:began(:test)) { return }
   call = begin(edit journal, :test)
   outcome = signal.may_cancel(() => shell.execute(call, journal.turn))
   end(edit journal, :test, outcome)
+}
+
+// Keeps the run, if all of its fixtures stand.
+pub fn keep(edit journal: Journal) {
+  if journal.run.allows(:kept) { journal.record(:kept) }
+}
+
+// Ends the keeping, if the run is kept. What it owes is then ordinary cleanup.
+pub fn release(edit journal: Journal) {
+  if journal.run.is_kept() { journal.record(:released) }
 }
 
 spec fn keeps_debts(before: Run, after: Run) -> Bool {
@@ -136,7 +154,7 @@ fn settle_setup(
 // Tries each undo that's owed once, last step first, apart from those that are held back or
 // have lost a value.
 pub fn unwind(edit journal: Journal) {
-  require journal.run.running is none
+  require journal.run.running is none and not journal.run.is_kept()
   claim if succeeds { Journal.record never failed }
   claim journal.run.test == old journal.run.test
   claim every shell.execute(call, _) returned _ { call.job is :undo(_) }
@@ -191,28 +209,37 @@ fn undo(edit journal: Journal, index: Size) {
   end(edit journal, :undo(index), outcome)
 }
 
-// Finishes a run that another invocation began. It never runs a setup or the test.
+// Finishes a run that another invocation began, unless it's kept. It never runs a setup or the
+// test.
 pub fn recover(edit journal: Journal) {
   claim before shell.execute(call, _) { call.job is :undo(_) }
-  claim if succeeds { unwind returned _ }
+  claim if succeeds and not journal.run.is_kept() { unwind returned _ }
 
   end_unseen_job(edit journal)
+  if journal.run.is_kept() {
+    return io.print_error(
+      "unwind: the run is kept, so nothing is undone. `unwind down` will undo it."
+    )
+  }
+
   unwind(edit journal)
 }
 
-pub type CannotWaive = not_owed(name: Text) | held_back(name: Text, holder: Text)
+pub type CannotWaive = not_owed(name: Text) | held_back(name: Text, holder: Text) | kept
 
 pub CannotWaive is Shown {
   fn text(self) -> Text {
     match self {
       :not_owed(name) => "no undo is owed for a step named {name}"
       :held_back(name, holder) => "{holder} needs {name}, so undo or waive {holder} first"
+      :kept => "the run is kept, so nothing can be waived until `unwind down`"
     }
   }
 }
 
 // Records that the user has dealt with a step, so that its undo is no longer owed.
 pub fn waive(edit journal: Journal, name: Str) {
+  if journal.run.is_kept() { fail CannotWaive.kept }
   end_unseen_job(edit journal)
   index = journal.run.plan.steps.find_where(step => step.name == name)
     else fail CannotWaive.not_owed(name)

@@ -9,11 +9,20 @@ pub type Values = Map<ValueName, Text>
 
 // `began` is an intention. It's recorded before the command starts, which it may never do.
 // `lost` comes before its setup's `ended`, so that no crash can leave that setup ended without it.
-pub type Event = began(Job) | lost(Size, ValueName) | ended(Job, Outcome, Values) | waived(Size)
+pub type Event =
+  | began(Job)
+  | lost(Size, ValueName)
+  | ended(Job, Outcome, Values)
+  | waived(Size)
+  | kept
+  | released
 
 pub Event is Json { is_saved = true }
 
 pub type Stage = untouched | owed | undone | waived
+
+// A kept run's fixtures stand between invocations. Once it's released, it's never kept again.
+pub type Keeping = not_yet | kept | released
 
 // `undo` is the outcome of the latest attempt.
 pub data Progress {
@@ -29,6 +38,7 @@ pub type Run {
   pub readonly steps: List<Progress>,
   pub readonly test: Outcome? = none,
   pub readonly running: Job? = none,
+  pub readonly keeping: Keeping = :not_yet,
   passed_setups: Size = 0,
   is_unwinding: Bool = false,
 }
@@ -57,6 +67,9 @@ pub type Run {
     index == @passed_setups and index < @steps.size and @steps[index].stage is :owed
   }
   claim if @running is some(:undo(index)) { @is_unwinding and is_due(@plan, @steps, index) }
+
+  // All of a kept run's fixtures stand.
+  claim if @keeping is :kept { @passed_setups == @steps.size and not @is_unwinding }
 
   // An undo can pass without its value and leave the fixture, so it's never run or counted as done.
   claim every index in 0..@steps.size {
@@ -94,7 +107,14 @@ pub fn Run.is_clean(self) -> Bool {
   @steps.all(step => step.stage is not :owed)
 }
 
-pub fn Run.is_unfinished(self) -> Bool { @running is not none or not @is_clean() }
+pub fn Run.is_kept(self) -> Bool { @keeping is :kept }
+
+pub fn Run.is_unfinished(self) -> Bool { @running is not none or @is_kept() or not @is_clean() }
+
+// Whether every setup has passed, and nothing has begun to take them down.
+fn Run.is_standing(self) -> Bool {
+  not @is_unwinding and @passed_setups == @steps.size and @keeping is not :released
+}
 
 // Returns a step that has to be undone before this one can be.
 pub fn Run.held_back_by(self, index: Size) -> Size? {
@@ -156,32 +176,42 @@ pub fn Run.values_for(self, job: Job) -> Values {
 
 pub fn Run.allows(self, event: Event) -> Bool {
   claim if event is :began(:undo(index)) {
-    result == (@running is none and is_due(@plan, @steps, index) and @steps[index].lost is none)
+    result
+      == (@running is none
+        and not @is_kept()
+        and is_due(@plan, @steps, index)
+        and @steps[index].lost is none)
   }
 
   claim if event is :waived(index) {
-    result == (@running is none and is_due(@plan, @steps, index))
+    result == (@running is none and not @is_kept() and is_due(@plan, @steps, index))
   }
 
   claim if event is :ended(job, _, _) { result == (@running == job) }
 
   // A setup or the test starts only while all the steps before it have passed and still stand.
   claim if result and event is :began(:setup(index)) { are_standing(@steps, index) }
-  claim if result and event is :began(:test) { are_standing(@steps, @steps.size) }
+  claim if result and event is :began(:test) | :kept {
+    are_standing(@steps, @steps.size) and @keeping is not :released
+  }
 
   if event is :lost(index, _) { return @running == :setup(index) }
+  if event is :released { return @is_kept() }
   if @running is some(running) { return event is :ended(job, _, _) and job == running }
   match event {
     :began(:setup(index)) => not @is_unwinding
       and index == @passed_setups
       and index < @steps.size
       and @steps[index].stage is :untouched
-    :began(:test) => not @is_unwinding and @passed_setups == @steps.size
-    :began(:undo(index)) =>
-      @is_owed(index) and @held_back_by(index) is none and @steps[index].lost is none
-    :waived(index) => @is_owed(index) and @held_back_by(index) is none
-    :lost(_, _) | :ended(_, _, _) => false
+    :began(:test) | :kept => @is_standing() and not @is_kept()
+    :began(:undo(index)) => @may_settle(index) and @steps[index].lost is none
+    :waived(index) => @may_settle(index)
+    :lost(_, _) | :ended(_, _, _) | :released => false
   }
+}
+
+fn Run.may_settle(self, index: Size) -> Bool {
+  not @is_kept() and @is_owed(index) and @held_back_by(index) is none
 }
 
 // The only events that end a step's debt.
@@ -198,9 +228,18 @@ pub fn Run.apply(edit self, event: Event) {
   claim @plan == old @plan
   claim match event {
     :began(job) => @running == job
-    :lost(_, _) => @running == old @running
-    :ended(_, _, _) | :waived(_) => @running is none
+    :lost(_, _) | :released => @running == old @running
+    :ended(_, _, _) | :waived(_) | :kept => @running is none
   }
+
+  // Only a release ends the keeping, and that's for good.
+  claim match event {
+    :kept => @is_kept()
+    :released => @keeping is :released
+    else => @keeping == old @keeping
+  }
+
+  claim if old @keeping is :released { @keeping is :released }
 
   // An undo is owed from the moment that its setup may begin, until it's settled, and at no other
   // time.
@@ -272,5 +311,7 @@ pub fn Run.apply(edit self, event: Event) {
       @steps[index].stage = :waived
       @is_unwinding = true
     }
+    :kept => @keeping = :kept
+    :released => @keeping = :released
   }
 }
