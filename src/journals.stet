@@ -3,6 +3,7 @@ import file_details
 import io
 import system
 import unix
+import ./boots
 import ./outcomes { Outcome }
 import ./records { Header, Replayed }
 import ./runs { Event, Run }
@@ -78,16 +79,23 @@ fn read(state: Path) -> Replayed? {
   records.replay(contents)
 }
 
+// The latest run, as the next invocation that records anything will take it.
+fn read_current(state: Path) -> Run? {
+  var run = (try read(state)).run
+  if boots.has_restarted_since_kept(run) { run.apply(:released) }
+  run
+}
+
 pub data Glimpse { run: Run, is_live: Bool }
 
 // Reads the latest run without waiting or changing anything.
 pub fn look(state: Path) -> Glimpse? {
   if not io.exists(state) { return none }
   _lock = io.lock("{state}/", 0s, shared: true) catch io.Error { reason: :busy, .. } {
-    return Glimpse { run: (try read(state)).run, is_live: true }
+    return Glimpse { run: try read_current(state), is_live: true }
   }
 
-  var run = (try read(state)).run
+  var run = try read_current(state)
   if run.running is some(:setup(index)) {
     // If the output can't be read for now, the step is still shown as owed, with no reason.
     printed = values.salvage(state, run.plan.steps[index].prints) catch _ { values.Printed {} }

@@ -3,6 +3,7 @@ import cli
 import codec
 import exec
 import io
+import ./boots
 import ./interrupts { Interrupts }
 import ./journals { Journal }
 import ./outcomes { Outcome }
@@ -88,8 +89,9 @@ type Subcommand =
 
 Options is cli.Cli { state as "--state FOLDER", command as "COMMAND" }
 
-// What a new run does once its setups have passed.
-type Goal = test | keep
+// What a new run does once its setups have passed. The boot is read beforehand, so that nothing is
+// set up which then can't be kept.
+type Goal = test | keep(boot: Text)
 
 // Does the work and prints the report, even if the journal fails partway.
 fn report_after<E: Shown>(
@@ -158,12 +160,12 @@ fn start_run(state: Path, plan: Plan, goal: Goal, edit signal: Interrupts) -> u8
   claim after pursue(kept, _, _) returned _ { kept.run.is_kept() or runner.unwind called }
 
   // A run succeeds only if its test passed, and all that it set up was then undone.
-  claim if succeeds and result == 0 and goal is not :keep {
+  claim if succeeds and result == 0 and goal is not :keep(_) {
     any shell.execute(call, _) returned :exited(0) { call.job is :test }
   }
 
   claim if succeeds and result == 0 { Journal.record never failed }
-  claim if succeeds and result == 0 and goal is not :keep {
+  claim if succeeds and result == 0 and goal is not :keep(_) {
     after shell.execute(call, _) returned outcome {
       if call.job is :setup(index) and outcome is not :not_started(_) { runner.has_undone(index) }
     }
@@ -179,7 +181,7 @@ fn start_run(state: Path, plan: Plan, goal: Goal, edit signal: Interrupts) -> u8
   var journal = journals.create(state, header)
   report_after(
     edit journal,
-    run => if goal is :keep and run.is_kept() { 0 } else { reports.exit_code(run) },
+    run => if goal is :keep(_) and run.is_kept() { 0 } else { reports.exit_code(run) },
     (edit started) => {
       pursue(edit started, goal, edit signal)
       if not started.run.is_kept() { runner.unwind(edit started) }
@@ -192,7 +194,7 @@ fn pursue(edit journal: Journal, goal: Goal, edit signal: Interrupts) {
   runner.set_up_all(edit journal, edit signal)
   match goal {
     :test => runner.try_test(edit journal, edit signal)
-    :keep => if not signal.has_come() { runner.keep(edit journal) }
+    :keep(boot) => if not signal.has_come() { runner.keep(edit journal, boot) }
   }
 }
 
@@ -224,7 +226,7 @@ fn dispatch(options: Options) -> u8 {
   state: Path = options.state?.path() else ".unwind"
   match options.command {
     :run(file) => run_file(state, file.path(), :test)
-    :up(file) => run_file(state, file.path(), :keep)
+    :up(file) => run_file(state, file.path(), :keep(boots.current()))
     :down => interrupts.deferred(_ => recover(state, ends_keeping: true))
     :recover => interrupts.deferred(_ => recover(state, ends_keeping: false))
     :status => status(state)

@@ -15,13 +15,20 @@ with scenarios
 const all_setups = "up disk, up mail, up db, up app"
 const all_undos = "down app, down db, down mail, down disk"
 
+const boot_file = "/proc/sys/kernel/random/boot_id"
+
 // Every command of the plan passes, unless the scene gives it another script.
 fn with_plan(plan: Plan, scene: fn()) {
-  scenarios.run(main, autostart: false, files: [("/proc/1/environ", "")], () => {
-    write_file("plan", json.encode(plan))
-    Exec.register("/bin/sh", Script {})
-    scene()
-  })
+  scenarios.run(
+    main,
+    autostart: false,
+    files: [("/proc/1/environ", ""), (boot_file, "first\n")],
+    () => {
+      write_file("plan", json.encode(plan))
+      Exec.register("/bin/sh", Script {})
+      scene()
+    },
+  )
 }
 
 fn next_time(line: Str, script: Script) { Exec.register_once("/bin/sh", script, [line]) }
@@ -582,5 +589,36 @@ test "what down leaves is ordinary cleanup" (is_killed: Bool) {
     expect wrapper.wait_for_exit(2h) == if is_killed { 137 } else { 122 }
     expect run_command("status").exit_code == 122
     expect run_command("recover").exit_code == 0 and history().ends_with("down disk")
+  })
+}
+
+fn restart() {
+  power_loss()
+  write_file(boot_file, "second\n")
+}
+
+test "a restart ends the keeping" {
+  with_kept_run(() => {
+    restart()
+    status = run_command("status")
+    expect status.exit_code == 122 and status.stdout.contains("cleanup: incomplete\n  app: owed\n")
+    if each(false, true) {
+      expect run_command("waive app").exit_code == 0 and run_command("recover").exit_code == 0
+      expect history() == "{all_setups}, down db, down mail, down disk"
+    } else {
+      expect run_command("recover").exit_code == 0 and history() == "{all_setups}, {all_undos}"
+    }
+  })
+}
+
+test "if a restart can't be told, nothing is kept, and only down undoes what was" {
+  with_kept_run(() => {
+    deny([boot_file])
+    for command in ["up plan", "status", "waive app"] {
+      expect run_command(command).exit_code == 125
+    }
+
+    expect run_command("recover").exit_code == 123 and history() == all_setups
+    expect run_command("down").exit_code == 0 and history() == "{all_setups}, {all_undos}"
   })
 }

@@ -48,7 +48,7 @@ test "a changed byte before the last record is damage" {
 
 test "a bad record before a release is damage too" {
   start = Header { id: "one", folder: "/work", plan: Plan { steps: [], test: "test" } }
-  kept = start.line() + start.event_line(:kept)
+  kept = start.line() + start.event_line(:kept("boot"))
   for at in 0..kept.size {
     var journal = (kept + start.event_line(:released)).into_bytes()
     journal[at] ^= 1

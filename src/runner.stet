@@ -1,6 +1,7 @@
 // Carries out a run: each command is journaled, then run, and then its outcome is journaled.
 import io
 import tasks
+import ./boots
 import ./interrupts { Interrupts }
 import ./journals { Journal }
 import ./outcomes { Outcome }
@@ -64,13 +65,19 @@ pub fn try_test(edit journal: Journal, edit signal: Interrupts) {
 }
 
 // Keeps the run, if all of its fixtures stand.
-pub fn keep(edit journal: Journal) {
-  if journal.run.allows(:kept) { journal.record(:kept) }
+pub fn keep(edit journal: Journal, boot: Str) {
+  if journal.run.allows(:kept(boot)) { journal.record(:kept(boot)) }
 }
 
 // Ends the keeping, if the run is kept. What it owes is then ordinary cleanup.
 pub fn release(edit journal: Journal) {
   if journal.run.is_kept() { journal.record(:released) }
+}
+
+pub fn release_if_restarted(edit journal: Journal) {
+  if not boots.has_restarted_since_kept(journal.run) { return }
+  io.print_error("unwind: the machine has restarted, which ends the keeping")
+  release(edit journal)
 }
 
 spec fn keeps_debts(before: Run, after: Run) -> Bool {
@@ -215,6 +222,7 @@ pub fn recover(edit journal: Journal) {
   claim before shell.execute(call, _) { call.job is :undo(_) }
   claim if succeeds and not journal.run.is_kept() { unwind returned _ }
 
+  release_if_restarted(edit journal)
   end_unseen_job(edit journal)
   if journal.run.is_kept() {
     return io.print_error(
@@ -239,6 +247,7 @@ pub CannotWaive is Shown {
 
 // Records that the user has dealt with a step, so that its undo is no longer owed.
 pub fn waive(edit journal: Journal, name: Str) {
+  release_if_restarted(edit journal)
   if journal.run.is_kept() { fail CannotWaive.kept }
   end_unseen_job(edit journal)
   index = journal.run.plan.steps.find_where(step => step.name == name)

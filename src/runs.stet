@@ -14,7 +14,7 @@ pub type Event =
   | lost(Size, ValueName)
   | ended(Job, Outcome, Values)
   | waived(Size)
-  | kept
+  | kept(boot: Text)
   | released
 
 pub Event is Json { is_saved = true }
@@ -22,7 +22,7 @@ pub Event is Json { is_saved = true }
 pub type Stage = untouched | owed | undone | waived
 
 // A kept run's fixtures stand between invocations. Once it's released, it's never kept again.
-pub type Keeping = not_yet | kept | released
+pub type Keeping = not_yet | kept(boot: Text) | released
 
 // `undo` is the outcome of the latest attempt.
 pub data Progress {
@@ -69,7 +69,7 @@ pub type Run {
   claim if @running is some(:undo(index)) { @is_unwinding and is_due(@plan, @steps, index) }
 
   // All of a kept run's fixtures stand.
-  claim if @keeping is :kept { @passed_setups == @steps.size and not @is_unwinding }
+  claim if @keeping is :kept(_) { @passed_setups == @steps.size and not @is_unwinding }
 
   // An undo can pass without its value and leave the fixture, so it's never run or counted as done.
   claim every index in 0..@steps.size {
@@ -107,7 +107,7 @@ pub fn Run.is_clean(self) -> Bool {
   @steps.all(step => step.stage is not :owed)
 }
 
-pub fn Run.is_kept(self) -> Bool { @keeping is :kept }
+pub fn Run.is_kept(self) -> Bool { @keeping is :kept(_) }
 
 pub fn Run.is_unfinished(self) -> Bool { @running is not none or @is_kept() or not @is_clean() }
 
@@ -191,7 +191,7 @@ pub fn Run.allows(self, event: Event) -> Bool {
 
   // A setup or the test starts only while all the steps before it have passed and still stand.
   claim if result and event is :began(:setup(index)) { are_standing(@steps, index) }
-  claim if result and event is :began(:test) | :kept {
+  claim if result and event is :began(:test) | :kept(_) {
     are_standing(@steps, @steps.size) and @keeping is not :released
   }
 
@@ -203,7 +203,7 @@ pub fn Run.allows(self, event: Event) -> Bool {
       and index == @passed_setups
       and index < @steps.size
       and @steps[index].stage is :untouched
-    :began(:test) | :kept => @is_standing() and not @is_kept()
+    :began(:test) | :kept(_) => @is_standing() and not @is_kept()
     :began(:undo(index)) => @may_settle(index) and @steps[index].lost is none
     :waived(index) => @may_settle(index)
     :lost(_, _) | :ended(_, _, _) | :released => false
@@ -229,12 +229,12 @@ pub fn Run.apply(edit self, event: Event) {
   claim match event {
     :began(job) => @running == job
     :lost(_, _) | :released => @running == old @running
-    :ended(_, _, _) | :waived(_) | :kept => @running is none
+    :ended(_, _, _) | :waived(_) | :kept(_) => @running is none
   }
 
   // Only a release ends the keeping, and that's for good.
   claim match event {
-    :kept => @is_kept()
+    :kept(boot) => @keeping == :kept(boot)
     :released => @keeping is :released
     else => @keeping == old @keeping
   }
@@ -311,7 +311,7 @@ pub fn Run.apply(edit self, event: Event) {
       @steps[index].stage = :waived
       @is_unwinding = true
     }
-    :kept => @keeping = :kept
+    :kept(boot) => @keeping = :kept(boot)
     :released => @keeping = :released
   }
 }
