@@ -81,6 +81,7 @@ data Options {
 type Subcommand =
   | run(plan: cli.File)    // finish any earlier cleanup, then set up, test and undo
   | up(plan: cli.File)     // begin as run does, and keep the fixtures in place of testing
+  | test(arg: List<Text>)  // run the kept run's test, with these as its $1, $2 and so on
   | down                   // end the keeping, and then recover
   | recover                // run the undos that are still owed, unless the run is kept
   | status                 // report on the latest run, and change nothing
@@ -198,6 +199,23 @@ fn pursue(edit journal: Journal, goal: Goal, edit signal: Interrupts) {
   }
 }
 
+fn test_kept_run(state: Path, arguments: [Text], edit signal: Interrupts) -> u8 {
+  claim if succeeds { passes_on_failure(result) } else { has_run_no_test() }
+
+  if not io.exists(state) { return report_none_kept() }
+  _lock = journals.lock(state)
+  var journal = journals.reopen(state) else return report_none_kept()
+  runner.release_if_restarted(edit journal)
+  if not journal.run.is_kept() { return report_none_kept() }
+
+  earlier_tries = journal.run.tries
+  report_after(
+    edit journal,
+    run => reports.try_exit_code(run, earlier_tries),
+    (edit kept) => runner.retry(edit kept, edit signal, arguments),
+  )
+}
+
 fn recover(state: Path, ends_keeping: Bool) -> u8 {
   if not io.exists(state) { return report_no_run() }
   _lock = journals.lock(state)
@@ -222,11 +240,15 @@ fn waive(state: Path, step: Str) -> u8 {
 
 fn report_no_run() -> u8 { io.report(0, "unwind: no run is recorded") }
 
+fn report_none_kept() -> u8 { io.report(trouble_code, "unwind: no run is kept") }
+
 fn dispatch(options: Options) -> u8 {
   state: Path = options.state?.path() else ".unwind"
   match options.command {
     :run(file) => run_file(state, file.path(), :test)
     :up(file) => run_file(state, file.path(), :keep(boots.current()))
+    :test(arguments) =>
+      interrupts.deferred((edit signal) => test_kept_run(state, arguments, edit signal))
     :down => interrupts.deferred(_ => recover(state, ends_keeping: true))
     :recover => interrupts.deferred(_ => recover(state, ends_keeping: false))
     :status => status(state)

@@ -34,7 +34,7 @@ fn with_plan(plan: Plan, scene: fn()) {
 fn next_time(line: Str, script: Script) { Exec.register_once("/bin/sh", script, [line]) }
 
 // The plan's lines that have been started, in order.
-fn started() -> List<Text> { Exec.calls.map(words => words[words.size - 2]) }
+fn started() -> List<Text> { Exec.calls.map(words => words[samples.line_position]) }
 
 fn history() -> Text { started().join(", ") }
 
@@ -567,7 +567,7 @@ test "a run with no steps is kept too, and a copy of it is refused" {
     expect run_command("up plan") == CommandResult { stderr: "test: not run\ncleanup: kept\n" }
     expect run_command("status").exit_code == 123 and run_command("recover").exit_code == 123
     copy_journal("copy")
-    expect run_command("--state copy down").exit_code == 125
+    expect run_command("--state copy {each("test", "down")}").exit_code == 125
     expect run_command("down").exit_code == 0 and run_command("status").exit_code == 0
   })
 }
@@ -587,7 +587,7 @@ test "what down leaves is ordinary cleanup" (is_killed: Bool) {
     wait(1m)
     if is_killed { wrapper.signal(:kill) }
     expect wrapper.wait_for_exit(2h) == if is_killed { 137 } else { 122 }
-    expect run_command("status").exit_code == 122
+    expect run_command("status").exit_code == 122 and run_command("test").exit_code == 125
     expect run_command("recover").exit_code == 0 and history().ends_with("down disk")
   })
 }
@@ -602,6 +602,7 @@ test "a restart ends the keeping" {
     restart()
     status = run_command("status")
     expect status.exit_code == 122 and status.stdout.contains("cleanup: incomplete\n  app: owed\n")
+    if each(false, true) { expect run_command("test").exit_code == 125 }
     if each(false, true) {
       expect run_command("waive app").exit_code == 0 and run_command("recover").exit_code == 0
       expect history() == "{all_setups}, down db, down mail, down disk"
@@ -614,11 +615,78 @@ test "a restart ends the keeping" {
 test "if a restart can't be told, nothing is kept, and only down undoes what was" {
   with_kept_run(() => {
     deny([boot_file])
-    for command in ["up plan", "status", "waive app"] {
+    for command in ["up plan", "test", "status", "waive app"] {
       expect run_command(command).exit_code == 125
     }
 
     expect run_command("recover").exit_code == 123 and history() == all_setups
     expect run_command("down").exit_code == 0 and history() == "{all_setups}, {all_undos}"
+  })
+}
+
+test "test is refused unless a run is kept" {
+  with_plan(samples.plan(), () => {
+    match each(0..3) {
+      0 => {}
+      1 => expect run_command("run plan").exit_code == 0
+      else => crash_during(each("up app", "test"))
+    }
+
+    before = history()
+    expect run_command("test")
+      == CommandResult { exit_code: 125, stderr: "unwind: no run is kept\n" }
+    expect history() == before
+  })
+}
+
+test "every try is counted, also after down, and a pass hides no failure" {
+  with_kept_run(() => {
+    write_file("plan", "")
+    next_time("test", Script { code: 3 })
+    failed = run_command("test")
+    expect failed.exit_code == 3
+      and failed.stderr.ends_with("test: failed with exit code 3\n{all_kept}")
+
+    next_time("test", Script { steps: [:sleep(1h)] })
+    wrapper = start_command("test")
+    wait(1m)
+    expect run_command("status") == CommandResult {
+      exit_code: 123,
+      stdout: "run: in progress\ntest: running\ntries: 2 (1 failed)\n{all_kept}",
+    }
+
+    (signal, code, report): (unix.SignalKind, Int, Str) =
+      each((:int, 130, "interrupted"), (:kill, 137, "result unknown"))
+    wrapper.signal(signal)
+    expect wrapper.wait_for_exit(1m) == code
+    expect run_command("status").stdout.starts_with("run: ended\ntest: {report}")
+
+    passed = run_command("test")
+    expect passed.exit_code == 0
+      and passed.stderr.ends_with("test: passed\ntries: 3 (1 failed)\n{all_kept}")
+    expect run_command("down").stderr
+      .contains("test: passed\ntries: 3 (1 failed)\ncleanup: complete")
+    expect history() == "{all_setups}, test, test, test, {all_undos}"
+  })
+}
+
+test "a try that can't be journaled doesn't give an earlier try's exit code" {
+  with_kept_run(() => {
+    code = each(0, 3)
+    next_time("test", Script { code })
+    expect run_command("test").exit_code == code
+    set_disk_fault(:full)
+    expect run_command("test").exit_code == 121 and history() == "{all_setups}, test"
+  })
+}
+
+test "a try that races with down runs before the first undo, or not at all" {
+  with_kept_run(() => {
+    Exec.register("/bin/sh", Script { steps: [:sleep(100ms)] })
+    commands = ["test", "down", "test", "recover"]
+    codes = simulate(only: [], () => tasks.map_index(4, at => run_command(commands[at]).exit_code))
+    expect codes[1] == 0
+    tries = [codes[0], codes[2]].count(code => code == 0)
+    expect history() == "{all_setups}, {"test, ".repeat(tries)}{all_undos}"
   })
 }

@@ -18,6 +18,12 @@ pub Outcome is Json
 // For a command that was running when its wrapper died.
 pub fn Outcome.unseen() -> Outcome { :unknown("unwind didn't see it end") }
 
+// Whether a try of the test that ended like this has failed. With any other outcome but a pass,
+// it has no result.
+pub fn Outcome.is_failure(self) -> Bool {
+  self is :exited(_) | :killed(_) | :timed_out and self is not :exited(0)
+}
+
 pub Outcome is Shown {
   fn text(self) -> Text {
     match self {

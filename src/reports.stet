@@ -34,6 +34,15 @@ pub fn exit_code(run: Run) -> u8 {
   }
 }
 
+// For an invocation that was to add a try to a kept run. If it couldn't, the result that the run
+// has is an earlier invocation's.
+pub fn try_exit_code(run: Run, earlier_tries: Size) -> u8 {
+  claim (result == 0) == (run.tries != earlier_tries and run.test == :exited(0))
+
+  if run.tries == earlier_tries { return no_result_code }
+  if run.test == :exited(0) { 0 } else { exit_code(run) }
+}
+
 pub fn title(run: Run, job: Job) -> Text {
   match job {
     :setup(index) => "setup {run.plan.steps[index].name}"
@@ -49,7 +58,9 @@ pub fn loss_warning(step: Str, value: Str) -> Text {
 
 // Steps are listed in the order of their undos, and only if their setups may have begun.
 pub fn summary(run: Run) -> Text {
-  var lines: List<Text> = ["test: {test_state(run)}", "cleanup: {cleanup_state(run)}"]
+  var lines: List<Text> = ["test: {test_state(run)}"]
+  if run.tries > 1 { lines.push("tries: {run.tries} ({run.failed_tries} failed)") }
+  lines.push("cleanup: {cleanup_state(run)}")
   for index, step in reverse run.plan.steps {
     if step_state(run, index) is some(state) { lines.push("  {step.name}: {state}") }
   }

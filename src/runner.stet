@@ -46,22 +46,31 @@ pub fn set_up_all(edit journal: Journal, edit signal: Interrupts) {
 }
 
 // Runs the test, unless a fixture doesn't stand or a signal has come.
-pub fn try_test(edit journal: Journal, edit signal: Interrupts) {
+pub fn try_test(edit journal: Journal, edit signal: Interrupts, arguments: [Text] = []) {
   claim every shell.execute(call, _) returned outcome {
     call.job is :test and journal.run.test == outcome
   }
 
-  claim if journal.run.test == :exited(0) and old journal.run.test is none {
-    any shell.execute(call, _) returned :exited(0) { call.job is :test }
+  claim before shell.execute(call, _) { call.arguments == arguments }
+  claim if shell.execute called {
+    journal.run.tries == old journal.run.tries + 1
+  } else {
+    journal.run.tries == old journal.run.tries and journal.run.test == old journal.run.test
   }
 
   claim if succeeds { Journal.record never failed }
   claim before begin(_, _) { last Interrupts.has_come returned false }
 
   if signal.has_come() or not journal.run.allows(:began(:test)) { return }
-  call = begin(edit journal, :test)
+  call = begin(edit journal, :test, arguments)
   outcome = signal.may_cancel(() => shell.execute(call, journal.turn))
   end(edit journal, :test, outcome)
+}
+
+// Runs a kept run's test, once what's left of a try that was killed is gone.
+pub fn retry(edit journal: Journal, edit signal: Interrupts, arguments: [Text]) {
+  end_unseen_job(edit journal)
+  try_test(edit journal, edit signal, arguments)
 }
 
 // Keeps the run, if all of its fixtures stand.
@@ -296,12 +305,12 @@ fn stop_strays(journal: Journal, job: Job) {
   strays.stop(journal.header.id, reports.title(journal.run, job), shell.grace)
 }
 
-fn begin(edit journal: Journal, job: Job) -> shell.Call {
+fn begin(edit journal: Journal, job: Job, arguments: [Text] = []) -> shell.Call {
   proved require journal.run.allows(:began(job))
   claim if succeeds { journal.run.running == job and result.job == job }
 
   journal.record(:began(job))
-  call_for(journal, job)
+  call_for(journal, job, arguments)
 }
 
 // Closes the record of the test or an undo.
@@ -347,8 +356,8 @@ spec fn is_call_of(journal: Journal, call: shell.Call) -> Bool {
     and call.run_id == journal.header.id
 }
 
-fn call_for(journal: Journal, job: Job) -> shell.Call {
-  claim result.job == job
+fn call_for(journal: Journal, job: Job, arguments: [Text]) -> shell.Call {
+  claim result.job == job and result.arguments == arguments
   claim is_call_of(journal, result)
 
   plan = journal.run.plan
@@ -369,6 +378,7 @@ fn call_for(journal: Journal, job: Job) -> shell.Call {
     job,
     title: reports.title(journal.run, job),
     line,
+    arguments,
     timeout: timeout else forever,
     folder: journal.header.folder,
     run_id: journal.header.id,

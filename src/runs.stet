@@ -36,7 +36,9 @@ pub data Progress {
 pub type Run {
   pub readonly plan: Plan,
   pub readonly steps: List<Progress>,
-  pub readonly test: Outcome? = none,
+  pub readonly test: Outcome? = none,  // The latest try's outcome.
+  pub readonly tries: Size = 0,
+  pub readonly failed_tries: Size = 0,
   pub readonly running: Job? = none,
   pub readonly keeping: Keeping = :not_yet,
   passed_setups: Size = 0,
@@ -61,8 +63,10 @@ pub type Run {
       @steps[index].stage is :owed and @steps[index].setup == :exited(0)
     }
   }
-  claim if @test is not none { @is_unwinding }
-  claim if @running is some(:test) { not @is_unwinding }
+  claim if @test is not none { @tries > 0 and @passed_setups == @steps.size }
+  claim if @running is some(:test) {
+    not @is_unwinding and @passed_setups == @steps.size and @tries > 0 and @test is none
+  }
   claim if @running is some(:setup(index)) {
     index == @passed_setups and index < @steps.size and @steps[index].stage is :owed
   }
@@ -195,6 +199,10 @@ pub fn Run.allows(self, event: Event) -> Bool {
     are_standing(@steps, @steps.size) and @keeping is not :released
   }
 
+  // The test is run again only while the run is kept, and can then be run as often as one likes.
+  claim if result and event is :began(:test) and @test is not none { @is_kept() }
+  claim if event is :began(:test) and @is_kept() { result == (@running is none) }
+
   if event is :lost(index, _) { return @running == :setup(index) }
   if event is :released { return @is_kept() }
   if @running is some(running) { return event is :ended(job, _, _) and job == running }
@@ -203,7 +211,8 @@ pub fn Run.allows(self, event: Event) -> Bool {
       and index == @passed_setups
       and index < @steps.size
       and @steps[index].stage is :untouched
-    :began(:test) | :kept(_) => @is_standing() and not @is_kept()
+    :began(:test) => @is_standing() and (@tries == 0 or @is_kept())
+    :kept(_) => @is_standing() and not @is_kept()
     :began(:undo(index)) => @may_settle(index) and @steps[index].lost is none
     :waived(index) => @may_settle(index)
     :lost(_, _) | :ended(_, _, _) | :released => false
@@ -279,15 +288,37 @@ pub fn Run.apply(edit self, event: Event) {
     }
   }
 
-  // The test's result is kept, and nothing that happens later changes it.
-  claim if event is :ended(:test, outcome, _) { @test == outcome } else { @test == old @test }
-  claim if old @test is not none { @test == old @test }
+  // The test's result stays, and nothing changes it but another try of a kept run.
+  claim match event {
+    :began(:test) => @test is none
+    :ended(:test, outcome, _) => @test == outcome
+    else => @test == old @test
+  }
+
+  claim if old @test is not none {
+    @test == old @test or (event is :began(:test) and @is_kept())
+  }
+
+  // Each try is counted, and so is each that fails. Nothing takes one off either count.
+  claim @tries == old @tries + if event is :began(:test) { 1 } else { 0 }
+  claim @failed_tries
+    == old @failed_tries + match event {
+      :ended(:test, :exited(0), _) => 0
+      :ended(:test, :exited(_) | :killed(_) | :timed_out, _) => 1
+      else => 0
+    }
 
   match event {
     :began(job) => {
       @running = job
-      if job is :setup(index) { @steps[index].stage = :owed }
-      if job is :undo(_) { @is_unwinding = true }
+      match job {
+        :setup(index) => @steps[index].stage = :owed
+        :test => {
+          @test = none
+          @tries += 1
+        }
+        :undo(_) => @is_unwinding = true
+      }
     }
     :lost(index, name) => @steps[index].lost = name
     :ended(:setup(index), outcome, values) => {
@@ -300,7 +331,7 @@ pub fn Run.apply(edit self, event: Event) {
     :ended(:test, outcome, _) => {
       @running = none
       @test = outcome
-      @is_unwinding = true
+      if outcome.is_failure() { @failed_tries += 1 }
     }
     :ended(:undo(index), outcome, _) => {
       @running = none

@@ -19,6 +19,7 @@ pub data Call {
   job: Job,
   title: Text,
   line: Text,
+  arguments: List<Text>,  // The line's $1, $2 and so on.
   timeout: Duration,
   folder: Text,
   run_id: Text,
@@ -178,16 +179,8 @@ fn run_relayed(call: Call, options: exec.Start) -> exec.RunResult {
 // unsets variables. It then becomes the shell that runs the line.
 fn command(call: Call) -> Command {
   launcher = call.unset.map(name => "unset {name}; ").join("") + `exec "$@" 3>&-`
-  exec.any_program("/bin/sh", [
-    "-c",
-    launcher,
-    "unwind",
-    "/bin/sh",
-    "-euc",
-    "--",
-    call.line,
-    call.title,
-  ])
+  words: List<Text> = ["-c", launcher, "unwind", "/bin/sh", "-euc", "--", call.line, call.title]
+  exec.any_program("/bin/sh", words + call.arguments)
 }
 
 // By exec's documentation, these refuse a start before the program runs. Any other status may come

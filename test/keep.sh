@@ -1,0 +1,100 @@
+#!/bin/sh
+# Kept runs, with real servers, signals and arguments.
+set -eu
+. "$(dirname "$0")/helpers.sh"
+
+# Keeps a run with this test. Its server holds a lock, and its undo fails unless the server is still
+# there and the test's processes aren't.
+keep_server() {
+  cat > plan <<PLAN
+{"test": "$1", "test_timeout": ${2-null}, "steps": [{
+  "name": "server",
+  "setup": "echo \$UNWIND_RUN > id; exec 9> server.lock; flock 9; sleep 60 & echo \$! > pid",
+  "undo": "flock -n test.lock true; if flock -n server.lock true; then exit 1; fi; kill \$(cat pid)"
+}]}
+PLAN
+  expect_exit 0 "$PROGRAM" up plan
+  rm plan
+}
+
+# Runs the kept run's test in the background as $wrapper, until it makes the file ready.
+start_try() {
+  rm -f ready
+  "$PROGRAM" test "$@" > wrapper.log 2>&1 &
+  wrapper=$!
+  wait_until test -e ready
+}
+
+begin_case "each try has the run's folder, id and server, and what it leaves is stopped"
+keep_server 'cat; cat id | grep -qx $UNWIND_RUN; exec 9> test.lock; flock -n 9; setsid sleep 60 &'
+expect_text .unwind/journal "$(cat /proc/sys/kernel/random/boot_id)"
+for word in one two; do
+  echo "$word" | expect_exit 0 env -C / "$PROGRAM" --state "$PWD/.unwind" test
+  expect_lines out "$word"
+done
+expect_lines err "unwind: test: passed" "test: passed" "tries: 2 (0 failed)" "cleanup: kept" \
+  "  server: kept"
+expect_exit 0 "$PROGRAM" down
+
+begin_case "arguments reach the test unchanged"
+keep_server 'printf \"%s\\n\" \"$@\"'
+set -- '' --help -- --state elsewhere --keep '$(touch x) *' "it's" "$(printf 'caf\351\na')"
+expect_exit 0 "$PROGRAM" test -- "$@"
+expect_lines out "$@"
+expect_exit 0 "$PROGRAM" down
+
+begin_case "a try that times out or is killed has failed, and one that's interrupted hasn't"
+keep_server 'touch ready; eval \"$1\"' 3
+expect_exit 124 "$PROGRAM" test -- 'sleep 60'
+expect_exit 137 "$PROGRAM" test -- 'kill -KILL $$'
+start_try -- 'sleep 60'
+kill -TERM "$wrapper"
+expect_exit 143 wait "$wrapper"
+expect_exit 123 "$PROGRAM" status
+expect_lines out "run: ended" "test: interrupted" "tries: 3 (2 failed)" "cleanup: kept" \
+  "  server: kept"
+expect_exit 0 "$PROGRAM" down
+
+# A try with no arguments leaves this behind. SIGTERM makes it ready again, and it goes 3 seconds later.
+cat > "$top/lingers" <<'SCRIPT'
+exec 9> test.lock
+flock -n 9 || exit 1
+[ $# = 0 ] || exit 0
+trap 'trap "" TERM; touch ready; sleep 3; exit' TERM
+touch ready
+for _ in $(seq 600); do sleep 0.1; done
+SCRIPT
+
+# The argument says whether the try's tracker is killed too.
+kill_try() {
+  keep_server 'echo $PPID > tracker; setsid sh ../lingers \"$@\" & wait $!'
+  start_try
+  kill -STOP "$wrapper"
+  if "$1"; then kill -KILL "$(cat tracker)"; fi
+  kill_wrapper
+}
+
+for kills_tracker in false true; do
+  begin_case "a killed try is gone before the next, with its tracker killed too: $kills_tracker"
+  kill_try "$kills_tracker"
+  expect_exit 123 "$PROGRAM" status
+  expect_text out "test: result unknown"
+  expect_exit 0 "$PROGRAM" test -- again
+  expect_text err "tries: 2 (0 failed)"
+  expect_exit 0 "$PROGRAM" down
+
+  begin_case "so it is before the first undo"
+  kill_try "$kills_tracker"
+  expect_exit 0 "$PROGRAM" down
+done
+
+begin_case "the keeping is over, even if down is killed as it stops a killed try"
+kill_try true
+rm ready
+"$PROGRAM" down 2> wrapper.log &
+wrapper=$!
+wait_until test -e ready
+kill_wrapper
+expect_exit 125 "$PROGRAM" test
+expect_lines err "unwind: no run is kept"
+expect_exit 0 "$PROGRAM" recover
