@@ -27,8 +27,8 @@ None.
   running then is unknown.
 - `up` cleans up if a signal comes before the keeping is recorded. `run --keep` goes by its test's
   result, so it keeps the run if a signal comes once the test has failed.
-- `down` has begun once it has recorded that the keeping is over. That's before it searches for a
-  killed try's processes, but after it has waited for the folder and for that try's tracker.
+- `down` has begun once it has recorded that the keeping is over. That's the first thing it does
+  when it has the state folder, before any wait for a killed try's processes.
 - `recover` stops what's left of a kept run's killed try, though it undoes nothing.
 - A try counts from when it's journaled, so one that couldn't start counts too, but not as failed.
   If `test` can't begin a try, it exits with 121 or 125, and never with an earlier try's code.

@@ -30,7 +30,7 @@ pub Unwritable is Shown {
   fn text(self) -> Text { "stopping, since the journal can't be written: {@reason}" }
 }
 
-// A journal is open only while no earlier invocation's command is running.
+// Outside this module, a journal is open only while no earlier invocation's command is running.
 pub unique type Journal {
   pub readonly state: Path,
   pub readonly header: Header,
@@ -111,7 +111,18 @@ pub fn reopen(state: Path) -> Journal? {
   claim before read(_) { shell.wait_for_turn returned _ }
 
   if not io.exists(journal_path(state)) { return none }
-  turn = shell.wait_for_turn(state)
+  open(state, shell.wait_for_turn(state))
+}
+
+// Ends the latest run's keeping, if it's kept. The caller holds the lock. This doesn't wait for
+// what's left of a killed try, or a crash in those seconds would leave the run kept.
+pub fn release(state: Path) {
+  if read(state)?.run.is_kept() != true { return }  // This saves a sync.
+  var journal = open(state, shell.open_turn(state)) else return
+  if journal.run.is_kept() { journal.record(:released) }
+}
+
+fn open(state: Path, take turn: shell.Turn) -> Journal? {
   Replayed { header, run, size } = try read(state)
   var log = io.open_appender(journal_path(state))
   log.cut_to(size)

@@ -71,6 +71,7 @@ claim before journals.create(_, _) {
 }
 
 claim never uses Exec.spawn except [shell.execute]
+claim never uses shell.open_turn except [shell.wait_for_turn, journals.release]
 
 // Runs a test between setup and undo steps, and finishes the cleanup that a killed run owed.
 data Options {
@@ -111,7 +112,7 @@ fn report_after<E: Shown>(
   if had_trouble and code == 0 { trouble_code } else { code }
 }
 
-fn finish_earlier_run(take journal: Journal, ends_keeping: Bool) -> u8 {
+fn finish_earlier_run(take journal: Journal) -> u8 {
   claim has_run_no_test()
 
   // Recovery succeeds only if each undo that was owed has run and passed, and that's been recorded.
@@ -123,10 +124,7 @@ fn finish_earlier_run(take journal: Journal, ends_keeping: Bool) -> u8 {
 
   claim if result == 0 { Journal.record never failed }
 
-  report_after(edit journal, reports.cleanup_exit_code, (edit earlier) => {
-    if ends_keeping { runner.release(edit earlier) }
-    runner.recover(edit earlier)
-  })
+  report_after(edit journal, reports.cleanup_exit_code, runner.recover)
 }
 
 fn run_file(state: Path, file: Path, goal: Goal) -> u8 {
@@ -139,9 +137,10 @@ fn run_plan(state: Path, plan: Plan, goal: Goal, edit signal: Interrupts) -> u8 
   claim if succeeds and result == 0 { start_run returned 0 and Journal.record never failed }
 
   _lock = journals.lock(state)
+  journals.release(state)
   if journals.reopen(state) is some(earlier) and earlier.run.is_unfinished() {
     io.print_error("unwind: finishing an earlier run")
-    if finish_earlier_run(earlier, ends_keeping: true) != 0 {
+    if finish_earlier_run(earlier) != 0 {
       io.print_error("unwind: no new run can start until that cleanup is complete")
       return reports.no_result_code
     }
@@ -219,7 +218,8 @@ fn test_kept_run(state: Path, arguments: [Text], edit signal: Interrupts) -> u8 
 fn recover(state: Path, ends_keeping: Bool) -> u8 {
   if not io.exists(state) { return report_no_run() }
   _lock = journals.lock(state)
-  finish_earlier_run(journals.reopen(state) else return report_no_run(), ends_keeping)
+  if ends_keeping { journals.release(state) }
+  finish_earlier_run(journals.reopen(state) else return report_no_run())
 }
 
 fn status(state: Path) -> u8 {

@@ -78,15 +78,10 @@ pub fn keep(edit journal: Journal, boot: Str) {
   if journal.run.allows(:kept(boot)) { journal.record(:kept(boot)) }
 }
 
-// Ends the keeping, if the run is kept. What it owes is then ordinary cleanup.
-pub fn release(edit journal: Journal) {
-  if journal.run.is_kept() { journal.record(:released) }
-}
-
 pub fn release_if_restarted(edit journal: Journal) {
   if not boots.has_restarted_since_kept(journal.run) { return }
   io.print_error("unwind: the machine has restarted, which ends the keeping")
-  release(edit journal)
+  journal.record(:released)
 }
 
 spec fn keeps_debts(before: Run, after: Run) -> Bool {

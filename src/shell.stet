@@ -37,11 +37,17 @@ fn turn_path(state: Path) -> Path { "{state}/command.lock" }
 pub fn wait_for_turn(state: Path) -> Turn {
   claim if succeeds { io.File.lock returned _ }
 
-  file = io.open_to_write(turn_path(state))
-  file.lock(wait: grace + strays.time_to_die) catch io.Error { reason: :busy, .. } {
+  turn = open_turn(state)
+  turn.file.lock(wait: grace + strays.time_to_die) catch io.Error { reason: :busy, .. } {
     fail StillRunning {}
   }
 
+  turn
+}
+
+// Doesn't take the lock, so no command may be run with the result.
+pub fn open_turn(state: Path) -> Turn {
+  file = io.open_to_write(turn_path(state))
   match Exec.from_file(file.handle, 0) {
     :ok(descriptor) => Turn { file, descriptor }
     :failed(cause) => fail file.error(cause)

@@ -55,12 +55,12 @@ expect_lines out "run: ended" "test: interrupted" "tries: 3 (2 failed)" "cleanup
   "  server: kept"
 expect_exit 0 "$PROGRAM" down
 
-# A try with no arguments leaves this behind. SIGTERM makes it ready again, and it goes 3 seconds later.
+# A try with no arguments runs on, and takes 3 seconds to obey SIGTERM.
 cat > "$top/lingers" <<'SCRIPT'
 exec 9> test.lock
 flock -n 9 || exit 1
 [ $# = 0 ] || exit 0
-trap 'trap "" TERM; touch ready; sleep 3; exit' TERM
+trap 'trap "" TERM; sleep 3; exit' TERM
 touch ready
 for _ in $(seq 600); do sleep 0.1; done
 SCRIPT
@@ -86,15 +86,15 @@ for kills_tracker in false true; do
   begin_case "so it is before the first undo"
   kill_try "$kills_tracker"
   expect_exit 0 "$PROGRAM" down
-done
 
-begin_case "the keeping is over, even if down is killed as it stops a killed try"
-kill_try true
-rm ready
-"$PROGRAM" down 2> wrapper.log &
-wrapper=$!
-wait_until test -e ready
-kill_wrapper
-expect_exit 125 "$PROGRAM" test
-expect_lines err "unwind: no run is kept"
-expect_exit 0 "$PROGRAM" recover
+  begin_case "the keeping is over, even if down is killed as it waits for that"
+  kill_try "$kills_tracker"
+  "$PROGRAM" down 2> wrapper.log &
+  wrapper=$!
+  wait_until grep -q released .unwind/journal
+  kill_wrapper
+  expect_exit 1 flock -n test.lock true
+  expect_exit 125 "$PROGRAM" test
+  expect_lines err "unwind: no run is kept"
+  expect_exit 0 "$PROGRAM" recover
+done
