@@ -80,20 +80,25 @@ data Options {
 }
 
 type Subcommand =
-  | run(plan: cli.File)    // finish any earlier cleanup, then set up, test and undo
-  | up(plan: cli.File)     // begin as run does, and keep the fixtures in place of testing
-  | test(arg: List<Text>)  // run the kept run's test, with these as its $1, $2 and so on
-  | down                   // end the keeping, and then recover
-  | recover                // run the undos that are still owed, unless the run is kept
-  | status                 // report on the latest run, and change nothing
-  | waive(step: Text)      // give up a step's undo, once you've cleaned up by hand
-  | check(plan: cli.File)  // check a plan, and run nothing
+  | run(plan: cli.File, RunOptions)  // finish any earlier cleanup, then set up, test and undo
+  | up(plan: cli.File)               // begin as run does, and keep the fixtures in place of testing
+  | test(arg: List<Text>)            // run the kept run's test, with these as its $1, $2 and so on
+  | down                             // end the keeping, and then recover
+  | recover                          // run the undos that are still owed, unless the run is kept
+  | status                           // report on the latest run, and change nothing
+  | waive(step: Text)                // give up a step's undo, once you've cleaned up by hand
+  | check(plan: cli.File)            // check a plan, and run nothing
+
+data RunOptions {
+  keep: Bool,  // keep the fixtures if the test fails
+}
 
 Options is cli.Cli { state as "--state FOLDER", command as "COMMAND" }
+RunOptions is cli.Cli
 
 // What a new run does once its setups have passed. The boot is read beforehand, so that nothing is
 // set up which then can't be kept.
-type Goal = test | keep(boot: Text)
+type Goal = test | keep_on_failure(boot: Text) | keep(boot: Text)
 
 // Does the work and prints the report, even if the journal fails partway.
 fn report_after<E: Shown>(
@@ -194,6 +199,12 @@ fn pursue(edit journal: Journal, goal: Goal, edit signal: Interrupts) {
   runner.set_up_all(edit journal, edit signal)
   match goal {
     :test => runner.try_test(edit journal, edit signal)
+    :keep_on_failure(boot) => {
+      runner.try_test(edit journal, edit signal)
+      if journal.run.test is some(outcome) and outcome.is_failure() {
+        runner.keep(edit journal, boot)
+      }
+    }
     :keep(boot) => if not signal.has_come() { runner.keep(edit journal, boot) }
   }
 }
@@ -245,7 +256,8 @@ fn report_none_kept() -> u8 { io.report(trouble_code, "unwind: no run is kept") 
 fn dispatch(options: Options) -> u8 {
   state: Path = options.state?.path() else ".unwind"
   match options.command {
-    :run(file) => run_file(state, file.path(), :test)
+    :run(file, run) =>
+      run_file(state, file.path(), if run.keep { :keep_on_failure(boots.current()) } else { :test })
     :up(file) => run_file(state, file.path(), :keep(boots.current()))
     :test(arguments) =>
       interrupts.deferred((edit signal) => test_kept_run(state, arguments, edit signal))

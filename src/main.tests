@@ -615,7 +615,7 @@ test "a restart ends the keeping" {
 test "if a restart can't be told, nothing is kept, and only down undoes what was" {
   with_kept_run(() => {
     deny([boot_file])
-    for command in ["up plan", "test", "status", "waive app"] {
+    for command in ["up plan", "run --keep plan", "test", "status", "waive app"] {
       expect run_command(command).exit_code == 125
     }
 
@@ -688,5 +688,53 @@ test "a try that races with down runs before the first undo, or not at all" {
     expect codes[1] == 0
     tries = [codes[0], codes[2]].count(code => code == 0)
     expect history() == "{all_setups}, {"test, ".repeat(tries)}{all_undos}"
+  })
+}
+
+test "--keep keeps a run whose test failed, and no other" {
+  (line, script, code, is_kept) = each(
+    ("test", Script { code: 3 }, 3, true),
+    ("test", Script { steps: [:sleep(1h)] }, 124, true),
+    ("test", Script {}, 0, false),
+    ("test", Script { runnable: false }, 121, false),
+    ("up app", Script { code: 3 }, 121, false),
+  )
+  with_plan(Plan { ..samples.plan(), test_timeout: 1m }, () => {
+    next_time(line, script)
+    ran = run_command("run --keep plan")
+    expect ran.exit_code == code and ran.stderr.ends_with(all_kept) == is_kept
+    expect history().ends_with(if is_kept { "test" } else { all_undos })
+    expect run_command("test").exit_code == if is_kept { 0 } else { 125 }
+  })
+}
+
+test "--keep keeps nothing after a signal or a kill in the test" {
+  with_plan(samples.plan(), () => {
+    next_time("test", Script { steps: [:sleep(1h)], code: 3 })
+    wrapper = start_command("run --keep plan")
+    wait(1m)
+    wrapper.signal(each(:int, :kill))
+    _ = wrapper.wait_for_exit(1m)
+    expect run_command("test").exit_code == 125 and run_command("recover").exit_code == 0
+    expect history() == "{all_setups}, test, {all_undos}"
+  })
+}
+
+test "whatever fails, a test runs only on fixtures that stand, and they stand until down" {
+  with_plan(Plan { steps: [samples.step("db")], test: "test" }, () => {
+    next_time("test", Script { code: 3 })
+    simulate(() => {
+      _ = run_command(each("up plan", "run --keep plan"))
+      was_kept = run_command("status").exit_code == 123
+      for command in ["test", "recover"] { _ = run_command(command) }
+      if was_kept { expect not started().has("down db") }
+      for command in ["down", "test"] { _ = run_command(command) }
+    })
+
+    expect run_command("down").exit_code == 0 and run_command("test").exit_code == 125
+    order: List<Text> = ["up db", "test", "down db"]
+    expect started().filter_map(line => order.find(line)).is_sorted()
+    if started().has("test") { expect started().has("up db") }
+    if started().has("up db") { expect started().has("down db") }
   })
 }

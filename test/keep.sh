@@ -98,3 +98,22 @@ for kills_tracker in false true; do
   expect_lines err "unwind: no run is kept"
   expect_exit 0 "$PROGRAM" recover
 done
+
+begin_case "--keep keeps a run whose test was killed by a signal"
+cat > plan <<'PLAN'
+{"test": "kill -KILL $$", "steps": [{"name": "a", "setup": "true", "undo": "true"}]}
+PLAN
+expect_exit 137 "$PROGRAM" run --keep plan
+expect_text err "a: kept"
+
+begin_case "and one whose test had failed by the time that a signal came"
+cat > plan <<'PLAN'
+{"test": "trap '' TERM; (sleep 1; touch ready; sleep 2) & exit 3", "steps": []}
+PLAN
+"$PROGRAM" run --keep plan > wrapper.log 2>&1 &
+wrapper=$!
+wait_until test -e ready
+kill -TERM "$wrapper"
+expect_exit 143 wait "$wrapper"
+expect_exit 123 "$PROGRAM" status
+expect_lines out "run: ended" "test: failed with exit code 3" "cleanup: kept"
