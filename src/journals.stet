@@ -67,16 +67,26 @@ pub fn lock(state: Path) -> io.Lock {
   // A wrapper that was just killed may take a moment to let go.
   held = io.lock("{state}/", 2s) catch io.Error { reason: :busy, .. } { fail StateError.busy }
 
-  // Whoever can write a journal chooses the commands that recovery runs.
-  folder = file_details.metadata_of(held.file)
-  if folder.user != Process.user() or (folder.mode & 0o022) != 0 { fail StateError.untrusted }
+  check_trust(file_details.metadata_of(held.file))
   held
+}
+
+// Whoever can write a journal chooses the commands that recovery runs, and the variables that
+// `values` sets in the user's shell.
+fn check_trust(folder: unix.Metadata) {
+  if folder.user != Process.user() or (folder.mode & 0o022) != 0 { fail StateError.untrusted }
 }
 
 // Returns none if no run has used this folder.
 fn read(state: Path) -> Replayed? {
   contents = io.read(journal_path(state)) catch io.Error { reason: :missing, .. } { return none }
   records.replay(contents)
+}
+
+// Reads just what's recorded of the latest run, without locking or changing anything.
+pub fn read_trusted(state: Path) -> Run? {
+  check_trust(try file_details.metadata(state, follow: true))
+  (try read(state)).run
 }
 
 // The latest run, as the next invocation that records anything will take it.

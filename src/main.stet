@@ -3,6 +3,7 @@ import cli
 import codec
 import exec
 import io
+import system
 import ./boots
 import ./interrupts { Interrupts }
 import ./journals { Journal }
@@ -86,6 +87,7 @@ type Subcommand =
   | down                             // end the keeping, and then recover
   | recover                          // run the undos that are still owed, unless the run is kept
   | status                           // report on the latest run, and change nothing
+  | values                           // print the values of the steps whose undos are owed, for eval
   | waive(step: Text)                // give up a step's undo, once you've cleaned up by hand
   | check(plan: cli.File)            // check a plan, and run nothing
 
@@ -240,6 +242,12 @@ fn status(state: Path) -> u8 {
   reports.cleanup_exit_code(seen.run)
 }
 
+fn print_values(state: Path) -> u8 {
+  run = journals.read_trusted(state) else return 0
+  io.write_stdout(system.raw_name_bytes(reports.exports(run)))
+  0
+}
+
 fn waive(state: Path, step: Str) -> u8 {
   if not io.exists(state) { fail runner.CannotWaive.not_owed(step) }
   _lock = journals.lock(state)
@@ -264,6 +272,7 @@ fn dispatch(options: Options) -> u8 {
     :down => interrupts.deferred(_ => recover(state, ends_keeping: true))
     :recover => interrupts.deferred(_ => recover(state, ends_keeping: false))
     :status => status(state)
+    :values => print_values(state)
     :waive(step) => waive(state, step)
     :check(file) => {
       plan = plans.parse(io.read(file.path()))

@@ -738,3 +738,25 @@ test "whatever fails, a test runs only on fixtures that stand, and they stand un
     if started().has("up db") { expect started().has("down db") }
   })
 }
+
+test "values prints what's owed in the plan's order, even while the folder is in use" {
+  var plan = samples.plan()
+  plan.steps[0].prints = ["Z", "A"]
+  plan.steps[1].prints = ["MAIL"]
+  plan.steps[2].prints = ["DB", "PORT"]
+  with_plan(plan, () => {
+    expect run_command("values") == CommandResult {}
+    next_time("up disk", Script { steps: [:stdout("A=it's\nZ=z\n")] })
+    next_time("up mail", Script { steps: [:stdout("MAIL=m\n")] })
+    next_time("up db", Script { steps: [:stdout("PORT=1\n"), :sleep(1h)] })
+    next_time("down db", Script { code: 1 })
+    wrapper = start_command("run plan")
+    wait(1m)
+    disk = "export Z='z'\nexport A='it'\\''s'\n"
+    expect run_command("values") == CommandResult { stdout: "{disk}export MAIL='m'\n" }
+
+    expect wrapper.wait_for_exit(2h) == 121
+    expect run_command("values") == CommandResult { stdout: "{disk}export PORT='1'\n" }
+    expect run_command("recover").exit_code == 0 and run_command("values") == CommandResult {}
+  })
+}

@@ -68,6 +68,20 @@ pub fn summary(run: Run) -> Text {
   lines.join("\n")
 }
 
+// Lines for a shell to `eval`, with the values of each step whose undo is owed.
+pub fn exports(run: Run) -> Text {
+  var lines = ""
+  for index, step in run.plan.steps {
+    if not run.is_owed(index) { continue }
+    for name in step.prints {
+      value = run.steps[index].values.get(name) else continue
+      lines.add("export {name}='{value.replace("'", `'\''`)}'\n")
+    }
+  }
+
+  lines
+}
+
 fn test_state(run: Run) -> Text {
   if run.test is some(outcome) { return "{outcome}" }
   if run.running == :test { return "running" }

@@ -117,3 +117,52 @@ kill -TERM "$wrapper"
 expect_exit 143 wait "$wrapper"
 expect_exit 123 "$PROGRAM" status
 expect_lines out "run: ended" "test: failed with exit code 3" "cleanup: kept"
+
+begin_case "a value with every byte that's allowed comes through eval"
+for byte in $(seq 9) $(seq 11 255); do printf "\\$(printf %o "$byte")"; done > value
+printf '%s' "\\''; touch ran; '\$(touch ran)" >> value
+cat > plan <<'PLAN'
+{"test": "true", "steps": [{"name": "a", "prints": ["A"], "setup": "printf A=; cat value", "undo": "true"}]}
+PLAN
+expect_exit 0 "$PROGRAM" up plan
+eval "$("$PROGRAM" values)"
+printf %s "$A" | cmp - value
+[ ! -e ran ] || fail "a value was read as code"
+
+echo "case: no values are printed from a state folder that others can write"
+chmod 777 .unwind
+expect_exit 125 "$PROGRAM" values
+[ ! -s out ] || fail "they were printed: $(cat out)"
+
+begin_case "a failed run is kept, tried again, replaced and taken down"
+cat > plan.json <<'PLAN'
+{"steps": [
+  {"name": "db", "prints": ["DB", "PORT"],
+   "setup": "echo up-db >> log; echo PORT=5432; echo \"DB=it's here\"", "undo": "echo down-db >> log"},
+  {"name": "data", "needs": ["db"], "setup": "echo up-data >> log", "undo": "echo down-data >> log"}
+], "test": "echo \"$DB|$#|${1-}|${2-}\"; cat log; [ $# -gt 0 ] || exit 3"}
+PLAN
+
+# The arguments are the exit code, a word of the messages, and then the command.
+expect_no_output() {
+  exit_code=$1 word=$2
+  shift 2
+  expect_exit "$exit_code" "$PROGRAM" "$@"
+  expect_text err "$word"
+  [ ! -s out ] || fail "$*: printed $(cat out)"
+}
+
+expect_exit 3 "$PROGRAM" run --keep plan.json
+expect_lines out "it's here|0||" up-db up-data
+expect_text err kept
+expect_no_output 123 down recover
+expect_exit 0 "$PROGRAM" test -- -k 'a $b'
+expect_lines out "it's here|2|-k|a \$b" up-db up-data
+expect_exit 123 "$PROGRAM" status
+expect_lines out "run: ended" "test: passed" "tries: 2 (1 failed)" "cleanup: kept" "  data: kept" \
+  "  db: kept"
+expect_exit 0 "$PROGRAM" values
+expect_lines out "export DB='it'\\''s here'" "export PORT='5432'"
+expect_no_output 0 undone up plan.json
+expect_no_output 0 complete down
+expect_no_output 125 kept test
