@@ -3,9 +3,12 @@
 import exec { Script, ScriptStep }
 import json
 import random
-import server/scenarios { becomes_true, power_loss, run_command, start_command, wait, write_file }
+import server/scenarios {
+  CommandResult, becomes_true, power_loss, run_command, start_command, wait, write_file,
+}
 import ./main
 import ./plans { Plan, Step }
+import ./samples { boot_file, line_position }
 
 with scenarios
 
@@ -28,6 +31,8 @@ table Fate    | report: Str               | exit_code: Int {
 
 // With the last two, a setup prints its value and then writes over its output.
 type Printing = whole_line | no_newline | nothing | wiped | wiped_and_printed
+fn Fate.is_failure(self) -> Bool { self is :exits_3 | :times_out }
+
 type Standing = absent | owed | undone | waived
 
 data Fixture {
@@ -39,7 +44,13 @@ data Fixture {
 }
 
 // The latest run. Its number is in each of its lines and values, and is 0 until there's been one.
-data ModelRun { number: Int = 0, fixtures: List<Fixture> = [], test: Fate? = none }
+data ModelRun {
+  number: Int = 0,
+  fixtures: List<Fixture> = [],
+  tries: List<Fate> = [],
+  is_kept: Bool = false,
+  cut_off_setup: Int? = none,  // Its value isn't recorded until a recovery or a waiver.
+}
 
 fn ModelRun.relies_on(self, later: Int, index: Int) -> Bool {
   @fixtures[later].needs.any(need => need == index or @relies_on(need, index))
@@ -54,10 +65,11 @@ fn ModelRun.is_held_back(self, index: Int) -> Bool {
 }
 
 fn ModelRun.can_settle(self, index: Int) -> Bool {
-  @fixtures.get(index)?.standing == :owed and not @is_held_back(index)
+  not @is_kept and @fixtures.get(index)?.standing == :owed and not @is_held_back(index)
 }
 
 fn ModelRun.cleanup_code(self) -> Int {
+  if @is_kept { return 123 }
   if @fixtures.any(fixture => fixture.standing is :owed) { 122 } else { 0 }
 }
 
@@ -95,16 +107,32 @@ fn ModelRun.plan(self) -> Plan {
 // How each line of `status` begins.
 fn ModelRun.status(self) -> List<Text> {
   if @number == 0 { return [] }
-  var lines: List<Text> = [
-    "run: ended",
-    "test: {@test?.report else "not run"}",
-    "cleanup: {if @cleanup_code() == 0 { "complete" } else { "incomplete" }}",
-  ]
+  var lines: List<Text> = ["run: ended", "test: {@tries.last()?.report else "not run"}"]
+  if @tries.size > 1 {
+    lines.push("tries: {@tries.size} ({@tries.count(fate => fate.is_failure())} failed)")
+  }
+
+  lines.push(match @cleanup_code() {
+    0 => "cleanup: complete"
+    123 => "cleanup: kept"
+    else => "cleanup: incomplete"
+  })
+
   for index, fixture in reverse @fixtures {
     if fixture.standing is :absent { continue }
     var state = Text(if @is_held_back(index) { "held back" } else { fixture.standing.name })
     if fixture.standing is :owed and fixture.has_lost_value { state.add(" (V{index} was lost)") }
-    lines.push("  s{index}: {state}")
+    lines.push("  s{index}: {if @is_kept { "kept" } else { state[..] }}")
+  }
+
+  lines
+}
+
+fn ModelRun.exports(self) -> Text {
+  var lines = ""
+  for index, fixture in @fixtures {
+    if fixture.standing is not :owed or not fixture.prints or @cut_off_setup == index { continue }
+    if fixture.value is some(value) { lines.add("export V{index}='{value}'\n") }
   }
 
   lines
@@ -113,6 +141,7 @@ fn ModelRun.status(self) -> List<Text> {
 // Plays an invocation ahead of the program. It draws each command's fate and scripts it.
 data Model {
   rng: random.Rng,
+  may_keep: Bool,
   run: ModelRun = ModelRun {},
   commands: List<Text> = [],  // Every command that should have started, in order.
   blows: List<(Int, Fate)> = [],  // What to do to this invocation, and after how many commands.
@@ -157,6 +186,7 @@ fn Model.set_up(edit self, index: Int) -> Bool {
     @overwrites.push((@commands.size, if printing is :wiped { "made\n" } else { output }))
   }
 
+  if fate is :killed | :power_fails { @run.cut_off_setup = index }
   edit fixture = @run.fixtures[index]
   fixture.standing = :owed
   fixture.has_lost_value = fixture.prints and printing is :wiped
@@ -168,6 +198,7 @@ fn Model.set_up(edit self, index: Int) -> Bool {
 }
 
 fn Model.unwind(edit self) -> Int {
+  if not @has_died() { @run.cut_off_setup = none }
   for index in reverse 0..@run.fixtures.size {
     if @has_died() or not @run.can_settle(index) or @run.fixtures[index].has_lost_value { continue }
 
@@ -178,6 +209,18 @@ fn Model.unwind(edit self) -> Int {
   }
 
   @run.cleanup_code()
+}
+
+fn Model.take_down(edit self) -> Int {
+  @run.is_kept = false
+  @unwind()
+}
+
+fn Model.try_test(edit self) -> Fate {
+  fate = @start("test {@run.number}", none)
+  @run.tries.push(fate)
+  if fate is :power_fails { @run.is_kept = false }
+  fate
 }
 
 fn Model.draw_run(edit self) -> ModelRun {
@@ -194,20 +237,29 @@ fn Model.draw_run(edit self) -> ModelRun {
   run
 }
 
-fn Model.run_plan(edit self) -> Int {
+fn Model.run_plan(edit self, command: Str) -> Int {
   next = @draw_run()
   write_file("plan", json.encode(next.plan()))
-  if @unwind() != 0 or not @blows.is_empty() { return 121 }
+  if @take_down() != 0 or not @blows.is_empty() { return 121 }
 
   @run = next
   var passed = 0
   while passed < step_count and @set_up(passed) { passed += 1 }
-  if passed == step_count { @run.test = @start("test {@run.number}", none) }
+  if passed == step_count and command == "up" {
+    @run.is_kept = true
+    return 0
+  }
+
+  if passed == step_count {
+    @run.is_kept = @try_test().is_failure() and command == "run --keep"
+  }
+
   cleanup_code = @unwind()
-  if @run.test == :passes { cleanup_code } else { @run.test?.exit_code else 121 }
+  if @run.tries == [Fate.passes] { cleanup_code } else { @run.tries.last()?.exit_code else 121 }
 }
 
 fn Model.waive(edit self, index: Int) -> Int {
+  @run.cut_off_setup = none
   if not @run.can_settle(index) { return 125 }
   @run.fixtures[index].standing = :waived
   0
@@ -218,18 +270,33 @@ fn Model.draw_invocation(edit self) -> (Text, Int) {
   @blows.clear()
   @overwrites.clear()
   step = @rng.below(step_count)
+  if @may_keep and @rng.below(4) > 0 { return @draw_keeping() }
   match @rng.below(if @run.cleanup_code() == 0 { 8 } else { 5 }) {
     0 => ("recover", @unwind())
     1 | 2 if @run.cleanup_code() != 0 or step == 0 => ("waive s{step}", @waive(step))
-    else => ("run plan", @run_plan())
+    else => ("run plan", @run_plan("run"))
   }
+}
+
+fn Model.draw_keeping(edit self) -> (Text, Int) {
+  match @rng.below(if @run.is_kept { 12 } else { 7 }) {
+    0 => ("down", @take_down())
+    1 | 2 | 3 => ("up plan", @run_plan("up"))
+    4 | 5 => ("run --keep plan", @run_plan("run --keep"))
+    else => ("test", if @run.is_kept { @try_test().exit_code } else { 125 })
+  }
+}
+
+fn restart() {
+  power_loss()
+  write_file(boot_file, "after {Exec.calls.size} commands\n")
 }
 
 // Each command that the program has started, with the variables that its line would see.
 fn started() -> List<Text> {
   var commands = List<Text>()
   for at, words in Exec.calls {
-    var text = copy words[words.size - 2]
+    var text = copy words[line_position]
     for index in 0..step_count {
       if words[2].contains("unset V{index};") { continue }
       given = Exec.start_settings[at].env.first_where(variable => variable.name == "V{index}")
@@ -255,7 +322,7 @@ fn check_invocation(edit model: Model) {
     expect becomes_true(5m, () => Exec.calls.size >= count)
     wait(1s)
     match fate {
-      :power_fails => power_loss()
+      :power_fails => restart()
       :killed => wrapper.signal(:kill)
       else => wrapper.signal(:term)
     }
@@ -267,15 +334,34 @@ fn check_invocation(edit model: Model) {
     expect exit_code == if model.blows.is_empty() { code } else { 143 }
   }
 
+  if model.run.is_kept and model.rng.below(8) == 0 {
+    restart()
+    model.run.is_kept = false
+  }
+
+  expect run_command("values") == CommandResult { stdout: model.run.exports() }
   status = run_command("status")
   lines = status.stdout.lines()
   expect status.exit_code == model.run.cleanup_code() and lines.size == model.run.status().size
   for at, start in model.run.status() { expect lines[at].first_bytes(start.size) == start }
 }
 
+fn check_history(seed: u64, may_keep: Bool) {
+  scenarios.run(
+    main.main,
+    autostart: false,
+    files: [("/proc/1/environ", ""), (boot_file, "first\n")],
+    () => {
+      var model = Model { rng: random.new(seed), may_keep }
+      for _ in 0..10 { check_invocation(edit model) }
+    },
+  )
+}
+
 test "runs, crashes, signals, recoveries and waivers match a simple model" (seed: u64) {
-  scenarios.run(main.main, autostart: false, files: [("/proc/1/environ", "")], () => {
-    var model = Model { rng: random.new(seed) }
-    for _ in 0..10 { check_invocation(edit model) }
-  })
+  check_history(seed, may_keep: false)
+}
+
+test "so they do among kept runs, their tries and restarts" (seed: u64) {
+  check_history(seed, may_keep: true)
 }

@@ -8,14 +8,12 @@ import server/scenarios {
   start_command, wait, write_file,
 }
 import ./runs { Stage }
-import ./samples
+import ./samples { boot_file }
 
 with scenarios
 
 const all_setups = "up disk, up mail, up db, up app"
 const all_undos = "down app, down db, down mail, down disk"
-
-const boot_file = "/proc/sys/kernel/random/boot_id"
 
 // Every command of the plan passes, unless the scene gives it another script.
 fn with_plan(plan: Plan, scene: fn()) {

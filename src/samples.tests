@@ -3,6 +3,8 @@ import ./outcomes { Outcome }
 import ./plans { Plan, Step, StepName }
 import ./runs { Job, Run }
 
+pub const boot_file = "/proc/sys/kernel/random/boot_id"
+
 // Where a plan's line is among the words that start its shell.
 pub const line_position = 7
 
