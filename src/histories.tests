@@ -150,9 +150,14 @@ data Model {
 
 fn Model.has_died(self) -> Bool { @blows.any(blow => blow.1 is :killed | :power_fails) }
 
+// A run has to get past all of its setups to be kept.
+fn Model.setup_luck(self) -> Int {
+  if @may_keep { 4 } else { 1 }
+}
+
 fn Model.start(edit self, line: Str, step: Int?, output: Str = "", lasts: Duration = 0s) -> Fate {
   // Most setups have to pass, or few runs would reach the test.
-  odds = if line.starts_with("up") { 8 } else { 3 }
+  odds = if line.starts_with("up") { 8 * @setup_luck() } else { 3 }
   fate = if @rng.below(odds) == 0 { Fate.all[1 + @rng.below(Fate.all.size - 1)] } else { :passes }
   duration = match fate {
     :passes | :exits_3 | :cant_start => lasts
@@ -172,7 +177,12 @@ fn Model.start(edit self, line: Str, step: Int?, output: Str = "", lasts: Durati
 // Returns whether the setup passed.
 fn Model.set_up(edit self, index: Int) -> Bool {
   value = "{@run.number}.{index}"
-  printing = if @rng.below(3) == 0 { Printing.all[1 + @rng.below(4)] } else { :whole_line }
+  printing = if @rng.below(3 * @setup_luck()) == 0 {
+    Printing.all[1 + @rng.below(4)]
+  } else {
+    :whole_line
+  }
+
   output = match printing {
     :whole_line | :wiped | :wiped_and_printed => "V{index}={value}\n"
     :no_newline => "V{index}={value}"
