@@ -7,5 +7,13 @@ import ./runs { Run }
 pub fn current() -> Text { io.read_text("/proc/sys/kernel/random/boot_id").trim() }
 
 pub fn has_restarted_since_kept(run: Run) -> Bool {
+  claim if succeeds {
+    if run.keeping is :kept(boot) {
+      last current returned now and result == (now != boot)
+    } else {
+      not result
+    }
+  }
+
   run.keeping is :kept(boot) and boot != current()
 }

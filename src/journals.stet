@@ -127,6 +127,9 @@ pub fn reopen(state: Path) -> Journal? {
 // Ends the latest run's keeping, if it's kept. The caller holds the lock. This doesn't wait for
 // what's left of a killed try, or a crash in those seconds would leave the run kept.
 pub fn release(state: Path) {
+  claim before Journal.record(_, event) { event is :released and Journal.record never called }
+  claim if succeeds { Journal.record never failed }
+
   if read(state)?.run.is_kept() != true { return }  // This saves a sync.
   var journal = open(state, shell.open_turn(state)) else return
   if journal.run.is_kept() { journal.record(:released) }
@@ -158,7 +161,7 @@ fn is_copy(state: Path, contents: [u8], home: Str) -> Bool {
 
 // Replaces the latest run's journal, which must owe nothing. The caller holds the lock.
 pub fn create(state: Path, take header: Header) -> Journal {
-  claim if succeeds { result.run.test is none }
+  claim if succeeds { result.run.test is none and not result.run.is_kept() }
 
   turn = shell.wait_for_turn(state)
   save_reserve(state, header)

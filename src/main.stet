@@ -62,6 +62,9 @@ claim before Journal.record(_, _) {
   Journal.record never failed and Journal.note_unsaved_test never called
 }
 
+// A run is kept only by `up`, or after its test has failed. See `pursue`.
+claim never uses runner.keep except [pursue]
+
 // A new journal replaces the old one only if that owes nothing, or has just been seen to.
 claim before journals.create(_, _) {
   journals.reopen returned _ and every journals.reopen(_) returned found {
@@ -72,6 +75,7 @@ claim before journals.create(_, _) {
 }
 
 claim never uses Exec.spawn except [shell.execute]
+claim never uses journals.release except [run_plan, recover]
 claim never uses shell.open_turn except [shell.wait_for_turn, journals.release]
 
 // Runs a test between setup and undo steps, and finishes the cleanup that a killed run owed.
@@ -178,6 +182,12 @@ fn start_run(state: Path, plan: Plan, goal: Goal, edit signal: Interrupts) -> u8
     }
   }
 
+  // `up` succeeds only if its run is recorded as kept, and then it has run nothing but setups.
+  claim if succeeds and result == 0 and goal is :keep(_) {
+    (any Journal.record(_, event) returned _ { event is :kept(_) })
+      and every shell.execute(call, _) returned _ { call.job is :setup(_) }
+  }
+
   header = Header {
     id: codec.hex(Random.bytes(8)),
     folder: io.real_path("."),
@@ -198,6 +208,29 @@ fn start_run(state: Path, plan: Plan, goal: Goal, edit signal: Interrupts) -> u8
 
 // All of a new run but its cleanup.
 fn pursue(edit journal: Journal, goal: Goal, edit signal: Interrupts) {
+  proved require journal.run.test is none and not journal.run.is_kept()
+  claim if succeeds { Journal.record never failed }
+  claim every shell.execute(call, _) returned outcome {
+    match call.job {
+      :setup(index) => outcome is :not_started(_) or journal.run.is_owed(index)
+      :test => goal is not :keep(_) and journal.run.test == outcome
+      :undo(_) => false
+    }
+  }
+
+  claim if journal.run.test == :exited(0) {
+    any shell.execute(call, _) returned :exited(0) { call.job is :test }
+  }
+
+  // Only `up` keeps a run whose test hasn't failed, and a plain run is never kept.
+  claim if journal.run.is_kept() {
+    match goal {
+      :test => false
+      :keep_on_failure(_) => journal.run.test is some(:exited(1..=255) | :killed(_) | :timed_out)
+      :keep(_) => any Journal.record(_, event) returned _ { event is :kept(_) }
+    }
+  }
+
   runner.set_up_all(edit journal, edit signal)
   match goal {
     :test => runner.try_test(edit journal, edit signal)
@@ -214,6 +247,18 @@ fn pursue(edit journal: Journal, goal: Goal, edit signal: Interrupts) {
 fn test_kept_run(state: Path, arguments: [Text], edit signal: Interrupts) -> u8 {
   claim if succeeds { passes_on_failure(result) } else { has_run_no_test() }
 
+  // It succeeds only if this try passed, whatever an earlier one did.
+  claim if succeeds and result == 0 {
+    shell.execute returned :exited(0) and Journal.record never failed
+  }
+
+  // It runs nothing but the test, with these arguments, and never after a restart.
+  claim before shell.execute(call, _) {
+    call.job is :test
+      and call.arguments == arguments
+      and last boots.has_restarted_since_kept returned false
+  }
+
   if not io.exists(state) { return report_none_kept() }
   _lock = journals.lock(state)
   var journal = journals.reopen(state) else return report_none_kept()
@@ -229,6 +274,8 @@ fn test_kept_run(state: Path, arguments: [Text], edit signal: Interrupts) -> u8 
 }
 
 fn recover(state: Path, ends_keeping: Bool) -> u8 {
+  claim if not ends_keeping { journals.release never called }
+
   if not io.exists(state) { return report_no_run() }
   _lock = journals.lock(state)
   if ends_keeping { journals.release(state) }

@@ -6,7 +6,7 @@ import ./interrupts { Interrupts }
 import ./journals { Journal }
 import ./outcomes { Outcome }
 import ./reports
-import ./runs { Job, Run }
+import ./runs { Event, Job, Run }
 import ./shell
 import ./strays
 import ./values { Printed }
@@ -15,6 +15,7 @@ import ./values { Printed }
 pub fn set_up_all(edit journal: Journal, edit signal: Interrupts) {
   claim every shell.execute(call, _) returned _ { call.job is :setup(_) }
   claim journal.run.test == old journal.run.test
+  claim journal.run.keeping == old journal.run.keeping
   claim if succeeds { Journal.record never failed }
 
   // No setup begins without a new look for a signal.
@@ -30,6 +31,7 @@ pub fn set_up_all(edit journal: Journal, edit signal: Interrupts) {
 
   for index in 0..journal.run.steps.size {
     invariant journal.run.test == old journal.run.test
+    invariant journal.run.keeping == old journal.run.keeping
     invariant every shell.execute(call, _) returned outcome {
       call.job is :setup(step)
         and step < index
@@ -52,13 +54,15 @@ pub fn try_test(edit journal: Journal, edit signal: Interrupts, arguments: [Text
   }
 
   claim before shell.execute(call, _) { call.arguments == arguments }
-  claim if shell.execute called {
-    journal.run.tries == old journal.run.tries + 1
-  } else {
-    journal.run.tries == old journal.run.tries and journal.run.test == old journal.run.test
-  }
+  claim keeps_debts(old journal.run, journal.run) and journal.run.keeping == old journal.run.keeping
 
-  claim if succeeds { Journal.record never failed }
+  // The try is counted if it's run, and nothing changes if it isn't.
+  claim every shell.execute(_, _) returned _ { journal.run.tries == old journal.run.tries + 1 }
+  claim (shell.execute returned _)
+    or (journal.run.tries == old journal.run.tries and journal.run.test == old journal.run.test)
+
+  claim before Journal.record(_, event) { is_true_record(event) }
+  claim if succeeds { is_all_saved() }
   claim before begin(_, _) { last Interrupts.has_come returned false }
 
   if signal.has_come() or not journal.run.allows(:began(:test)) { return }
@@ -75,13 +79,39 @@ pub fn retry(edit journal: Journal, edit signal: Interrupts, arguments: [Text]) 
 
 // Keeps the run, if all of its fixtures stand.
 pub fn keep(edit journal: Journal, boot: Str) {
+  claim journal.run.test == old journal.run.test and keeps_debts(old journal.run, journal.run)
+  claim if succeeds { Journal.record never failed }
+
   if journal.run.allows(:kept(boot)) { journal.record(:kept(boot)) }
 }
 
 pub fn release_if_restarted(edit journal: Journal) {
+  claim before Journal.record(_, event) { event is :released and Journal.record never called }
+  claim keeps_debts(old journal.run, journal.run)
+  claim if succeeds { Journal.record never failed }
+  claim if succeeds and journal.run.is_kept() { last boots.has_restarted_since_kept returned false }
+  claim journal.run.keeping == old journal.run.keeping
+    or boots.has_restarted_since_kept returned true
+
   if not boots.has_restarted_since_kept(journal.run) { return }
   io.print_error("unwind: the machine has restarted, which ends the keeping")
   journal.record(:released)
+}
+
+spec fn is_all_saved() -> Bool {
+  Journal.record never failed and Journal.note_unsaved_test never called
+}
+
+// What main's rules ask of each record, where the test or an undo is run. Stating it there keeps
+// their proofs short.
+spec fn is_true_record(event: Event) -> Bool {
+  is_all_saved()
+    and if event is :ended(job, outcome, _) {
+      (last shell.execute(call, _) returned actual and call.job == job and actual == outcome)
+        and (job is not :setup(_))
+        and (outcome is :exited(_) | :not_started(_)
+          or (last stop_strays(_, stopped) returned _ and stopped == job))
+    }
 }
 
 spec fn keeps_debts(before: Run, after: Run) -> Bool {
@@ -99,7 +129,7 @@ spec fn has_noted(index: Size, printed: Printed) -> Bool {
 
 fn set_up(edit journal: Journal, index: Size, edit signal: Interrupts) {
   proved require journal.run.allows(:began(:setup(index)))
-  claim journal.run.test == old journal.run.test
+  claim journal.run.test == old journal.run.test and journal.run.keeping == old journal.run.keeping
   claim if succeeds or fails io.Error { Journal.record never failed }
   claim keeps_debts(old journal.run, journal.run)
   claim every shell.execute(call, _) returned outcome {
@@ -166,7 +196,8 @@ fn settle_setup(
 // have lost a value.
 pub fn unwind(edit journal: Journal) {
   require journal.run.running is none and not journal.run.is_kept()
-  claim if succeeds { Journal.record never failed }
+  claim before Journal.record(_, event) { is_true_record(event) }
+  claim if succeeds { is_all_saved() }
   claim journal.run.test == old journal.run.test
   claim every shell.execute(call, _) returned _ { call.job is :undo(_) }
   claim before undo(_, next) {
@@ -185,6 +216,7 @@ pub fn unwind(edit journal: Journal) {
 
   for index in reverse 0..journal.run.steps.size {
     invariant journal.run.running is none and journal.run.plan == old journal.run.plan
+    invariant not journal.run.is_kept()
 
     // An undo changes only its own step, so those that have been passed stay as they were left.
     invariant every step in index..journal.run.steps.size { is_seen_to(journal.run, step) }
@@ -210,7 +242,9 @@ spec fn is_seen_to(run: Run, step: Size) -> Bool {
 
 fn undo(edit journal: Journal, index: Size) {
   proved require journal.run.allows(:began(:undo(index)))
-  claim journal.run.test == old journal.run.test
+  claim before Journal.record(_, event) { is_true_record(event) }
+  claim if succeeds { is_all_saved() }
+  claim journal.run.test == old journal.run.test and journal.run.keeping == old journal.run.keeping
   claim if succeeds {
     any shell.execute(call, _) returned _ { call.job == :undo(index) }
   }
@@ -225,6 +259,11 @@ fn undo(edit journal: Journal, index: Size) {
 pub fn recover(edit journal: Journal) {
   claim before shell.execute(call, _) { call.job is :undo(_) }
   claim if succeeds and not journal.run.is_kept() { unwind returned _ }
+
+  // Nothing of a kept run is undone, unless the machine has restarted.
+  claim before shell.execute(_, _) {
+    not (old journal.run).is_kept() or boots.has_restarted_since_kept returned true
+  }
 
   release_if_restarted(edit journal)
   end_unseen_job(edit journal)
@@ -268,7 +307,17 @@ pub fn waive(edit journal: Journal, name: Str) {
 fn end_unseen_job(edit journal: Journal) {
   claim keeps_debts(old journal.run, journal.run)
   claim journal.run.test == old journal.run.test or journal.run.test is some(:unknown(_))
+  claim journal.run.keeping == old journal.run.keeping
+    and journal.run.tries == old journal.run.tries
   claim if succeeds { journal.run.running is none and Journal.record never failed }
+
+  // Its result is unknown, and is recorded only once its processes are gone.
+  claim before Journal.record(_, _) { Journal.record never failed }
+  claim before Journal.record(_, event) {
+    if event is :ended(job, outcome, _) {
+      outcome is :unknown(_) and last stop_strays(_, stopped) returned _ and stopped == job
+    }
+  }
 
   // A loss is recorded after a crash too.
   claim before Journal.record(_, event) {
@@ -312,6 +361,8 @@ fn begin(edit journal: Journal, job: Job, arguments: [Text] = []) -> shell.Call 
 fn end(edit journal: Journal, job: Job, outcome: Outcome) {
   proved require journal.run.running == job
   claim journal.run.test == if job is :test { outcome } else { old journal.run.test }
+  claim journal.run.keeping == old journal.run.keeping
+    and journal.run.tries == old journal.run.tries
 
   // Any other outcome can hide that the command's tracker was killed, and has left it running.
   if outcome is not :exited(_) | :not_started(_) {
