@@ -12,7 +12,7 @@ import ./plans { Plan }
 import ./records { Header }
 import ./reports { trouble_code }
 import ./runner
-import ./runs { Job, Run }
+import ./runs { Event, Job, Run }
 import ./shell
 
 // No command starts unless the latest record is the intention to run it.
@@ -25,15 +25,19 @@ claim before shell.execute(call, _) { last runner.call_for returned made and ide
 
 // What's recorded for a command is how that command ended. For one that an earlier invocation
 // started, that's unknown.
-claim before Journal.record(_, event) {
+claim before Journal.record(_, event) { is_true_record(event) }
+
+spec fn is_true_record(event: Event) -> Bool {
+  if event is :ended(_, recorded, _) {
+    if shell.execute called { is_as_it_ended(event) } else { recorded is :unknown(_) }
+  }
+}
+
+spec fn is_as_it_ended(event: Event) -> Bool {
   if event is :ended(job, recorded, _) {
-    if shell.execute called {
-      last shell.execute(call, _) returned actual
-        and call.job == job
-        and is_fair_record(job, actual, recorded)
-    } else {
-      recorded is :unknown(_)
-    }
+    last shell.execute(call, _) returned actual
+      and call.job == job
+      and is_fair_record(job, actual, recorded)
   }
 }
 
@@ -47,7 +51,9 @@ spec fn is_fair_record(job: Job, actual: Outcome, recorded: Outcome) -> Bool {
 // A command stays recorded as running, which bars every undo, until a search for its processes has
 // found none. Only one that never started, a setup that passed, and a test or an undo that exited
 // by itself need no search.
-claim before Journal.record(_, event) {
+claim before Journal.record(_, event) { follows_search(event) }
+
+spec fn follows_search(event: Event) -> Bool {
   if event is :ended(job, outcome, _) and not needs_no_search(job, outcome) {
     last runner.stop_strays(_, stopped) returned _ and stopped == job
   }
@@ -133,7 +139,12 @@ fn finish_earlier_run(take journal: Journal) -> u8 {
     }
   }
 
-  claim if result == 0 { Journal.record never failed }
+  claim if result == 0 { runner.is_all_saved() }
+
+  // The program's rules for a record are repeated for each part of it, to keep their proofs short.
+  claim before Journal.record(_, event) { is_true_record(event) }
+  claim before Journal.record(_, event) { follows_search(event) }
+  claim before Journal.record(_, _) { runner.is_all_saved() }
 
   report_after(edit journal, reports.cleanup_exit_code, runner.recover)
 }
@@ -184,9 +195,16 @@ fn start_run(state: Path, plan: Plan, goal: Goal, edit signal: Interrupts) -> u8
 
   // `up` succeeds only if its run is recorded as kept, and then it has run nothing but setups.
   claim if succeeds and result == 0 and goal is :keep(_) {
-    (any Journal.record(_, event) returned _ { event is :kept(_) })
-      and every shell.execute(call, _) returned _ { call.job is :setup(_) }
+    any Journal.record(_, event) returned _ { event is :kept(_) }
   }
+
+  claim if succeeds and result == 0 and goal is :keep(_) {
+    every shell.execute(call, _) returned _ { call.job is :setup(_) }
+  }
+
+  claim before Journal.record(_, event) { is_as_it_ended(event) }
+  claim before Journal.record(_, event) { follows_search(event) }
+  claim before Journal.record(_, _) { runner.is_all_saved() }
 
   header = Header {
     id: codec.hex(Random.bytes(8)),
@@ -209,7 +227,10 @@ fn start_run(state: Path, plan: Plan, goal: Goal, edit signal: Interrupts) -> u8
 // All of a new run but its cleanup.
 fn pursue(edit journal: Journal, goal: Goal, edit signal: Interrupts) {
   proved require journal.run.test is none and not journal.run.is_kept()
-  claim if succeeds { Journal.record never failed }
+  claim before Journal.record(_, event) { is_as_it_ended(event) }
+  claim before Journal.record(_, event) { follows_search(event) }
+  claim before Journal.record(_, _) { runner.is_all_saved() }
+  claim if succeeds { runner.is_all_saved() }
   claim every shell.execute(call, _) returned outcome {
     match call.job {
       :setup(index) => outcome is :not_started(_) or journal.run.is_owed(index)
@@ -258,6 +279,10 @@ fn test_kept_run(state: Path, arguments: [Text], edit signal: Interrupts) -> u8 
       and call.arguments == arguments
       and last boots.has_restarted_since_kept returned false
   }
+
+  claim before Journal.record(_, event) { is_true_record(event) }
+  claim before Journal.record(_, event) { follows_search(event) }
+  claim before Journal.record(_, _) { runner.is_all_saved() }
 
   if not io.exists(state) { return report_none_kept() }
   _lock = journals.lock(state)

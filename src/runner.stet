@@ -6,7 +6,7 @@ import ./interrupts { Interrupts }
 import ./journals { Journal }
 import ./outcomes { Outcome }
 import ./reports
-import ./runs { Event, Job, Run }
+import ./runs { Job, Run }
 import ./shell
 import ./strays
 import ./values { Printed }
@@ -16,7 +16,7 @@ pub fn set_up_all(edit journal: Journal, edit signal: Interrupts) {
   claim every shell.execute(call, _) returned _ { call.job is :setup(_) }
   claim journal.run.test == old journal.run.test
   claim journal.run.keeping == old journal.run.keeping
-  claim if succeeds { Journal.record never failed }
+  claim if succeeds { is_all_saved() }
 
   // No setup begins without a new look for a signal.
   claim before begin(_, _) {
@@ -61,7 +61,6 @@ pub fn try_test(edit journal: Journal, edit signal: Interrupts, arguments: [Text
   claim (shell.execute returned _)
     or (journal.run.tries == old journal.run.tries and journal.run.test == old journal.run.test)
 
-  claim before Journal.record(_, event) { is_true_record(event) }
   claim if succeeds { is_all_saved() }
   claim before begin(_, _) { last Interrupts.has_come returned false }
 
@@ -98,20 +97,8 @@ pub fn release_if_restarted(edit journal: Journal) {
   journal.record(:released)
 }
 
-spec fn is_all_saved() -> Bool {
+pub spec fn is_all_saved() -> Bool {
   Journal.record never failed and Journal.note_unsaved_test never called
-}
-
-// What main's rules ask of each record, where the test or an undo is run. Stating it there keeps
-// their proofs short.
-spec fn is_true_record(event: Event) -> Bool {
-  is_all_saved()
-    and if event is :ended(job, outcome, _) {
-      (last shell.execute(call, _) returned actual and call.job == job and actual == outcome)
-        and (job is not :setup(_))
-        and (outcome is :exited(_) | :not_started(_)
-          or (last stop_strays(_, stopped) returned _ and stopped == job))
-    }
 }
 
 spec fn keeps_debts(before: Run, after: Run) -> Bool {
@@ -196,9 +183,8 @@ fn settle_setup(
 // have lost a value.
 pub fn unwind(edit journal: Journal) {
   require journal.run.running is none and not journal.run.is_kept()
-  claim before Journal.record(_, event) { is_true_record(event) }
   claim if succeeds { is_all_saved() }
-  claim journal.run.test == old journal.run.test
+  claim journal.run.test == old journal.run.test and not journal.run.is_kept()
   claim every shell.execute(call, _) returned _ { call.job is :undo(_) }
   claim before undo(_, next) {
     every undo(_, earlier) returned _ { earlier > next }
@@ -242,7 +228,6 @@ spec fn is_seen_to(run: Run, step: Size) -> Bool {
 
 fn undo(edit journal: Journal, index: Size) {
   proved require journal.run.allows(:began(:undo(index)))
-  claim before Journal.record(_, event) { is_true_record(event) }
   claim if succeeds { is_all_saved() }
   claim journal.run.test == old journal.run.test and journal.run.keeping == old journal.run.keeping
   claim if succeeds {
