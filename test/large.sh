@@ -26,3 +26,15 @@ cat > plan <<'PLAN'
 PLAN
 expect_exit 0 "$PROGRAM" run plan
 expect_lines log 131069
+
+begin_case "a kept run's longest value, and a test with 20,000 arguments"
+cat > plan <<'PLAN'
+{"test": "echo $# ${#A}", "steps": [
+  {"name": "a", "prints": ["A"], "setup": "printf 'A=%0131069d' 0 | tr 0 \"'\"", "undo": "true"}
+]}
+PLAN
+expect_exit 0 "$PROGRAM" up plan
+expect_exit 0 "$PROGRAM" test -- $(seq 20000)
+expect_lines out "20000 131069"
+expect_exit 0 "$PROGRAM" values
+(. ./out && [ ${#A} = 131069 ]) || fail "the value came back changed"
