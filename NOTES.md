@@ -32,8 +32,9 @@ None.
 - `recover` stops what's left of a kept run's killed try, though it undoes nothing.
 - A try counts from when it's journaled, so one that couldn't start counts too, but not as failed.
   If `test` can't begin a try, it exits with 121 or 125, and never with an earlier try's code.
-- A restart is told by the kernel's boot id. If that can't be read, `up` and `run --keep` are refused
-  before they do anything, as are `test`, `status` and `waive` for a kept run. `down` still works.
+- A restart is told by the kernel's boot id. If that can't be read, `up` and `run --keep` are
+  refused before they do anything, as are `test`, `status` and `waive` for a kept run. `down` still
+  works.
 - `values` prints a setup's values once its end is recorded. For one that was killed, that's done by
   the next recovery. It prints their bytes as they were, even if they aren't UTF-8.
 - A step can't be waived while a step that needs it is owed.

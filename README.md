@@ -12,6 +12,44 @@ starts it, so if it's killed or the power fails, the next invocation finishes th
 No new run starts while an earlier one's undo is owed, since their fixtures could collide. If an
 undo can never succeed, clean up by hand, give it up with `unwind waive STEP`, and recover.
 
+## Keeping the fixtures
+
+A *kept* run's fixtures stand after unwind exits, servers included, and their undos stay owed. So
+you can look at them, and run the test again without paying for the setups.
+
+    tmp/unwind run --keep example.json  # keep the run if its test fails
+    tmp/unwind up example.json          # or set up and keep it, with no test
+    eval "$(tmp/unwind values)"         # put its values in your shell
+    ls "$DIR"
+    tmp/unwind test                     # run the test on those fixtures
+    tmp/unwind test -- -k login         # again, with -k as its $1 and login as its $2
+    tmp/unwind down                     # end the keeping, and run the undos
+
+- **`up`** exits with 0 once the run is kept. If a setup doesn't pass, it cleans up and exits as
+  `run` would. **`run --keep`** keeps the run if its test exits nonzero, is killed by a signal or
+  times out, and cleans up after any other ending, such as Ctrl-C. If either is killed before it
+  records the keeping, the run isn't kept.
+- **`test`** runs the test in the journal's plan, with the run's folder, id, values and timeout.
+  Write it as `pytest "$@"`, say, to pass the arguments on. It exits as `run` does, but with 0 for a
+  pass, and with 125 if no run is kept. The run stays kept however a try ends. If unwind is killed,
+  that try's result is unknown, and what's left of it is stopped before anything else is run.
+- **`values`** prints `export NAME='value'` for each recorded value of each step whose undo is owed,
+  whether or not the run is kept. It changes nothing, and works while the folder is in use.
+- **`down`** ends the keeping for good, and then does what `recover` does. `run` and `up` begin that
+  way too, unless their plan is bad. Until then `recover` undoes nothing, and `waive` is refused.
+- **A restart of the machine ends the keeping,** and `recover` then cleans up. unwind doesn't notice
+  a server that has died, or a container that was restarted on the same machine.
+- **Send a server's standard error to a file.** Otherwise it goes on using unwind's, and whatever
+  reads that through a pipe waits for the server too.
+
+The report gives the latest try's result, and counts the tries once there's more than one:
+
+    test: passed
+    tries: 3 (2 failed)
+    cleanup: kept
+      data: kept
+      scratch: kept
+
 ## The journal
 
 The journal is in `.unwind`, or in the folder that `--state` names. One run uses a folder at a time.
@@ -24,7 +62,7 @@ The journal is in `.unwind`, or in the folder that `--state` names. One run uses
   its full path, so that you can make it again and recover.
 - **A state folder may be moved, but don't copy it.** A copy with an unfinished run is refused while
   the original still has that run. Once the original has begun another, the copy passes for a move,
-  and repeats its undos.
+  and repeats its undos, or runs a kept run's test on fixtures that are gone.
 - **Bad lines at the journal's end are all dropped,** since a power cut can leave any bytes there.
   If they were records, an undo is repeated or forgotten. After any other damage, nothing is run
   until you clean up and remove the journal.
@@ -97,11 +135,12 @@ Standard output is the test's. The report goes to standard error:
 | 124 | the test timed out |
 | 125 | unwind itself failed: a bad plan, a busy folder or a damaged journal, say |
 
-`recover` and `status` exit with 0 if nothing is owed, with 122 if something is, or with 125. That's
-about the cleanup alone, so `recover` exits with 0 even after a failed test, which its report shows.
+`recover`, `down` and `status` exit with 0 if nothing is owed, with 122 if something is, with 123 if
+the run is kept, or with 125. That's about the cleanup alone, so `recover` exits with 0 even after a
+failed test, which its report shows.
 
-SIGINT, SIGTERM and SIGHUP stop a setup or the test. unwind then cleans up, and ends by that signal.
-To abandon an undo that hangs, press Ctrl-\\, and recover later.
+SIGINT, SIGTERM and SIGHUP stop a setup or the test. unwind then cleans up, unless the run is kept,
+and ends by that signal. To abandon an undo that hangs, press Ctrl-\\, and recover later.
 
 ## What's proved, and what's tested
 
@@ -119,22 +158,30 @@ Proved, for every plan and however its commands end:
   errors mean that is taken from the documentation of Stet's `exec`.
 - An undo is owed from when its setup may begin until it succeeds, it's waived or the setup is found
   never to have started, and at no other time. One that's recorded as finished stays finished.
-- The rules allow a waiver just when the undo is owed, no step that needs it is owed, and no command
-  is recorded as running. They allow the undo just then too, unless its step has lost a value. They
-  allow a setup or the test only while every earlier setup has passed and still stands. Every record
-  that's written obeys them.
+- The rules allow a waiver just when the undo is owed, no step that needs it is owed, no command is
+  recorded as running and the run isn't kept. They allow the undo just then too, unless its step has
+  lost a value. They allow a setup or the test only while every earlier setup has passed and still
+  stands. Every record that's written obeys them.
+- Once a run's keeping is recorded as over, it's never kept again, and its test is never started.
+  `test` starts nothing but the test, and only if it has found the machine's boot id unchanged.
+  `recover` undoes nothing of a kept run unless it has found that id changed. That `down` ends the
+  keeping before it does anything else is only tested.
+- A plain `run` is never kept, and `run --keep` only if its test failed. `up` exits with 0 only if
+  it has recorded the keeping, and has run nothing but setups.
+- Each try that's recorded is counted, and so is each that's recorded as failed. Neither count ever
+  goes down. `test` exits with 0 only if its own try passed.
 - A value that's found to be lost is recorded before its setup's end, also in a recovery. That
   step's undo is then never run, and if the setup may have started, only a waiver settles it.
   Finding a loss is only tested.
-- Unless unwind itself fails, a run or a recovery tries every undo that's owed, isn't held back and
-  has lost no value, however the setups and the test went. Undos go in reverse order. Recovery runs
-  only undos.
+- Unless the run is kept or unwind itself fails, a run or a recovery tries every undo that's owed,
+  isn't held back and has lost no value, however the setups and the test went. Undos go in reverse
+  order. Recovery runs only undos.
 - Each command is given its own line and timeout, and its run's folder. Of the recorded values, it's
   given those of its own step and the steps that it relies on, and no others. The test is given all.
 - If the test fails, unwind exits with the code in the table, whatever happens to the cleanup or the
   journal. That leaves out an unwind that itself ends by a signal or a panic. Nothing changes the
-  test's result once it's recorded.
-- A run counts as a success only if its test passed, and each setup that may have run was followed
+  test's result once it's recorded, but another try of a kept run.
+- A `run` counts as a success only if its test passed, and each setup that may have run was followed
   by its undo, which passed. A recovery counts as one only if each undo that was owed ran and
   passed.
 - A new run replaces a journal that was read as owing something only after such a recovery.
@@ -147,15 +194,17 @@ The proofs are about one invocation, and stop where it calls the system. These a
 
 - That a valid plan is accepted and does get run. That, and how invocations follow one another, is
   compared with a model on random histories of runs, values, lost values, timeouts, signals, kills,
-  power cuts, recoveries and waivers.
+  power cuts, recoveries, waivers, kept runs, tries and restarts.
 - That the journal reads back as it was written, the state folder's locks, privacy and repair, and
   refusing a copy of it. Those tests simulate kills, power cuts, failing disks and invocations that
   race.
-- Finding values in a setup's output, also after a crash.
-- Starting a command's shell with the line, timeout, folder and values that were chosen for it, and
-  without the caller's variables of the names that steps print. For an undo, so is passing on the
-  status that `exec` gave.
+- Finding values in a setup's output, also after a crash, and printing them for `eval`.
+- Starting a command's shell with the line, arguments, timeout, folder and values that were chosen
+  for it, and without the caller's variables of the names that steps print. For an undo, so is
+  passing on the status that `exec` gave.
 - With real processes, that a command which was cut off, or a setup that didn't pass, is gone with
   all that it started before any undo begins. It's proved only that it stays recorded as running
   until a search for its processes has found none. That leaves out a test whose shell had exited.
+- Reading the command line, which is what chooses to keep a run or to take it down.
+- That a kept run's servers outlive unwind and each try. A restart is only simulated.
 - Signals, timeouts, the report's text, and the exit code when the test didn't fail.
