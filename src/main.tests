@@ -1,6 +1,7 @@
 // These tests run the real main on a simulated machine. The scripts in test/ use real processes.
 import exec { Script }
 import json
+import sim
 import tasks
 import unix
 import server/scenarios {
@@ -681,6 +682,7 @@ test "a try that can't be journaled doesn't give an earlier try's exit code" {
 test "a try that races with down runs before the first undo, or not at all" {
   with_kept_run(() => {
     Exec.register("/bin/sh", Script { steps: [:sleep(100ms)] })
+    sim.set_max_delay(5ms)  // Or a try can be held up past the 2 seconds that down waits for it.
     commands = ["test", "down", "test", "recover"]
     codes = simulate(only: [], () => tasks.map_index(4, at => run_command(commands[at]).exit_code))
     expect codes[1] == 0
@@ -718,15 +720,28 @@ test "--keep keeps nothing after a signal or a kill in the test" {
   })
 }
 
-test "whatever fails, a test runs only on fixtures that stand, and they stand until down" {
+test "whatever fails, a run that's shown as kept stands until down" {
+  set_time_limit(120s)
   with_plan(Plan { steps: [samples.step("db")], test: "test" }, () => {
     next_time("test", Script { code: 3 })
-    simulate(() => {
+
+    // A power cut is a restart, which may end the keeping.
+    simulate(except: [:power_loss], () => {
       _ = run_command(each("up plan", "run --keep plan"))
       was_kept = run_command("status").exit_code == 123
       for command in ["test", "recover"] { _ = run_command(command) }
       if was_kept { expect not started().has("down db") }
-      for command in ["down", "test"] { _ = run_command(command) }
+    })
+  })
+}
+
+test "whatever fails, a test runs only on fixtures that stand" {
+  set_time_limit(120s)
+  with_plan(Plan { steps: [samples.step("db")], test: "test" }, () => {
+    next_time("test", Script { code: 3 })
+    simulate(() => {
+      _ = run_command(each("up plan", "run --keep plan"))
+      for command in ["test", "recover", "down", "test"] { _ = run_command(command) }
     })
 
     expect run_command("down").exit_code == 0 and run_command("test").exit_code == 125
