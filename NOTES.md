@@ -9,7 +9,8 @@ None.
 2. **Nothing is undone that wasn't set up.** An undo runs only if its setup may have begun.
 3. **An undo that's recorded as finished never runs again.**
 4. **Undos run in reverse order,** and never while the test or a setup is still running.
-5. **A failed undo holds back the steps that it relies on, and no others.**
+5. **A failed undo holds back the steps that it relies on, and no others,** also where it relies on
+   them through a skipped step.
 6. **A failed test is reported as failed,** whatever happens to the cleanup.
 7. **A step whose value was lost stays owed until I waive it,** across any crash.
 8. **No undo begins while a failed setup's jobs are still running.**
@@ -19,6 +20,8 @@ None.
     or after a restart, across any crash.
 11. **Nothing of a kept run is undone** until `down`, a new run or a restart ends the keeping.
 12. **Within a run, a later pass never hides that an earlier try failed.**
+13. **A skipped step's setup and undo never run in that run,** whichever invocation finishes its
+    cleanup.
 
 ## Other rules
 - A setup that fails, times out or is cut off is undone. One that certainly never started isn't.
@@ -33,11 +36,14 @@ None.
 - A try counts from when it's journaled, so one that couldn't start counts too, but not as failed.
   If `test` can't begin a try, it exits with 121 or 125, and never with an earlier try's code.
 - A restart is told by the kernel's boot id. If that can't be read, `up` and `run --keep` are
-  refused before they do anything, as are `test`, `status` and `waive` for a kept run. `down` still
-  works.
+  refused before they do anything, as are `test`, `status` and `waive` for a kept run. So is
+  `values`, if that run has values and all its steps are skipped. `down` still works.
 - `values` prints a setup's values once its end is recorded. For one that was killed, that's done by
   the next recovery. It prints their bytes as they were, even if they aren't UTF-8.
-- A step can't be waived while a step that needs it is owed.
+- A step can't be waived while a step that needs it is owed, also through skipped steps.
+- `--skip` is for the new run alone. If an earlier run owes that step's undo, it's run first.
+- A skipped step is reported, and `values` prints its values, even if the run stopped before it.
+- A `--set` that's malformed is refused even if a later one gives the same name.
 - An undo that exits by itself may leave a server running, which has to send its output elsewhere,
   since unwind stops reading it. What the test leaves running is stopped.
 - A failed setup's undo gets the values that its jobs printed until they were stopped. One that
