@@ -56,7 +56,8 @@ pub fn loss_warning(step: Str, value: Str) -> Text {
     + "Its undo won't be run. Clean up by hand, and then waive {step}."
 }
 
-// Steps are listed in the order of their undos, and only if their setups may have begun.
+// Steps are listed in the order of their undos, and only if their setups may have begun or they're
+// skipped.
 pub fn summary(run: Run) -> Text {
   var lines: List<Text> = ["test: {test_state(run)}"]
   if run.tries > 1 { lines.push("tries: {run.tries} ({run.failed_tries} failed)") }
@@ -103,6 +104,7 @@ fn step_state(run: Run, index: Size) -> Text? {
     :untouched => none
     :undone => "undone"
     :waived => "waived"
+    :skipped => "skipped"
     :owed if run.is_kept() => "kept"
     :owed if run.running == :undo(index) => "being undone"
     :owed if run.held_back_by(index) is some(later) => "held back by {run.plan.steps[later].name}"

@@ -1,4 +1,4 @@
-import ./samples { finish, tested_run }
+import ./samples { finish, skipping, tested_run }
 
 test "a failed test and a failed undo are both reported" {
   var run = tested_run(:exited(3))
@@ -28,4 +28,17 @@ test "cleanup decides the exit code only if the test passed" {
   expect exit_code(tested_run(:killed(9))) == 137
   expect exit_code(tested_run(:timed_out)) == 124
   expect exit_code(tested_run(:unknown("lost"))) == 121
+}
+
+test "a skipped step is reported in its place, even if the run never came to it" {
+  expect summary(Run.new(samples.plan(), skipping(["db"])))
+    == "test: not run\ncleanup: complete\n  db: skipped"
+  expect summary(tested_run(:exited(0), skipping(["db"]))) == """
+    test: passed
+    cleanup: incomplete
+      app: owed
+      db: skipped
+      mail: owed
+      disk: held back by app
+    """
 }

@@ -38,6 +38,7 @@ pub fn set_up_all(edit journal: Journal, edit signal: Interrupts) {
         and (outcome is :not_started(_) or journal.run.is_owed(step))
     }
 
+    if journal.run.is_skipped(index) { continue }
     if signal.has_come() or not journal.run.allows(:began(:setup(index))) { return }
     set_up(edit journal, index, edit signal) catch io.Error(e) {
       // It's the file for the setup's output that failed, so the run can still unwind.
@@ -195,7 +196,7 @@ pub fn unwind(edit journal: Journal) {
     if (old journal.run).is_owed(step) { journal.run.is_owed(step) or has_undone(step) }
   }
 
-  // No undo is passed over, unless its value was lost or a step that needs it is still owed.
+  // No undo is passed over, unless its value was lost or a step that relies on it is still owed.
   claim if succeeds {
     every step in 0..journal.run.steps.size { is_seen_to(journal.run, step) }
   }
@@ -223,7 +224,9 @@ spec fn is_seen_to(run: Run, step: Size) -> Bool {
   not run.is_owed(step)
     or undo(_, step) returned _
     or run.steps[step].lost is not none
-    or any later in step + 1..run.steps.size { run.is_owed(later) and run.plan.needs(later, step) }
+    or any later in step + 1..run.steps.size {
+      run.is_owed(later) and run.plan.relies_on(later, step)
+    }
 }
 
 fn undo(edit journal: Journal, index: Size) {

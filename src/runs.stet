@@ -2,10 +2,13 @@
 // replaying a journal gives the state that its writer had. Steps go by their index in the plan.
 import json { Json }
 import ./outcomes { Outcome }
-import ./plans { Plan, ValueName }
+import ./plans { Plan, StepName, ValueName }
 
 pub type Job = setup(Size) | test | undo(Size)
 pub type Values = Map<ValueName, Text>
+
+// The steps that a run leaves out, each with the values that stand in for those it would print.
+pub type Skips = Map<StepName, Values>
 
 // `began` is an intention. It's recorded before the command starts, which it may never do.
 // `lost` comes before its setup's `ended`, so that no crash can leave that setup ended without it.
@@ -19,7 +22,7 @@ pub type Event =
 
 pub Event is Json { is_saved = true }
 
-pub type Stage = untouched | owed | undone | waived
+pub type Stage = untouched | owed | undone | waived | skipped
 
 // A kept run's fixtures stand between invocations. Once it's released, it's never kept again.
 pub type Keeping = not_yet | kept(boot: Text) | released
@@ -41,27 +44,27 @@ pub type Run {
   pub readonly failed_tries: Size = 0,
   pub readonly running: Job? = none,
   pub readonly keeping: Keeping = :not_yet,
-  passed_setups: Size = 0,
+  passed_setups: Size = 0,  // A skipped step counts once all those before it do.
   is_unwinding: Bool = false,
 }
   claim @steps.size == @plan.steps.size
 
-  // Nothing is taken down from under a step that still stands. It follows that a step keeps all
-  // that it relies on, through any chain of needs.
+  // Nothing is taken down from under a step that still stands. It keeps all that it relies on,
+  // through any chain of needs, even one with skipped steps in it.
   claim every later in 0..@steps.size {
     every index in 0..later {
-      if @steps[later].stage is :owed and @plan.needs(later, index) { @steps[index].stage is :owed }
+      if @steps[later].stage is :owed and @plan.relies_on(later, index) {
+        @steps[index].stage is :owed | :skipped
+      }
     }
   }
 
   // Setups go in order, and stop for good when unwinding begins.
   claim every index in 0..@steps.size {
-    if index > @passed_setups { @steps[index].stage is :untouched }
+    if index > @passed_setups { @steps[index].stage is :untouched | :skipped }
   }
   claim every index in 0..@steps.size {
-    if index < @passed_setups and not @is_unwinding {
-      @steps[index].stage is :owed and @steps[index].setup == :exited(0)
-    }
+    if index < @passed_setups and not @is_unwinding { is_ready(@steps[index]) }
   }
   claim if @test is not none { @tries > 0 and @passed_setups == @steps.size }
   claim if @running is some(:test) {
@@ -82,23 +85,41 @@ pub type Run {
     }
   }
 
-// A step's undo is due if it's owed, and no step that needs it is.
+// A step's undo is due if it's owed, and no step that relies on it is.
 spec fn is_due(plan: Plan, steps: [Progress], index: Size) -> Bool {
   index < steps.size and steps[index].stage is :owed and every later in index + 1..steps.size {
-    not (steps[later].stage is :owed and plan.needs(later, index))
+    not (steps[later].stage is :owed and plan.relies_on(later, index))
   }
+}
+
+spec fn is_ready(step: Progress) -> Bool {
+  step.stage is :skipped or (step.stage is :owed and step.setup == :exited(0))
 }
 
 spec fn are_standing(steps: [Progress], count: Int) -> Bool {
-  count <= steps.size and every index in 0..count {
-    steps[index].stage is :owed and steps[index].setup == :exited(0)
-  }
+  count <= steps.size and every index in 0..count { is_ready(steps[index]) }
 }
 
-pub fn Run.new(take plan: Plan) -> Run {
-  claim every step in result.steps { step.stage is :untouched }
+pub fn Run.new(take plan: Plan, skips: Skips = Map()) -> Run {
+  claim every step in result.steps { step.stage is :untouched | :skipped }
 
-  Run { steps: List.filled(plan.steps.size, Progress {}), plan }
+  var steps = List.filled(plan.steps.size, Progress {})
+  for index, step in plan.steps {
+    if skips.get(step.name) is some(values) { steps[index] = Progress { stage: :skipped, values } }
+  }
+
+  Run { passed_setups: next_setup(steps, 0), steps, plan }
+}
+
+// The first step from `start` on that isn't skipped, or the end of the plan.
+fn next_setup(steps: [Progress], start: Size) -> Size {
+  var index = start
+  while index < steps.size and steps[index].stage is :skipped { index += 1 }
+  index
+}
+
+pub fn Run.is_skipped(self, index: Size) -> Bool {
+  index < @steps.size and @steps[index].stage is :skipped
 }
 
 pub fn Run.is_owed(self, index: Size) -> Bool {
@@ -115,7 +136,7 @@ pub fn Run.is_kept(self) -> Bool { @keeping is :kept(_) }
 
 pub fn Run.is_unfinished(self) -> Bool { @running is not none or @is_kept() or not @is_clean() }
 
-// Whether every setup has passed, and nothing has begun to take them down.
+// Whether every setup has passed or is skipped, and nothing has begun to take them down.
 fn Run.is_standing(self) -> Bool {
   not @is_unwinding and @passed_setups == @steps.size and @keeping is not :released
 }
@@ -123,13 +144,21 @@ fn Run.is_standing(self) -> Bool {
 // Returns a step that has to be undone before this one can be.
 pub fn Run.held_back_by(self, index: Size) -> Size? {
   claim if result is some(later) {
-    index < later and @is_owed(later) and @plan.needs(later, index)
+    index < later and @is_owed(later) and @plan.relies_on(later, index)
   } else {
-    every later in index + 1..@steps.size { not (@is_owed(later) and @plan.needs(later, index)) }
+    every later in index + 1..@steps.size {
+      not (@is_owed(later) and @plan.relies_on(later, index))
+    }
   }
 
+  // A skipped step is never owed, so the steps that need it hold back what it needs.
+  var reached = Set<Text>()
+  reached.add(@plan.steps[index].name)
   for later in index + 1..@steps.size {
-    if @is_owed(later) and @plan.needs(later, index) { return later }
+    if @steps[later].stage is not :owed | :skipped { continue }
+    if not @plan.steps[later].needs.any(need => reached.has(need)) { continue }
+    if @is_owed(later) { return later }
+    reached.add(@plan.steps[later].name)
   }
 
   none
@@ -193,7 +222,7 @@ pub fn Run.allows(self, event: Event) -> Bool {
 
   claim if event is :ended(job, _, _) { result == (@running == job) }
 
-  // A setup or the test starts only while all the steps before it have passed and still stand.
+  // A setup or the test starts only while each step before it is skipped, or has passed and stands.
   claim if result and event is :began(:setup(index)) { are_standing(@steps, index) }
   claim if result and event is :began(:test) | :kept(_) {
     are_standing(@steps, @steps.size) and @keeping is not :released
@@ -326,7 +355,11 @@ pub fn Run.apply(edit self, event: Event) {
       @steps[index].setup = outcome
       @steps[index].values = values
       if outcome is :not_started(_) { @steps[index].stage = :untouched }
-      if outcome is :exited(0) { @passed_setups += 1 } else { @is_unwinding = true }
+      if outcome is :exited(0) {
+        @passed_setups = next_setup(@steps, index + 1)
+      } else {
+        @is_unwinding = true
+      }
     }
     :ended(:test, outcome, _) => {
       @running = none

@@ -1,4 +1,4 @@
-import ./samples { finish, tested_run }
+import ./samples { finish, skipping, tested_run }
 
 fn Run.due(self) -> Text {
   var names = List<Text>()
@@ -41,4 +41,26 @@ test "a finished run allows nothing more" (event: Event) {
   var run = tested_run(:exited(0))
   for index in reverse 0..4 { finish(edit run, :undo(index)) }
   expect not run.allows(event)
+}
+
+test "a skipped step is never set up, undone or waived" {
+  var run = Run.new(samples.plan(), skipping(["disk", "db"]))
+  jobs: List<Job> = [:setup(1), :setup(3), :test, :undo(3), :undo(1)]
+  for job in jobs {
+    finish(edit run, job)
+    for index in [0, 2] {
+      expect not run.allows(:began(:setup(index))) and not run.allows(:began(:undo(index)))
+      expect not run.allows(:waived(index))
+    }
+  }
+
+  expect run.is_clean()
+}
+
+test "a failed undo holds back what it relies on through a skipped step, and no more" {
+  var run = tested_run(:exited(0), skipping(["db"]))
+  finish(edit run, :undo(3), :exited(1))
+  expect run.due() == "mail app" and not run.allows(:waived(0))
+  finish(edit run, :undo(3))
+  expect run.due() == "disk mail"
 }

@@ -1,7 +1,7 @@
 // Plans and runs that several modules' tests share.
 import ./outcomes { Outcome }
 import ./plans { Plan, Step, StepName }
-import ./runs { Job, Run }
+import ./runs { Job, Run, Skips, Values }
 
 pub const boot_file = "/proc/sys/kernel/random/boot_id"
 
@@ -20,15 +20,20 @@ pub fn plan() -> Plan {
   }
 }
 
+pub fn skipping(names: [StepName]) -> Skips { Map.of(names, name => (name, Values())) }
+
 pub fn finish(edit run: Run, job: Job, outcome: Outcome = :exited(0)) {
   run.apply(:began(job))
   run.apply(:ended(job, outcome, Map()))
 }
 
 // A run of `plan` whose test has just ended.
-pub fn tested_run(outcome: Outcome) -> Run {
-  var run = Run.new(plan())
-  for index in 0..4 { finish(edit run, :setup(index)) }
+pub fn tested_run(outcome: Outcome, skips: Skips = Map()) -> Run {
+  var run = Run.new(plan(), skips)
+  for index in 0..4 {
+    if not run.is_skipped(index) { finish(edit run, :setup(index)) }
+  }
+
   finish(edit run, :test, outcome)
   run
 }
