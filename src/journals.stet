@@ -168,7 +168,8 @@ pub fn create(state: Path, take header: Header) -> Journal {
   contents = header.line().into_bytes()
   io.save_private(journal_path(state), contents)
   log = io.open_appender(journal_path(state))
-  Journal { state, run: Run.new(header.plan), header, turn, log, contents, place: place_of(state) }
+  run = Run.new(header.plan, header.skips)
+  Journal { state, run, header, turn, log, contents, place: place_of(state) }
 }
 
 // Returns once the event is on the disk.

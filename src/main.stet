@@ -12,8 +12,9 @@ import ./plans { Plan }
 import ./records { Header }
 import ./reports { trouble_code }
 import ./runner
-import ./runs { Event, Job, Run }
+import ./runs { Event, Job, Run, Skips }
 import ./shell
+import ./skips
 
 // No command starts unless the latest record is the intention to run it.
 claim before shell.execute(call, _) {
@@ -91,8 +92,9 @@ data Options {
 }
 
 type Subcommand =
-  | run(plan: cli.File, RunOptions)  // finish any earlier cleanup, then set up, test and undo
-  | up(plan: cli.File)               // begin as run does, and keep the fixtures in place of testing
+  // finish any earlier cleanup, then set up, test and undo
+  | run(plan: cli.File, RunOptions, SkipOptions)
+  | up(plan: cli.File, SkipOptions)  // begin as run does, and keep the fixtures in place of testing
   | test(arg: List<Text>)            // run the kept run's test, with these as its $1, $2 and so on
   | down                             // end the keeping, and then recover
   | recover                          // run the undos that are still owed, unless the run is kept
@@ -105,8 +107,14 @@ data RunOptions {
   keep: Bool,  // keep the fixtures if the test fails
 }
 
+data SkipOptions {
+  skip: List<cli.AnyText>,  // run neither this step's setup nor its undo
+  set: List<cli.AnyText>,   // give a value that a skipped step would have printed
+}
+
 Options is cli.Cli { state as "--state FOLDER", command as "COMMAND" }
 RunOptions is cli.Cli
+SkipOptions is cli.Cli { skip as "--skip STEP", set as "--set NAME=VALUE" }
 
 // What a new run does once its setups have passed. The boot is read beforehand, so that nothing is
 // set up which then can't be kept.
@@ -149,12 +157,14 @@ fn finish_earlier_run(take journal: Journal) -> u8 {
   report_after(edit journal, reports.cleanup_exit_code, runner.recover)
 }
 
-fn run_file(state: Path, file: Path, goal: Goal) -> u8 {
+fn run_file(state: Path, file: Path, options: SkipOptions, goal: Goal) -> u8 {
   plan = plans.parse(io.read(file))
-  interrupts.deferred((edit signal) => run_plan(state, plan, goal, edit signal))
+  skipped =
+    skips.parse(plan, options.skip.map(word => word.text()), options.set.map(word => word.text()))
+  interrupts.deferred((edit signal) => run_plan(state, plan, skipped, goal, edit signal))
 }
 
-fn run_plan(state: Path, plan: Plan, goal: Goal, edit signal: Interrupts) -> u8 {
+fn run_plan(state: Path, plan: Plan, skipped: Skips, goal: Goal, edit signal: Interrupts) -> u8 {
   claim if succeeds { passes_on_failure(result) } else { has_run_no_test() }
   claim if succeeds and result == 0 { start_run returned 0 and Journal.record never failed }
 
@@ -171,10 +181,10 @@ fn run_plan(state: Path, plan: Plan, goal: Goal, edit signal: Interrupts) -> u8 
     io.print_error("unwind: starting the new run")
   }
 
-  start_run(state, plan, goal, edit signal)
+  start_run(state, plan, skipped, goal, edit signal)
 }
 
-fn start_run(state: Path, plan: Plan, goal: Goal, edit signal: Interrupts) -> u8 {
+fn start_run(state: Path, plan: Plan, skipped: Skips, goal: Goal, edit signal: Interrupts) -> u8 {
   claim if succeeds { passes_on_failure(result) } else { has_run_no_test() }
 
   // The cleanup follows, however the setups and the test went, unless the run is kept or unwind
@@ -211,6 +221,7 @@ fn start_run(state: Path, plan: Plan, goal: Goal, edit signal: Interrupts) -> u8
     folder: io.real_path("."),
     plan,
     state: io.real_path(state),
+    skips: skipped,
   }
 
   var journal = journals.create(state, header)
@@ -336,9 +347,11 @@ fn report_none_kept() -> u8 { io.report(trouble_code, "unwind: no run is kept") 
 fn dispatch(options: Options) -> u8 {
   state: Path = options.state?.path() else ".unwind"
   match options.command {
-    :run(file, run) =>
-      run_file(state, file.path(), if run.keep { :keep_on_failure(boots.current()) } else { :test })
-    :up(file) => run_file(state, file.path(), :keep(boots.current()))
+    :run(file, run, skip) => {
+      goal: Goal = if run.keep { :keep_on_failure(boots.current()) } else { :test }
+      run_file(state, file.path(), skip, goal)
+    }
+    :up(file, skip) => run_file(state, file.path(), skip, :keep(boots.current()))
     :test(arguments) =>
       interrupts.deferred((edit signal) => test_kept_run(state, arguments, edit signal))
     :down => interrupts.deferred(_ => recover(state, ends_keeping: true))

@@ -773,3 +773,76 @@ test "values prints what's owed in the plan's order, even while the folder is in
     expect run_command("recover").exit_code == 0 and run_command("values") == CommandResult {}
   })
 }
+
+const skip_db = "--skip db --set DB=mine --set PORT=7"
+
+// The scene's plan has values, and its one other step that prints does so.
+fn with_printing_plan(scene: fn()) {
+  with_plan(samples.printing_plan(), () => {
+    Exec.register("/bin/sh", Script { steps: [:stdout("DIR=/fixture\n")] }, ["up disk"])
+    scene()
+  })
+}
+
+test "a skipped step is left out of a run, whichever invocation cleans up" {
+  with_printing_plan(() => {
+    (command, code) = each(("run", 3), ("run --keep", 3), ("up", 0))
+    next_time("test", Script { code: 3 })
+    ran = run_command("{command} {skip_db} plan")
+    expect ran.exit_code == code and ran.stderr.contains("\n  db: skipped\n  mail: ")
+    if command == "up" { expect run_command("test").exit_code == 3 }
+    expect run_command("down").exit_code == 0
+    expect history() == "up disk, up mail, up app, test, down app, down mail, down disk"
+  })
+}
+
+test "a skipped step can't be waived, nor can what's needed through it" {
+  with_printing_plan(() => {
+    next_time("down app", Script { code: 1 })
+    expect run_command("run {skip_db} plan").exit_code == 122
+    expect run_command("waive db")
+      == CommandResult { exit_code: 125, stderr: "unwind: no undo is owed for a step named db\n" }
+    expect run_command("waive disk").exit_code == 125
+    expect run_command("waive app").exit_code == 0 and run_command("recover").exit_code == 0
+    expect history() == "up disk, up mail, up app, test, down app, down mail, down disk"
+  })
+}
+
+test "a bad --skip or --set is refused by name, and leaves a kept run as it was" {
+  (options, message) = each(
+    ("--skip -x", "--skip -x: the plan has no such step"),
+    ("--skip db --set DB=mine", "--skip db: it prints PORT, so add --set PORT=VALUE"),
+    ("{skip_db} --set DIR=x", "--set DIR: no skipped step prints that name"),
+    ("{skip_db} --set PORT", "--set PORT: expected NAME=VALUE"),
+    ("{skip_db} --set PORT=", "--set PORT: the value can't be empty or have a newline"),
+    ("{skip_db} --set 'PORT=1\n'", "--set PORT: the value can't be empty or have a newline"),
+  )
+  with_printing_plan(() => {
+    expect run_command("up {skip_db} plan").exit_code == 0
+    expect run_command("PORT=1 {each("run", "run --keep", "up")} {options} plan")
+      == CommandResult { exit_code: 125, stderr: "unwind: {message}\n" }
+    expect run_command("status").exit_code == 123 and history() == "up disk, up mail, up app"
+  })
+}
+
+test "skipping a step doesn't cancel an earlier run's undo of it" {
+  with_kept_run(() => {
+    expect run_command("up --skip db plan").exit_code == 0
+    expect history() == "{all_setups}, {all_undos}, up disk, up mail, up app"
+  })
+}
+
+test "whatever fails, a skipped step is never run, and the others are undone" {
+  set_time_limit(120s)
+  plan = Plan { steps: [samples.step("db"), samples.step("app", ["db"])], test: "test" }
+  with_plan(plan, () => {
+    simulate(() => {
+      _ = run_command("{each("run", "up")} --skip db plan")
+      _ = run_command("down")
+    })
+
+    expect run_command("down").exit_code == 0
+    expect not started().has("up db") and not started().has("down db")
+    if started().has("up app") { expect started().has("down app") }
+  })
+}

@@ -4,13 +4,13 @@
 import crc
 import json { Json }
 import ./plans { Plan }
-import ./runs { Event, Run }
+import ./runs { Event, Run, Skips }
 
 const checksum_digits = 8
 
 // The header holds all that recovery needs, so the plan's file may change or go. `state` is the
 // state folder that the run began with, which older journals don't give.
-pub data Header { id: Text, folder: Text, plan: Plan, state: Text? = none }
+pub data Header { id: Text, folder: Text, plan: Plan, state: Text? = none, skips: Skips = Map() }
 
 Header is Json { is_saved = true }
 
@@ -60,7 +60,7 @@ pub fn replay(journal: [u8]) -> Replayed {
   first = unseal("", lines[0]) else fail Damaged { line_number: 1 }
   header = json.decode_saved<Header>(first) catch _ { fail Damaged { line_number: 1 } }
 
-  var run = Run.new(header.plan), size = lines[0].size + 1
+  var run = Run.new(header.plan, header.skips), size = lines[0].size + 1
   for index in 1..lines.size {
     damaged = Damaged { line_number: index + 1 }
     payload = unseal(header.id, lines[index]) else {

@@ -66,8 +66,9 @@ test "any plan and any outcome read back as they were written" (
   outcome: Outcome,
   values: Values,
 ) {
-  var run = Run.new(start.plan), journal = start.line()
-  job: Job = if start.plan.steps.is_empty() { :test } else { :setup(0) }
+  var run = Run.new(start.plan, start.skips), journal = start.line()
+  first = start.plan.steps.find_where(step => not start.skips.has(step.name))
+  job: Job = if first is some(index) { :setup(index) } else { :test }
   for event in [Event.began(job), :ended(job, outcome, values)] {
     run.apply(event)
     journal.add(start.event_line(event))
@@ -79,4 +80,11 @@ test "any plan and any outcome read back as they were written" (
 test "a whole record that can't be understood is damage, even if it's the last" {
   expect replay(seal("", `{"id":"one"}`)) fails Damaged { line_number: 1 }
   expect replay(journal_of(events()) + seal("one", `{"later":0}`)) fails Damaged { line_number: 6 }
+}
+
+test "a journal from before steps could be skipped still reads" {
+  step = `{"name":"db","setup":"up","undo":"down","needs":[],"prints":["DB"]}`
+  start = `{"id":"one","folder":"/work","plan":{"steps":[` + step + `],"test":"t"},"state":"/s"}`
+  run = replay(seal("", start) + seal("one", `{"began":{"setup":0}}`)).run
+  expect run.is_owed(0) and not run.is_skipped(0)
 }

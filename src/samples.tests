@@ -20,6 +20,13 @@ pub fn plan() -> Plan {
   }
 }
 
+pub fn printing_plan() -> Plan {
+  var printing = plan()
+  printing.steps[0].prints = ["DIR"]
+  printing.steps[2].prints = ["DB", "PORT"]
+  printing
+}
+
 pub fn skipping(names: [StepName]) -> Skips { Map.of(names, name => (name, Values())) }
 
 pub fn finish(edit run: Run, job: Job, outcome: Outcome = :exited(0)) {

@@ -1,0 +1,60 @@
+// Works out what --skip and --set ask for, and refuses what doesn't fit the plan.
+import ./plans { Plan, Step }
+import ./runs { Skips, Values }
+
+pub type SkipError =
+  | unknown_step(name: Text)
+  | missing_value(step: Text, name: Text)
+  | unwanted_value(name: Text)
+  | no_equals(word: Text)
+  | unusable_value(name: Text)
+
+pub SkipError is Shown {
+  fn text(self) -> Text {
+    match self {
+      :unknown_step(name) => "--skip {name}: the plan has no such step"
+      :missing_value(step, name) => "--skip {step}: it prints {name}, so add --set {name}=VALUE"
+      :unwanted_value(name) => "--set {name}: no skipped step prints that name"
+      :no_equals(word) => "--set {word}: expected NAME=VALUE"
+      :unusable_value(name) => "--set {name}: the value can't be empty or have a newline"
+    }
+  }
+}
+
+// `names` has the argument of each --skip, and `assignments` that of each --set.
+pub fn parse(plan: Plan, names: [Text], assignments: [Text]) -> Skips {
+  steps = Map.of(plan.steps, step => (step.name, step))
+  given = read_assignments(assignments)
+  var skips: Skips = Map(), printed = Set<Text>()
+  for name in names {
+    step = steps.get(name) else fail SkipError.unknown_step(name)
+    skips[step.name] = values_of(step, given)
+    for value in step.prints { printed.add(value) }
+  }
+
+  for name, _ in given {
+    if not printed.has(name) { fail SkipError.unwanted_value(name) }
+  }
+
+  skips
+}
+
+fn read_assignments(assignments: [Text]) -> Map<Text, Text> {
+  var given = Map<Text, Text>()
+  for word in assignments {
+    (name, some(value)) = word.cut('=') else fail SkipError.no_equals(word)
+    if value.is_empty() or value.has('\n') { fail SkipError.unusable_value(name) }
+    given[name] = value
+  }
+
+  given
+}
+
+fn values_of(step: Step, given: Map<Text, Text>) -> Values {
+  var values: Values = Map()
+  for name in step.prints {
+    values[name] = given.get(name) else fail SkipError.missing_value(step.name, name)
+  }
+
+  values
+}
