@@ -327,7 +327,11 @@ fn status(state: Path) -> u8 {
 
 fn print_values(state: Path) -> u8 {
   run = journals.read_trusted(state) else return 0
-  io.write_stdout(system.raw_name_bytes(reports.exports(run)))
+  lines = reports.exports(run)
+
+  // If every step is skipped, the values last only as long as the keeping, which a restart ends.
+  if not lines.is_empty() and run.is_clean() and boots.has_restarted_since_kept(run) { return 0 }
+  io.write_stdout(system.raw_name_bytes(lines))
   0
 }
 

@@ -846,3 +846,37 @@ test "whatever fails, a skipped step is never run, and the others are undone" {
     if started().has("up app") { expect started().has("down app") }
   })
 }
+
+const db_exports = "export DB='mine'\nexport PORT='7'\n"
+
+test "values prints a skipped step's until nothing is owed, even if the run never came to it" {
+  with_printing_plan(() => {
+    next_time(each("up mail", "test"), Script { code: 1 })
+    next_time("down disk", Script { code: 1 })
+    _ = run_command("run --skip db --set PORT=7 --set DB=mine plan")
+    expect run_command("values") == CommandResult { stdout: "export DIR='/fixture'\n{db_exports}" }
+    expect run_command("recover").exit_code == 0 and run_command("values") == CommandResult {}
+  })
+}
+
+test "if every step is skipped, the values last until down or a restart" (restarts: Bool) {
+  with_printing_plan(() => {
+    options = "{skip_db} --skip app --skip mail --skip disk --set DIR=d"
+    expect run_command("up {options} plan").exit_code == 0
+    expect run_command("values") == CommandResult { stdout: "export DIR='d'\n{db_exports}" }
+    expect run_command("test").exit_code == 0
+    if restarts { restart() } else { expect run_command("down").exit_code == 0 }
+    expect run_command("values") == CommandResult {} and history() == "test"
+  })
+}
+
+test "values needs the boot id only if nothing but the keeping holds them" {
+  (options, code) = each(("", 0), ("--skip db --set DB=mine", 125))
+  step = plans.Step { ..samples.step("db"), prints: ["DB"] }
+  with_plan(Plan { steps: [step], test: "test" }, () => {
+    next_time("up db", Script { steps: [:stdout("DB=fresh\n")] })
+    expect run_command("up {options} plan").exit_code == 0
+    deny([boot_file])
+    expect run_command("values").exit_code == code
+  })
+}

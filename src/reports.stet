@@ -69,11 +69,13 @@ pub fn summary(run: Run) -> Text {
   lines.join("\n")
 }
 
-// Lines for a shell to `eval`, with the values of each step whose undo is owed.
+// Lines for a shell to `eval`, with the values of each step whose undo is owed. A skipped step's
+// are among them until the run's cleanup is complete.
 pub fn exports(run: Run) -> Text {
+  if run.is_clean() and not run.is_kept() { return "" }
   var lines = ""
   for index, step in run.plan.steps {
-    if not run.is_owed(index) { continue }
+    if not run.is_owed(index) and not run.is_skipped(index) { continue }
     for name in step.prints {
       value = run.steps[index].values.get(name) else continue
       lines.add("export {name}='{value.replace("'", `'\''`)}'\n")
