@@ -33,7 +33,7 @@ table Fate    | report: Str               | exit_code: Int {
 type Printing = whole_line | no_newline | nothing | wiped | wiped_and_printed
 fn Fate.is_failure(self) -> Bool { self is :exits_3 | :times_out }
 
-type Standing = absent | owed | undone | waived
+type Standing = absent | owed | undone | waived | skipped
 
 data Fixture {
   needs: List<Int>,
@@ -104,6 +104,17 @@ fn ModelRun.plan(self) -> Plan {
   Plan { steps, test: "test {@number}", test_timeout: time_limit }
 }
 
+fn ModelRun.options(self) -> Text {
+  var options = ""
+  for index, fixture in @fixtures {
+    if fixture.standing is not :skipped { continue }
+    options.add(" --skip s{index}")
+    if fixture.value is some(value) { options.add(" --set V{index}={value}") }
+  }
+
+  options
+}
+
 // How each line of `status` begins.
 fn ModelRun.status(self) -> List<Text> {
   if @number == 0 { return [] }
@@ -120,6 +131,11 @@ fn ModelRun.status(self) -> List<Text> {
 
   for index, fixture in reverse @fixtures {
     if fixture.standing is :absent { continue }
+    if fixture.standing is :skipped {
+      lines.push("  s{index}: skipped")
+      continue
+    }
+
     var state = Text(if @is_held_back(index) { "held back" } else { fixture.standing.name })
     if fixture.standing is :owed and fixture.has_lost_value { state.add(" (V{index} was lost)") }
     lines.push("  s{index}: {if @is_kept { "kept" } else { state[..] }}")
@@ -131,7 +147,8 @@ fn ModelRun.status(self) -> List<Text> {
 fn ModelRun.exports(self) -> Text {
   var lines = ""
   for index, fixture in @fixtures {
-    if fixture.standing is not :owed or not fixture.prints or @cut_off_setup == index { continue }
+    is_shown = fixture.standing is :owed or (fixture.standing is :skipped and @cleanup_code() != 0)
+    if not is_shown or not fixture.prints or @cut_off_setup == index { continue }
     if fixture.value is some(value) { lines.add("export V{index}='{value}'\n") }
   }
 
@@ -142,6 +159,7 @@ fn ModelRun.exports(self) -> Text {
 data Model {
   rng: random.Rng,
   may_keep: Bool,
+  may_skip: Bool,
   run: ModelRun = ModelRun {},
   commands: List<Text> = [],  // Every command that should have started, in order.
   blows: List<(Int, Fate)> = [],  // What to do to this invocation, and after how many commands.
@@ -174,8 +192,9 @@ fn Model.start(edit self, line: Str, step: Int?, output: Str = "", lasts: Durati
   fate
 }
 
-// Returns whether the setup passed.
+// Returns whether the run can go on.
 fn Model.set_up(edit self, index: Int) -> Bool {
+  if @run.fixtures[index].standing is :skipped { return true }
   value = "{@run.number}.{index}"
   printing = if @rng.below(3 * @setup_luck()) == 0 {
     Printing.all[1 + @rng.below(4)]
@@ -241,15 +260,25 @@ fn Model.draw_run(edit self) -> ModelRun {
       if @rng.below(5) < 2 { needs.push(earlier) }
     }
 
-    run.fixtures.push(Fixture { needs, prints: @rng.below(4) > 0 })
+    var fixture = Fixture { needs, prints: @rng.below(4) > 0 }
+    if @may_skip and @rng.below(5) < 2 {
+      fixture.standing = :skipped
+      if fixture.prints { fixture.value = "mine.{run.number}.{index}" }
+    }
+
+    run.fixtures.push(fixture)
   }
 
   run
 }
 
-fn Model.run_plan(edit self, command: Str) -> Int {
+fn Model.draw_new_run(edit self, command: Str) -> (Text, Int) {
   next = @draw_run()
   write_file("plan", json.encode(next.plan()))
+  ("{command}{next.options()} plan", @run_plan(command, next))
+}
+
+fn Model.run_plan(edit self, command: Str, next: ModelRun) -> Int {
   if @take_down() != 0 or not @blows.is_empty() { return 121 }
 
   @run = next
@@ -284,15 +313,15 @@ fn Model.draw_invocation(edit self) -> (Text, Int) {
   match @rng.below(if @run.cleanup_code() == 0 { 8 } else { 5 }) {
     0 => ("recover", @unwind())
     1 | 2 if @run.cleanup_code() != 0 or step == 0 => ("waive s{step}", @waive(step))
-    else => ("run plan", @run_plan("run"))
+    else => @draw_new_run("run")
   }
 }
 
 fn Model.draw_keeping(edit self) -> (Text, Int) {
   match @rng.below(if @run.is_kept { 12 } else { 7 }) {
     0 => ("down", @take_down())
-    1 | 2 | 3 => ("up plan", @run_plan("up"))
-    4 | 5 => ("run --keep plan", @run_plan("run --keep"))
+    1 | 2 | 3 => @draw_new_run("up")
+    4 | 5 => @draw_new_run("run --keep")
     else => ("test", if @run.is_kept { @try_test().exit_code } else { 125 })
   }
 }
@@ -356,13 +385,13 @@ fn check_invocation(edit model: Model) {
   for at, start in model.run.status() { expect lines[at].first_bytes(start.size) == start }
 }
 
-fn check_history(seed: u64, may_keep: Bool) {
+fn check_history(seed: u64, may_keep: Bool, may_skip: Bool = false) {
   scenarios.run(
     main.main,
     autostart: false,
     files: [("/proc/1/environ", ""), (boot_file, "first\n")],
     () => {
-      var model = Model { rng: random.new(seed), may_keep }
+      var model = Model { rng: random.new(seed), may_keep, may_skip }
       for _ in 0..10 { check_invocation(edit model) }
     },
   )
@@ -374,4 +403,8 @@ test "runs, crashes, signals, recoveries and waivers match a simple model" (seed
 
 test "so they do among kept runs, their tries and restarts" (seed: u64) {
   check_history(seed, may_keep: true)
+}
+
+test "and when steps are skipped" (seed: u64) {
+  check_history(seed, may_keep: each(false, true), may_skip: true)
 }
