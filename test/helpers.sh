@@ -32,6 +32,15 @@ expect_lines() {
   printf '%s\n' "$@" | diff - "$file"
 }
 
+# The arguments are the exit code, a word of the messages, and then the command.
+expect_no_output() {
+  exit_code=$1 word=$2
+  shift 2
+  expect_exit "$exit_code" "$PROGRAM" "$@"
+  expect_text err "$word"
+  [ ! -s out ] || fail "$*: printed $(cat out)"
+}
+
 # Waits up to 30 seconds for a command to succeed.
 wait_until() {
   for _ in $(seq 600); do

@@ -143,15 +143,6 @@ cat > plan.json <<'PLAN'
 ], "test": "echo \"$DB|$#|${1-}|${2-}\"; cat log; [ $# -gt 0 ] || exit 3"}
 PLAN
 
-# The arguments are the exit code, a word of the messages, and then the command.
-expect_no_output() {
-  exit_code=$1 word=$2
-  shift 2
-  expect_exit "$exit_code" "$PROGRAM" "$@"
-  expect_text err "$word"
-  [ ! -s out ] || fail "$*: printed $(cat out)"
-}
-
 expect_exit 3 "$PROGRAM" run --keep plan.json
 expect_lines out "it's here|0||" up-db up-data
 expect_text err kept

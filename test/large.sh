@@ -38,3 +38,17 @@ expect_exit 0 "$PROGRAM" test -- $(seq 20000)
 expect_lines out "20000 131069"
 expect_exit 0 "$PROGRAM" values
 (. ./out && [ ${#A} = 131069 ]) || fail "the value came back changed"
+
+begin_case "a chain of needs through 5,000 skipped steps, and the longest value that can be set"
+{
+  echo '{"test": "echo ${#V1} $V5000", "steps": [{"name": "s0", "setup": "true", "undo": "true"}'
+  for n in $(seq 5000); do
+    printf ',{"name": "s%d", "needs": ["s%d"], "prints": ["V%d"], ' "$n" $((n - 1)) "$n"
+    echo '"setup": "false", "undo": "false"}'
+  done
+  echo ',{"name": "last", "needs": ["s5000"], "setup": "true", "undo": "false"}]}'
+} > plan
+expect_exit 122 "$PROGRAM" run $(seq 5000 | sed 's/.*/--skip s& --set V&=&/') \
+  --set "$(printf V1=%0131068d 0)" plan
+expect_lines out "131068 5000"
+expect_text err "s0: held back by last"
