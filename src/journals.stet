@@ -42,6 +42,7 @@ pub unique type Journal {
   place: Place,
   remade_folder_lock: io.Lock? = none,
 }
+  claim @run.has_skips(@header.skips)
 
 // The folder that's locked, whatever its name comes to mean.
 data Place { real_path: Text, stat: io.Stat }

@@ -158,6 +158,9 @@ fn finish_earlier_run(take journal: Journal) -> u8 {
 }
 
 fn run_file(state: Path, file: Path, options: SkipOptions, goal: Goal) -> u8 {
+  // The options are checked before anything is run or taken down.
+  claim before run_plan(_, _, used, _, _) { last skips.parse returned checked and used == checked }
+
   plan = plans.parse(io.read(file))
   skipped =
     skips.parse(plan, options.skip.map(word => word.text()), options.set.map(word => word.text()))
@@ -186,6 +189,8 @@ fn run_plan(state: Path, plan: Plan, skipped: Skips, goal: Goal, edit signal: In
 
 fn start_run(state: Path, plan: Plan, skipped: Skips, goal: Goal, edit signal: Interrupts) -> u8 {
   claim if succeeds { passes_on_failure(result) } else { has_run_no_test() }
+
+  claim before journals.create(_, made) { made.skips == skipped }
 
   // The cleanup follows, however the setups and the test went, unless the run is kept or unwind
   // itself has failed.

@@ -55,6 +55,8 @@ pub fn Header.event_line(self, event: Event) -> Text { seal(@id, json.encode(eve
 // only the last, which is safe to leave out. A bad record before a good one is damage, and a guess
 // at it could repeat an undo or lose one.
 pub fn replay(journal: [u8]) -> Replayed {
+  claim if succeeds { result.run.has_skips(result.header.skips) }
+
   end = journal.find_last('\n') else fail Damaged { line_number: 1 }
   lines = journal[..end].split('\n').list()
   first = unseal("", lines[0]) else fail Damaged { line_number: 1 }

@@ -326,6 +326,17 @@ fn end_unseen_job(edit journal: Journal) {
 
 fn record_end(edit journal: Journal, job: Job, outcome: Outcome, printed: Printed) {
   proved require journal.run.running == job
+  claim journal.run.keeping == old journal.run.keeping
+  claim if job is not :test { journal.run.test == old journal.run.test }
+
+  // A setup's end settles no undo but its own, and that only if it never started.
+  claim if job is :setup(index) {
+    every step in 0..(old journal.run).steps.size {
+      if (old journal.run).is_owed(step) and (step != index or outcome is not :not_started(_)) {
+        journal.run.is_owed(step)
+      }
+    }
+  }
 
   if job is :setup(index) and printed.lost is some(name) { journal.record(:lost(index, name)) }
   journal.record(:ended(job, outcome, printed.values))
@@ -391,6 +402,11 @@ spec fn is_call_of(journal: Journal, call: shell.Call) -> Bool {
 }
 
 fn call_for(journal: Journal, job: Job, arguments: [Text]) -> shell.Call {
+  // No call is made for the setup or the undo of a step that the journal's header skips.
+  proved require if job is :setup(index) | :undo(index) {
+    journal.run.plan.steps.get(index) is some(step) and not journal.header.skips.has(step.name)
+  }
+
   claim result.job == job and result.arguments == arguments
   claim is_call_of(journal, result)
 

@@ -100,7 +100,21 @@ spec fn are_standing(steps: [Progress], count: Int) -> Bool {
   count <= steps.size and every index in 0..count { is_ready(steps[index]) }
 }
 
+// Whether just these steps are skipped, and each has the values that were given for it.
+pub spec fn Run.has_skips(self, skips: Skips) -> Bool {
+  opaque
+
+  every index in 0..@steps.size {
+    if skips.get(@plan.steps[index].name) is some(values) {
+      @steps[index].stage is :skipped and @steps[index].values == values
+    } else {
+      @steps[index].stage is not :skipped
+    }
+  }
+}
+
 pub fn Run.new(take plan: Plan, skips: Skips = Map()) -> Run {
+  claim result.has_skips(skips)
   claim every step in result.steps { step.stage is :untouched | :skipped }
 
   var steps = List.filled(plan.steps.size, Progress {})
@@ -154,14 +168,78 @@ pub fn Run.held_back_by(self, index: Size) -> Size? {
   // A skipped step is never owed, so the steps that need it hold back what it needs.
   var reached = Set<Text>()
   reached.add(@plan.steps[index].name)
+  spec var is_reached = List.filled(@steps.size, false)
+  spec is_reached[index] = true
   for later in index + 1..@steps.size {
+    invariant is_reached.size == @steps.size and is_reached[index]
+    invariant every name: Text {
+      reached.has(name) == any at in 0..later { is_reached[at] and @plan.steps[at].name == name }
+    }
+
+    invariant every at in 0..@steps.size {
+      if is_reached[at] { at < later and @plan.relies_on(at, index) }
+    }
+
+    invariant @is_closed(is_reached, later)
+
     if @steps[later].stage is not :owed | :skipped { continue }
     if not @plan.steps[later].needs.any(need => reached.has(need)) { continue }
+    prove every at in 0..later {
+      if @plan.needs(later, at) and @plan.relies_on(at, index) { @plan.relies_on(later, index) }
+    } by {
+      relies_through(@plan, later, at, index)
+    }
+
     if @is_owed(later) { return later }
     reached.add(@plan.steps[later].name)
+    spec is_reached[later] = true
+  }
+
+  prove every later in index + 1..@steps.size {
+    not (@is_owed(later) and @plan.relies_on(later, index))
+  } by {
+    none_relies_on(self, is_reached, later, index)
   }
 
   none
+}
+
+// Whether, of the first `count` steps, none that needs a reached step is owed, and each skipped one
+// that does is reached too.
+spec fn Run.is_closed(self, is_reached: [Bool], count: Int) -> Bool {
+  is_reached.size == @steps.size and every later in 0..min(count, @steps.size) {
+    every index in 0..later {
+      if is_reached[index] and @plan.needs(later, index) {
+        not @is_owed(later) and if @is_skipped(later) { is_reached[later] }
+      }
+    }
+  }
+}
+
+proof fn none_relies_on(run: Run, is_reached: [Bool], later: Int, index: Int) {
+  require 0 <= index < later < run.steps.size
+  require run.is_closed(is_reached, run.steps.size) and is_reached[index]
+  claim not (run.is_owed(later) and run.plan.relies_on(later, index))
+  decreases later - index
+
+  prove every between in index + 1..later {
+    if is_reached[between] {
+      not (run.is_owed(later) and run.plan.relies_on(later, between))
+    }
+  } by {
+    none_relies_on(run, is_reached, later, between)
+  }
+}
+
+proof fn relies_through(plan: Plan, later: Int, need: Int, index: Int) {
+  claim if plan.needs(later, need) and plan.relies_on(need, index) { plan.relies_on(later, index) }
+  decreases max(need - index, 0)
+
+  prove every between in index + 1..need + 1 {
+    if plan.needs(later, need) and plan.relies_on(need, between) { plan.relies_on(later, between) }
+  } by {
+    relies_through(plan, later, need, between)
+  }
 }
 
 // A step gets no value from one that it doesn't rely on, since nothing would keep that one
@@ -221,6 +299,10 @@ pub fn Run.allows(self, event: Event) -> Bool {
   }
 
   claim if event is :ended(job, _, _) { result == (@running == job) }
+
+  claim if result and event is :began(:setup(index) | :undo(index)) | :waived(index) {
+    not @is_skipped(index)
+  }
 
   // A setup or the test starts only while each step before it is skipped, or has passed and stands.
   claim if result and event is :began(:setup(index)) { are_standing(@steps, index) }
@@ -285,6 +367,11 @@ pub fn Run.apply(edit self, event: Event) {
     @is_owed(index)
       == (event == :began(:setup(index))
         or ((old self).is_owed(index) and not settles(event, index)))
+  }
+
+  // The steps that are skipped stay so, with their values, and no other becomes so.
+  claim every skips: Skips {
+    if (old self).has_skips(skips) { @has_skips(skips) }
   }
 
   // An undo that succeeds is finished, and stays finished.

@@ -1,5 +1,5 @@
 // Works out what --skip and --set ask for, and refuses what doesn't fit the plan.
-import ./plans { Plan, Step }
+import ./plans { Plan, Step, StepName }
 import ./runs { Skips, Values }
 
 pub type SkipError =
@@ -21,12 +21,33 @@ pub SkipError is Shown {
   }
 }
 
+spec fn fills_step(plan: Plan, name: StepName, values: Values) -> Bool {
+  any step in plan.steps {
+    step.name == name and every printed in step.prints { values.has(printed) }
+  }
+}
+
 // `names` has the argument of each --skip, and `assignments` that of each --set.
 pub fn parse(plan: Plan, names: [Text], assignments: [Text]) -> Skips {
+  // Just the steps that were named are skipped, and each has a value for all that it prints.
+  claim if succeeds {
+    every name: StepName { result.has(name) == names.any(named => named == name) }
+  }
+
+  claim if succeeds {
+    every name, values in result { fills_step(plan, name, values) }
+  }
+
   steps = Map.of(plan.steps, step => (step.name, step))
   given = read_assignments(assignments)
   var skips: Skips = Map(), printed = Set<Text>()
-  for name in names {
+  for done, name in names {
+    invariant every skipped: StepName {
+      skips.has(skipped) == names[..done].any(named => named == skipped)
+    }
+
+    invariant every skipped, values in skips { fills_step(plan, skipped, values) }
+
     step = steps.get(name) else fail SkipError.unknown_step(name)
     skips[step.name] = values_of(step, given)
     for value in step.prints { printed.add(value) }
@@ -51,6 +72,10 @@ fn read_assignments(assignments: [Text]) -> Map<Text, Text> {
 }
 
 fn values_of(step: Step, given: Map<Text, Text>) -> Values {
+  claim if succeeds {
+    every name in step.prints { result.has(name) }
+  }
+
   var values: Values = Map()
   for name in step.prints {
     values[name] = given.get(name) else fail SkipError.missing_value(step.name, name)
