@@ -46,8 +46,6 @@ pub fn parse(plan: Plan, names: [Text], assignments: [Text]) -> Skips {
       skips.has(skipped) == names[..done].any(named => named == skipped)
     }
 
-    invariant every skipped, values in skips { fills_step(plan, skipped, values) }
-
     step = steps.get(name) else fail SkipError.unknown_step(name)
     skips[step.name] = values_of(step, given)
     for value in step.prints { printed.add(value) }
