@@ -34,7 +34,8 @@ you can look at them, and run the test again without paying for the setups.
   pass, and with 125 if no run is kept. The run stays kept however a try ends. If unwind is killed,
   that try's result is unknown, and what's left of it is stopped before anything else is run.
 - **`values`** prints `export NAME='value'` for each recorded value of each step whose undo is owed,
-  whether or not the run is kept. It changes nothing, and works while the folder is in use.
+  whether or not the run is kept, and for a skipped step's as below. It changes nothing, and works
+  while the folder is in use.
 - **`down`** ends the keeping for good, and then does what `recover` does. `run` and `up` begin that
   way too, unless their plan is bad. Until then `recover` undoes nothing, and `waive` is refused.
 - **A restart of the machine ends the keeping,** and `recover` then cleans up. unwind doesn't notice
@@ -49,6 +50,28 @@ The report gives the latest try's result, and counts the tries once there's more
     cleanup: kept
       data: kept
       scratch: kept
+
+## Skipping a step
+
+If you already have a step's fixture, leave that step out, and give the values that it would print:
+
+    tmp/unwind run --skip scratch --set DIR="$PWD/tmp" example.json
+
+`run`, `run --keep` and `up` take both options, any number of times.
+
+- **`--skip STEP`** runs neither that step's setup nor its undo, whichever invocation finishes the
+  run's cleanup. All other steps run as usual. The report always has `  STEP: skipped`, and `waive`
+  refuses the step. An undo that's owed still holds back what it relies on through a skipped step.
+- **`--set NAME=VALUE`** gives a value, which is used just as if the skipped setup had printed it.
+  The name ends at the first `=`, and the last value for a name counts. `values` prints it for as
+  long as the run is kept or any undo is owed.
+
+These are refused with 125, before anything is run or a kept run is taken down:
+
+- a step that isn't in the plan
+- a name that a skipped step prints and that has no `--set`, even if it's in your environment
+- a `--set` of a name that no skipped step prints
+- a `--set` with no `=`, or whose value is empty or has a newline
 
 ## The journal
 
@@ -158,10 +181,14 @@ Proved, for every plan and however its commands end:
   errors mean that is taken from the documentation of Stet's `exec`.
 - An undo is owed from when its setup may begin until it succeeds, it's waived or the setup is found
   never to have started, and at no other time. One that's recorded as finished stays finished.
-- The rules allow a waiver just when the undo is owed, no step that needs it is owed, no command is
-  recorded as running and the run isn't kept. They allow the undo just then too, unless its step has
-  lost a value. They allow a setup or the test only while every earlier setup has passed and still
-  stands. Every record that's written obeys them.
+- The rules allow a waiver just when the undo is owed, no step that relies on it through any chain
+  of needs is owed, no command is recorded as running and the run isn't kept. They allow the undo
+  just then too, unless its step has lost a value. They allow a setup or the test only while every
+  earlier step is skipped, or has passed and still stands. Every record that's written obeys them.
+- No invocation starts the setup or the undo of a step that its journal gives as skipped, and that
+  step keeps the values that the journal gives it. A new run starts only if each step that it's to
+  skip is in the plan, and has a value for all that it prints. That these are the values you set,
+  and the refusal of a `--set`, are only tested.
 - Once a run's keeping is recorded as over, it's never kept again, and its test is never started.
   `test` starts nothing but the test, and only if it has found the machine's boot id unchanged.
   `recover` undoes nothing of a kept run unless it has found that id changed. That `down` ends the
@@ -194,7 +221,7 @@ The proofs are about one invocation, and stop where it calls the system. These a
 
 - That a valid plan is accepted and does get run. That, and how invocations follow one another, is
   compared with a model on random histories of runs, values, lost values, timeouts, signals, kills,
-  power cuts, recoveries, waivers, kept runs, tries and restarts.
+  power cuts, recoveries, waivers, kept runs, tries, restarts and skipped steps.
 - That the journal reads back as it was written, the state folder's locks, privacy and repair, and
   refusing a copy of it. Those tests simulate kills, power cuts, failing disks and invocations that
   race.
@@ -205,6 +232,6 @@ The proofs are about one invocation, and stop where it calls the system. These a
 - With real processes, that a command which was cut off, or a setup that didn't pass, is gone with
   all that it started before any undo begins. It's proved only that it stays recorded as running
   until a search for its processes has found none. That leaves out a test whose shell had exited.
-- Reading the command line, which is what chooses to keep a run or to take it down.
+- Reading the command line, which is what chooses to keep a run, to take it down or to skip a step.
 - That a kept run's servers outlive unwind and each try. A restart is only simulated.
 - Signals, timeouts, the report's text, and the exit code when the test didn't fail.
