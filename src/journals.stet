@@ -42,7 +42,7 @@ pub unique type Journal {
   place: Place,
   remade_folder_lock: io.Lock? = none,
 }
-  claim @run.has_skips(@header.skips)
+  claim @run.has_skips(@header.skipped())
 
 // The folder that's locked, whatever its name comes to mean.
 data Place { real_path: Text, stat: io.Stat }
@@ -169,7 +169,7 @@ pub fn create(state: Path, take header: Header) -> Journal {
   contents = header.line().into_bytes()
   io.save_private(journal_path(state), contents)
   log = io.open_appender(journal_path(state))
-  run = Run.new(header.plan, header.skips)
+  run = Run.new(header.plan, header.skipped())
   Journal { state, run, header, turn, log, contents, place: place_of(state) }
 }
 

@@ -190,7 +190,7 @@ fn run_plan(state: Path, plan: Plan, skipped: Skips, goal: Goal, edit signal: In
 fn start_run(state: Path, plan: Plan, skipped: Skips, goal: Goal, edit signal: Interrupts) -> u8 {
   claim if succeeds { passes_on_failure(result) } else { has_run_no_test() }
 
-  claim before journals.create(_, made) { made.skips == skipped }
+  claim before journals.create(_, made) { made.skipped() == skipped }
 
   // The cleanup follows, however the setups and the test went, unless the run is kept or unwind
   // itself has failed.
@@ -226,7 +226,7 @@ fn start_run(state: Path, plan: Plan, skipped: Skips, goal: Goal, edit signal: I
     folder: io.real_path("."),
     plan,
     state: io.real_path(state),
-    skips: skipped,
+    skips: if skipped.is_empty() { none } else { skipped },
   }
 
   var journal = journals.create(state, header)

@@ -880,3 +880,9 @@ test "values needs the boot id only if nothing but the keeping holds them" {
     expect run_command("values").exit_code == code
   })
 }
+
+test "a run that skips nothing has a journal that an older unwind can read" {
+  with_kept_run(() => {
+    expect read_file(".unwind/journal") is some(journal) and not journal.contains("skips")
+  })
+}

@@ -9,10 +9,13 @@ import ./runs { Event, Run, Skips }
 const checksum_digits = 8
 
 // The header holds all that recovery needs, so the plan's file may change or go. `state` is the
-// state folder that the run began with, which older journals don't give.
-pub data Header { id: Text, folder: Text, plan: Plan, state: Text? = none, skips: Skips = Map() }
+// state folder that the run began with, which older journals don't give. `skips` is left out if
+// there are none, so that an older unwind can still finish such a run.
+pub data Header { id: Text, folder: Text, plan: Plan, state: Text? = none, skips: Skips? = none }
 
 Header is Json { is_saved = true }
+
+pub fn Header.skipped(self) -> Skips { @skips else Map() }
 
 // `size` is where the last whole record ends.
 pub data Replayed { header: Header, run: Run, size: Size }
@@ -55,14 +58,14 @@ pub fn Header.event_line(self, event: Event) -> Text { seal(@id, json.encode(eve
 // only the last, which is safe to leave out. A bad record before a good one is damage, and a guess
 // at it could repeat an undo or lose one.
 pub fn replay(journal: [u8]) -> Replayed {
-  claim if succeeds { result.run.has_skips(result.header.skips) }
+  claim if succeeds { result.run.has_skips(result.header.skipped()) }
 
   end = journal.find_last('\n') else fail Damaged { line_number: 1 }
   lines = journal[..end].split('\n').list()
   first = unseal("", lines[0]) else fail Damaged { line_number: 1 }
   header = json.decode_saved<Header>(first) catch _ { fail Damaged { line_number: 1 } }
 
-  var run = Run.new(header.plan, header.skips), size = lines[0].size + 1
+  var run = Run.new(header.plan, header.skipped()), size = lines[0].size + 1
   for index in 1..lines.size {
     damaged = Damaged { line_number: index + 1 }
     payload = unseal(header.id, lines[index]) else {

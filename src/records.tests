@@ -66,8 +66,8 @@ test "any plan and any outcome read back as they were written" (
   outcome: Outcome,
   values: Values,
 ) {
-  var run = Run.new(start.plan, start.skips), journal = start.line()
-  first = start.plan.steps.find_where(step => not start.skips.has(step.name))
+  var run = Run.new(start.plan, start.skipped()), journal = start.line()
+  first = start.plan.steps.find_where(step => not start.skipped().has(step.name))
   job: Job = if first is some(index) { :setup(index) } else { :test }
   for event in [Event.began(job), :ended(job, outcome, values)] {
     run.apply(event)

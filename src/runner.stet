@@ -404,7 +404,7 @@ spec fn is_call_of(journal: Journal, call: shell.Call) -> Bool {
 fn call_for(journal: Journal, job: Job, arguments: [Text]) -> shell.Call {
   // No call is made for the setup or the undo of a step that the journal's header skips.
   proved require if job is :setup(index) | :undo(index) {
-    journal.run.plan.steps.get(index) is some(step) and not journal.header.skips.has(step.name)
+    journal.run.plan.steps.get(index) is some(step) and not journal.header.skipped().has(step.name)
   }
 
   claim result.job == job and result.arguments == arguments
