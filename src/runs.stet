@@ -157,6 +157,7 @@ fn Run.is_standing(self) -> Bool {
 
 // Returns a step that has to be undone before this one can be.
 pub fn Run.held_back_by(self, index: Size) -> Size? {
+  proved require index < @steps.size
   claim if result is some(later) {
     index < later and @is_owed(later) and @plan.relies_on(later, index)
   } else {
@@ -165,25 +166,28 @@ pub fn Run.held_back_by(self, index: Size) -> Size? {
     }
   }
 
-  // A skipped step is never owed, so the steps that need it hold back what it needs.
-  var reached = Set<Text>()
-  reached.add(@plan.steps[index].name)
+  // A skipped step is never owed, so the steps that need it hold back what it needs. `through` has
+  // the skipped steps that lead to this one, and `is_reached` marks those and this one.
+  var through = Set<Text>()
   spec var is_reached = List.filled(@steps.size, false)
   spec is_reached[index] = true
   for later in index + 1..@steps.size {
     invariant is_reached.size == @steps.size and is_reached[index]
     invariant every name: Text {
-      reached.has(name) == any at in 0..later { is_reached[at] and @plan.steps[at].name == name }
+      through.has(name)
+        == any at in index + 1..later { is_reached[at] and @plan.steps[at].name == name }
     }
 
     invariant every at in 0..@steps.size {
-      if is_reached[at] { at < later and @plan.relies_on(at, index) }
+      if is_reached[at] { index <= at < later and @plan.relies_on(at, index) }
     }
 
     invariant @is_closed(is_reached, later)
 
     if @steps[later].stage is not :owed | :skipped { continue }
-    if not @plan.steps[later].needs.any(need => reached.has(need)) { continue }
+    relies = @plan.needs(later, index)
+      or (not through.is_empty() and @plan.steps[later].needs.any(need => through.has(need)))
+    if not relies { continue }
     prove every at in 0..later {
       if @plan.needs(later, at) and @plan.relies_on(at, index) { @plan.relies_on(later, index) }
     } by {
@@ -191,7 +195,7 @@ pub fn Run.held_back_by(self, index: Size) -> Size? {
     }
 
     if @is_owed(later) { return later }
-    reached.add(@plan.steps[later].name)
+    through.add(@plan.steps[later].name)
     spec is_reached[later] = true
   }
 
