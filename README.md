@@ -167,71 +167,90 @@ and ends by that signal. To abandon an undo that hangs, press Ctrl-\\, and recov
 
 ## What's proved, and what's tested
 
-Proved, for every plan and however its commands end:
+The proofs hold for every plan, however its commands end. But each is about one invocation. They
+start from the journal as it was read, and stop where unwind calls the system. So they don't cover a
+journal that was removed or replaced, or what really became of a process.
 
-- No command starts until the intention to run it has been added to the journal, and synced. Once a
-  record has failed, nothing more is recorded or started.
-- What's recorded for a command is how it ended. But a setup that exits with 0 fails if a value is
-  missing, and the result is unknown for a command that an earlier invocation left running. A
-  setup's may be recorded as unknown too, which keeps its undo owed.
+### Proved
+
+**The journal**
+
+- No command starts until the intention to run it is in the journal, and synced. Once a record has
+  failed, nothing more is recorded or started.
+- A new run replaces a journal that owes something only after each owed undo has run and passed.
+- Every record that's written obeys the rules below. Each that's read is checked against them, and
+  against its checksum.
+
+**Setups and the test**
+
+- In a plan that's accepted, each need names an earlier step, and no two steps have the same name or
+  print the same one.
+- A setup or the test starts only if every earlier step is skipped, or has passed and still stands.
+- The line, timeout and folder that are chosen for a command are its own. Of the recorded values, a
+  step gets just its own and those of the steps that it relies on. The test gets them all.
+
+**Undos**
+
+- An undo is owed from when its setup may begin, and no sooner. It stays owed until it succeeds,
+  it's waived or the setup is found never to have started. Once it's finished, it stays finished.
+- A step can be undone or waived just when its undo is owed, no step that relies on it is owed, no
+  command is recorded as running and the run isn't kept. But if it has lost a value, it can only be
+  waived.
+- A loss that's found is recorded before its setup's end, also in a recovery.
+- A run cleans up however its setups and its test went, unless it's kept or unwind itself fails.
+- A cleanup tries every undo that the rules allow, in reverse order, unless unwind itself fails. A
+  recovery runs nothing but undos.
+- A command that was cut off, or a setup that didn't pass, bars every undo until a search for its
+  processes has found none. If a test's or an undo's shell exited, no search is promised.
+
+**Results**
+
+- What's recorded for a command is the ending that Stet's `exec` reported. There are three
+  exceptions. A setup that exits with 0 fails if a value is missing. A command that an earlier
+  invocation left running has an unknown result. So may any setup, whose undo then stays owed.
+- A command is recorded as never started only for the errors that, by `exec`'s documentation, come
+  before anything runs.
 - A test that started is reported as timed out or interrupted only if its shell was then found not
-  to have ended, and its exit code is never what came of stopping it. Finding whether the shell has
-  ended is only tested.
-- A command is recorded as never started only if its start was refused before anything ran. Which
-  errors mean that is taken from the documentation of Stet's `exec`.
-- An undo is owed from when its setup may begin until it succeeds, it's waived or the setup is found
-  never to have started, and at no other time. One that's recorded as finished stays finished.
-- The rules allow a waiver just when the undo is owed, no step that relies on it through any chain
-  of needs is owed, no command is recorded as running and the run isn't kept. They allow the undo
-  just then too, unless its step has lost a value. They allow a setup or the test only while every
-  earlier step is skipped, or has passed and still stands. Every record that's written obeys them.
-- No invocation starts the setup or the undo of a step that its journal gives as skipped, and that
-  step keeps the values that the journal gives it. A new run starts only if each step that it's to
-  skip is in the plan, and has a value for all that it prints. That these are the values you set,
-  and the refusal of a `--set`, are only tested.
-- Once a run's keeping is recorded as over, it's never kept again, and its test is never started.
-  `test` starts nothing but the test, and only if it has found the machine's boot id unchanged.
-  `recover` undoes nothing of a kept run unless it has found that id changed. That `down` ends the
-  keeping before it does anything else is only tested.
-- A plain `run` is never kept, and `run --keep` only if its test failed. `up` exits with 0 only if
-  it has recorded the keeping, and has run nothing but setups.
-- Each try that's recorded is counted, and so is each that's recorded as failed. Neither count ever
-  goes down. `test` exits with 0 only if its own try passed.
-- A value that's found to be lost is recorded before its setup's end, also in a recovery. That
-  step's undo is then never run, and if the setup may have started, only a waiver settles it.
-  Finding a loss is only tested.
-- Unless the run is kept or unwind itself fails, a run or a recovery tries every undo that's owed,
-  isn't held back and has lost no value, however the setups and the test went. Undos go in reverse
-  order. Recovery runs only undos.
-- Each command is given its own line and timeout, and its run's folder. Of the recorded values, it's
-  given those of its own step and the steps that it relies on, and no others. The test is given all.
+  to have ended. Its exit code never comes from stopping it. This isn't proved of a setup or an
+  undo, and an undo that ended in time can be recorded as timed out.
 - If the test fails, unwind exits with the code in the table, whatever happens to the cleanup or the
-  journal. That leaves out an unwind that itself ends by a signal or a panic. Nothing changes the
-  test's result once it's recorded, but another try of a kept run.
-- A `run` counts as a success only if its test passed, and each setup that may have run was followed
-  by its undo, which passed. A recovery counts as one only if each undo that was owed ran and
-  passed.
-- A new run replaces a journal that was read as owing something only after such a recovery.
-- In a plan that's accepted, each need names an earlier step, no two steps have the same name, and
-  no two print the same name.
+  journal, unless unwind itself ends by a signal or a panic.
+- Once the test's result is recorded, only another try of a kept run changes it.
+- A `run` succeeds only if its test passed, and so did the undo of each setup that may have run. A
+  recovery succeeds only if each owed undo ran and passed.
 
-Checked as the journal is read: each record's checksum, and that it obeys the rules.
+**Kept runs**
 
-The proofs are about one invocation, and stop where it calls the system. These are only tested:
+- A plain `run` is never kept, and `run --keep` only if its test failed.
+- `up` succeeds only if it has recorded the keeping, and has run nothing of its plan but setups.
+- `test` starts nothing but the test, and succeeds only if that try passed. It tries a kept run only
+  if the machine's boot id is unchanged.
+- `recover` undoes nothing of a kept run unless the boot id has changed.
+- Once the keeping is recorded as over, the run is never kept again, and its test is never started.
+- Each recorded try is counted, and so is each recorded failure. Neither count ever goes down.
 
-- That a valid plan is accepted and does get run. That, and how invocations follow one another, is
-  compared with a model on random histories of runs, values, lost values, timeouts, signals, kills,
-  power cuts, recoveries, waivers, kept runs, tries, restarts and skipped steps.
+**Skipped steps**
+
+- If the journal gives a step as skipped, no invocation starts its setup or its undo, and it keeps
+  the values that the journal gives it.
+- `--skip` is accepted only if each step is in the plan, and has a value for all that it prints.
+
+### Only tested
+
+- That a valid plan is accepted and does get run, that a recovery does begin its cleanup, and how
+  invocations follow one another. These are compared with a model on random histories, which include
+  kills, power cuts, signals, timeouts, lost values, waivers, kept runs, restarts and skipped steps.
+- Reading the command line, and passing on what it asks for. That includes getting the steps that
+  you skip and the values that you set into the journal, and refusing a bad `--set`.
+- That `test` refuses a run that was never kept, and that `down` ends the keeping before it does
+  anything else.
 - That the journal reads back as it was written, the state folder's locks, privacy and repair, and
   refusing a copy of it. Those tests simulate kills, power cuts, failing disks and invocations that
   race.
-- Finding values in a setup's output, also after a crash, and printing them for `eval`.
-- Starting a command's shell with the line, arguments, timeout, folder and values that were chosen
-  for it, and without the caller's variables of the names that steps print. For an undo, so is
-  passing on the status that `exec` gave.
-- With real processes, that a command which was cut off, or a setup that didn't pass, is gone with
-  all that it started before any undo begins. It's proved only that it stays recorded as running
-  until a search for its processes has found none. That leaves out a test whose shell had exited.
-- Reading the command line, which is what chooses to keep a run, to take it down or to skip a step.
+- Finding values and losses in a setup's output, also after a crash, and printing values for `eval`.
+- Starting a command's shell with what was chosen for it, and without the caller's variables of the
+  names that steps print. For an undo, so is passing on the ending that `exec` reported.
+- Finding whether a test's shell has ended, and finding and stopping all that a command left
+  running.
 - That a kept run's servers outlive unwind and each try. A restart is only simulated.
 - Signals, timeouts, the report's text, and the exit code when the test didn't fail.
