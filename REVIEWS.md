@@ -91,3 +91,107 @@ Each of these was seen. They follow from README.md or NOTES.md, but could hurt a
   1, a reader that waits 2 s leaves the step owed, though box is gone.
 - **A test that only sets the terminal's modes is stopped,** as with `stty -echo <&1`, and has no
   result. NOTES.md speaks only of prompting.
+
+## 2027-01-07, second review, of 64ded8d
+
+This looked where the first didn't. The code hasn't changed, so that one's bugs are still open.
+
+**Tried,** on the built program:
+- 2,564 invocations of `run`, `run --keep`, `test` and `down` under strace, each with a SIGKILL, a
+  SIGTERM or an error at one system call. The errors were of a full disk, a failing disk, and no
+  descriptors or processes left. None forgot a fixture, repeated a recorded undo or hid a failure.
+- A link to the state folder, or the folder above it, changed during a run. A copy by hard links.
+  A project or a state folder that another user owns. `git stash` and `git clean` in a command.
+- Which signals a stopped command's processes get, and when. Seven signals, and then a 75 s undo.
+- What commands inherit (limits, signal masks, odd variables), values named `PATH`, `LD_PRELOAD` and
+  the like, odd arguments for `test`, and servers that write to a setup's or an undo's output.
+- 600 steps that each need all before them (6 s), 1,000 failing undos (7 s), and 5,000 values after
+  500,000 other lines (2 s).
+
+Not tried: a real power cut, a really full disk, or running as a second user.
+
+### Bugs, worst first
+
+Bugs 1 and 2 use this as p.json, beside a folder w, with FIRST as each gives it:
+
+    {"steps": [{"name": "a", "setup": "FIRST", "undo": "echo a >> ../log"},
+               {"name": "b", "setup": "mkdir ../box", "undo": "rmdir ../box"}], "test": "true"}
+
+**1. If a command swaps the working folder for a copy, `down` forgets a fixture and says that the
+cleanup is complete.** FIRST is `cd ..; mv w old; cp -a old w`, which sets the original aside.
+
+    (cd w; unwind up ../p.json); (cd w; unwind down)
+
+- Right: `down` undoes b and a. NOTES.md says that a state folder "replaced by an older copy" is put
+  back at the next record, and rule 1 that nothing is forgotten. That's what happens if `up` is
+  given `--state "$PWD/.unwind"`, which is the same folder.
+- Seen: `up` reports both steps as kept. `down` undoes only a, prints `cleanup: complete` and exits
+  with 0. box is still there. Nothing was killed, and there was no warning.
+- With `run` and then `recover`, the run undoes both, and `recover` undoes a again (rule 3).
+
+**2. If a command removes a link to the state folder, one run gets two journals, and both are
+obeyed.** README.md advises keeping the folder outside the checkout, and here a link does that.
+FIRST is `git clean -xfdq`.
+
+    mkdir -m700 out; cd w; git init; ln -s ../out .unwind
+    unwind up ../p.json; unwind --state ../out down; unwind test; unwind down
+
+- Right: the first `down` undoes b and a, since out is the run's state folder and was never removed.
+  Or else it's refused as a stale copy. Either way, no test follows an undo, and no undo repeats.
+- Seen: the first `down` undoes a and not b, prints `cleanup: complete` and exits with 0, with box
+  still there (rule 1). `test` then runs and passes (rule 10), and the second `down` undoes a again
+  (rule 3).
+- With `run`, and then `unwind --state ../out recover`, a is also undone twice.
+
+**3. A copy made with hard links isn't refused, and its `down` erases a failed try.** The plan has
+one step, and the test is `sleep 1; exit 3`.
+
+    unwind up ../p.json; cp -al . ../copy
+    unwind test & sleep .3; (cd ../copy; unwind down); wait; unwind status
+
+- Right: `down` exits with 125, since README.md says that a copy "is refused while the original
+  still has that run". `status` gives `test: failed with exit code 3` (rule 6).
+- Seen: `test` records its failure and exits with 3. The copy's `down` then undoes the original's
+  fixtures and exits with 0, and the original's `status` gives `test: result unknown`.
+
+**4. What a failed setup's job starts as it shuts down is killed at once, and not after 5 seconds.**
+The setup is `sh job & sleep .2; exit 1`, and job is:
+
+    trap 'trap "" TERM; (sleep 1; echo cleaned > log) & exit' TERM; sleep 9 & wait
+
+- Right: log is written before the undo. README.md says that all that the setup left is stopped "by
+  SIGTERM and then SIGKILL 5 seconds later". It is written if the setup times out instead.
+- Seen: the whole run is over in 0.3 s, and log is never written.
+
+**5. `status` doesn't refuse a state folder that others can write, or that's another user's.**
+
+    unwind up p.json; chmod 777 .unwind; unwind status
+
+- Right: 125, as from `values` and `down`. NOTES.md says that such a folder is refused, and excepts
+  `status` only for one that's in use.
+- Seen: the journal's report, and 123, with no warning. It's the same after `chown -R 1000 .unwind`.
+
+### For the owner to decide
+
+Each of these was seen. They follow from README.md or NOTES.md, but could hurt a user.
+
+- **An undo runs in whatever folder now has the old path.** After `up` in w, `mv w w2` and a new
+  checkout at w, `down` in w2 runs `rm -rf data` in the new w. That removes data which the run never
+  made, leaves w2/data, and exits with 0.
+- **A value of several lines is cut to its first, with no warning.** After `echo "B=$(ls -d box*)"`,
+  the undo `rmdir $B` removes box1 and leaves box2, and the run exits with 0.
+- **A server's unfinished line hides the next value.** The setup is `(printf Starting...; sleep 9) &
+  sleep .1; echo BOX=box1; mkdir box1`. It fails, its undo gets no BOX, and box1 stays under
+  `cleanup: complete`. README.md tells you to redirect only a server's standard error.
+- **A passed setup's server that its undo misses outlives `cleanup: complete`.** With `cd . &&
+  server && true & echo PID=$!` and `kill $PID`, only the subshell dies. Should unwind warn of it?
+- **Git takes `.unwind` for one of the project's files,** unless you ignore it, which README.md
+  doesn't advise. If a setup is `git stash -u`, its undo `git stash pop` fails on the journal that
+  unwind put back, in `recover` too. If the test does both under umask 002, the folder comes back
+  writable by the group, so no undo runs, and `recover` exits with 125.
+- **A plan that prints `PATH` loses the caller's.** `echo PATH=$PWD/bin:$PATH` extends the shell's
+  default, so the test ran /usr/bin/perl in place of the caller's own, with no warning.
+- **A test that restarts a kept run's server leaves it dead.** unwind stops the new server as the
+  test's leftover, still reports `kept`, and runs the next try without it.
+- **A command that removes `*.lock` files takes away the wait for a killed test.** If that test
+  runs under `env -i`, `recover` then begins the undos while it's still running (rule 4).
