@@ -22,6 +22,8 @@ None.
 12. **Within a run, a later pass never hides that an earlier try failed.**
 13. **A skipped step's setup and undo never run in that run,** whichever invocation finishes its
     cleanup.
+14. **No command starts at a moved run's old path,** if its state folder has moved and the folder
+    there isn't the one where it began.
 
 ## Other rules
 - A setup that fails, times out or is cut off is undone. One that certainly never started isn't.
@@ -35,6 +37,9 @@ None.
 - `recover` stops what's left of a kept run's killed try, though it undoes nothing.
 - A try counts from when it's journaled, so one that couldn't start counts too, but not as failed.
   If `test` can't begin a try, it exits with 121 or 125, and never with an earlier try's code.
+- A working folder is told by its inode and its time of creation, or its device if the disk gives no
+  such time. A run whose journal is from before those were recorded starts commands at its old path
+  whatever has moved. An unwind from before then can't read today's journals.
 - A restart is told by the kernel's boot id. If that can't be read, `up` and `run --keep` are
   refused before they do anything, as are `test`, `status` and `waive` for a kept run. So is
   `values`, if that run has values and all its steps are skipped. `down` still works.

@@ -83,6 +83,10 @@ The journal is in `.unwind`, or in the folder that `--state` names. One run uses
   the later records are.
 - **An undo can't start without the folder where its run began.** If that's gone, the report gives
   its full path, so that you can make it again and recover.
+- **If you move a project, move it back to clean up.** If the state folder has moved, and another
+  folder has the run's old path, no command starts there. `down` and `recover` exit with 122, and
+  `test` with 121. But if only one of those has happened, commands do start at that path. So with a
+  state folder outside the project, a new checkout there is taken for the old one, remade.
 - **A state folder may be moved, but don't copy it.** A copy with an unfinished run is refused while
   the original still has that run. Once the original has begun another, the copy passes for a move,
   and repeats its undos, or runs a kept run's test on fixtures that are gone.

@@ -51,6 +51,12 @@ fn place_of(state: Path) -> Place {
   Place { real_path: io.real_path(state), stat: io.stat(state) else fail io.error(state, :missing) }
 }
 
+// Whether the path is seen to lead to this folder.
+fn Place.is_at(self, path: Path) -> Bool {
+  found = io.stat(path) catch _ { return false }
+  found is some(folder) and folder.is_same_file(@stat)
+}
+
 fn journal_path(state: Path) -> Path { "{state}/journal" }
 fn reserve_path(state: Path) -> Path { "{state}/journal.reserve" }
 
@@ -171,6 +177,13 @@ pub fn create(state: Path, take header: Header) -> Journal {
   log = io.open_appender(journal_path(state))
   run = Run.new(header.plan, header.skipped())
   Journal { state, run, header, turn, log, contents, place: place_of(state) }
+}
+
+// Whether the state folder has moved, and the run's working folder is no longer at its path. What's
+// there now may be another project. If only one of those is so, the run is taken to be at home.
+pub fn Journal.is_stranded(self) -> Bool {
+  (some(home), some(original)) = (@header.state, @header.folder_id) else return false
+  not @place.is_at(system.any_path(home)) and not original.is_at(@header.folder)
 }
 
 // Returns once the event is on the disk.

@@ -5,6 +5,7 @@ import exec
 import io
 import system
 import ./boots
+import ./folders
 import ./interrupts { Interrupts }
 import ./journals { Journal }
 import ./outcomes { Outcome }
@@ -227,6 +228,7 @@ fn start_run(state: Path, plan: Plan, skipped: Skips, goal: Goal, edit signal: I
     plan,
     state: io.real_path(state),
     skips: if skipped.is_empty() { none } else { skipped },
+    folder_id: folders.id_of("."),
   }
 
   var journal = journals.create(state, header)

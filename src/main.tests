@@ -881,7 +881,7 @@ test "values needs the boot id only if nothing but the keeping holds them" {
   })
 }
 
-test "a run that skips nothing has a journal that an older unwind can read" {
+test "a run that skips nothing has no skips in its journal" {
   with_kept_run(() => {
     expect read_file(".unwind/journal") is some(journal) and not journal.contains("skips")
   })

@@ -3,15 +3,22 @@
 // which a power cut can expose, are never taken for this run's.
 import crc
 import json { Json }
+import ./folders { FolderId }
 import ./plans { Plan }
 import ./runs { Event, Run, Skips }
 
 const checksum_digits = 8
 
-// The header holds all that recovery needs, so the plan's file may change or go. `state` is the
-// state folder that the run began with, which older journals don't give. `skips` is left out if
-// there are none, so that an older unwind can still finish such a run.
-pub data Header { id: Text, folder: Text, plan: Plan, state: Text? = none, skips: Skips? = none }
+// The header holds all that recovery needs, so the plan's file may change or go. Older journals
+// lack the optional fields.
+pub data Header {
+  id: Text,
+  folder: Text,
+  plan: Plan,
+  state: Text? = none,  // The state folder that the run began with.
+  skips: Skips? = none,
+  folder_id: FolderId? = none,
+}
 
 Header is Json { is_saved = true }
 

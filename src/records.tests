@@ -82,7 +82,7 @@ test "a whole record that can't be understood is damage, even if it's the last" 
   expect replay(journal_of(events()) + seal("one", `{"later":0}`)) fails Damaged { line_number: 6 }
 }
 
-test "a journal from before steps could be skipped still reads" {
+test "a journal from before steps could be skipped, or folders told apart, still reads" {
   step = `{"name":"db","setup":"up","undo":"down","needs":[],"prints":["DB"]}`
   start = `{"id":"one","folder":"/work","plan":{"steps":[` + step + `],"test":"t"},"state":"/s"}`
   run = replay(seal("", start) + seal("one", `{"began":{"setup":0}}`)).run

@@ -409,6 +409,7 @@ fn call_for(journal: Journal, job: Job, arguments: [Text]) -> shell.Call {
 
   claim result.job == job and result.arguments == arguments
   claim is_call_of(journal, result)
+  claim last Journal.is_stranded returned found and result.is_stranded == found
 
   plan = journal.run.plan
   (line, timeout) = match job {
@@ -431,6 +432,7 @@ fn call_for(journal: Journal, job: Job, arguments: [Text]) -> shell.Call {
     arguments,
     timeout: timeout else forever,
     folder: journal.header.folder,
+    is_stranded: journal.is_stranded(),
     run_id: journal.header.id,
     values: given,
     unset,

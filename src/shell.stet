@@ -22,6 +22,7 @@ pub data Call {
   arguments: List<Text>,  // The line's $1, $2 and so on.
   timeout: Duration,
   folder: Text,
+  is_stranded: Bool,  // The run has moved away from that path, so the command mustn't start.
   run_id: Text,
   values: Values,
   unset: List<ValueName>,  // The wrapper's own variables that the command mustn't inherit.
@@ -61,6 +62,28 @@ pub fn Turn.renew(edit self, state: Path) {
 }
 
 pub fn execute(call: Call, turn: Turn) -> Outcome {
+  // Nothing starts in a folder that the run has left. Any other command is tried, and ends as it
+  // did.
+  claim never uses Exec.spawn except [launch]
+  claim launch.calls.size == if call.is_stranded { 0 } else { 1 }
+  claim before launch(launched, _) { identical(launched, call) }
+  claim if call.is_stranded {
+    result is :not_started(_)
+  } else {
+    last launch returned ended and result == ended
+  }
+
+  if not call.is_stranded { return launch(call, turn) }
+  is_there = io.exists(system.any_path(call.folder)) catch e { return :not_started("{e}") }
+  if not is_there { return folder_is_gone(call.folder) }
+  :not_started("the state folder has moved, and {call.folder} isn't the folder where the run began")
+}
+
+fn folder_is_gone(folder: Str) -> Outcome {
+  :not_started("the run's working folder is gone: {folder}")
+}
+
+fn launch(call: Call, turn: Turn) -> Outcome {
   // The command is tried once, and the result is how that try ended.
   claim exec.run.calls.size + run_test.calls.size + exec.run_streaming.calls.size == 1
   claim (any exec.run returned ended { describes(result, ended.status) })
@@ -228,7 +251,7 @@ fn outcome_of(status: exec.ExitStatus, folder: Str) -> Outcome {
     :timed_out => :timed_out
     :needs_terminal => :needed_terminal
     :canceled | :failed(:canceled) => :interrupted
-    :failed(:not_folder) => :not_started("the run's working folder is gone: {folder}")
+    :failed(:not_folder) => folder_is_gone(folder)
     :failed(cause) if cause is :missing | :denied | :too_large => :not_started("{cause}")
     :failed(cause) => :unknown("{cause}")  // The shell may have run, so its undo stays owed.
     :not_runnable => :not_started("/bin/sh isn't a program")
