@@ -171,3 +171,46 @@ PLAN
 expect_exit 121 "$PROGRAM" run plan
 if grep -q lost err; then fail "nothing was lost: $(cat err)"; fi
 expect_text err "a: undone"
+
+begin_case "a stray line that contradicts a value removes nothing of mine"
+mkdir mine
+echo "my notes" > mine/notes
+echo BOX=mine > .env
+cat > plan <<'PLAN'
+{"test": "echo tested", "steps": [
+  {"name": "other", "setup": "mkdir other", "undo": "rmdir other"},
+  {"name": "net", "setup": "mkdir net", "undo": "rmdir net"},
+  {"name": "box", "needs": ["net"], "prints": ["BOX"], "setup": "echo BOX=box1; mkdir box1; cat .env",
+   "undo": "if [ -n \"${BOX-}\" ]; then rm -rf \"$BOX\"; fi"}
+]}
+PLAN
+expect_no_output 121 "BOX was printed with different values" run plan
+expect_no_output 122 "BOX was printed with different values" recover
+expect_exit 122 "$PROGRAM" status
+expect_lines out \
+  "run: ended" \
+  "test: not run (setup box: printed no usable BOX)" \
+  "cleanup: incomplete" \
+  "  box: owed (BOX was lost)" \
+  "  net: held back by box" \
+  "  other: undone"
+expect_exit 0 ls -d box1 net mine/notes
+
+begin_case "an empty value contradicts one too"
+cat > plan <<'PLAN'
+{"test": "echo tested", "steps": [
+  {"name": "box", "prints": ["BOX"], "setup": "echo BOX=box1; mkdir box1; echo BOX=",
+   "undo": "if [ -n \"${BOX-}\" ]; then rm -rf \"$BOX\"; fi"}
+]}
+PLAN
+expect_no_output 121 "box: owed (BOX was lost)" run plan
+
+begin_case "the same value twice is fine, and so are different ones for a name that isn't promised"
+cat > plan <<'PLAN'
+{"test": "echo \"$BOX\"", "steps": [
+  {"name": "box", "prints": ["BOX"],
+   "setup": "echo BOX=box1; mkdir box1; echo X=1; echo X=2; echo BOX=box1", "undo": "rmdir \"$BOX\""}
+]}
+PLAN
+expect_exit 0 "$PROGRAM" run plan
+expect_lines out box1
