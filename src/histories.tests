@@ -30,7 +30,8 @@ table Fate    | report: Str               | exit_code: Int {
 }
 
 // With the last two, a setup prints its value and then writes over its output.
-type Printing = whole_line | no_newline | nothing | wiped | wiped_and_printed
+type Printing = whole_line | no_newline | nothing | twice | contradicted | wiped | wiped_and_printed
+
 fn Fate.is_failure(self) -> Bool { self is :exits_3 | :times_out }
 
 type Standing = absent | owed | undone | waived | skipped
@@ -197,13 +198,21 @@ fn Model.set_up(edit self, index: Int) -> Bool {
   if @run.fixtures[index].standing is :skipped { return true }
   value = "{@run.number}.{index}"
   printing = if @rng.below(3 * @setup_luck()) == 0 {
-    Printing.all[1 + @rng.below(4)]
+    Printing.all[1 + @rng.below(Printing.all.size - 1)]
   } else {
     :whole_line
   }
 
+  line = "V{index}={value}\n"
   output = match printing {
-    :whole_line | :wiped | :wiped_and_printed => "V{index}={value}\n"
+    :whole_line | :wiped | :wiped_and_printed => line
+    :twice => line + line
+    :contradicted => match @rng.below(4) {
+      0 => "{line}V{index}=stray\n{line}"
+      1 => "{line}V{index}=stray"
+      2 => "{line}V{index}=\n"
+      else => "V{index}=\n{line}"
+    }
     :no_newline => "V{index}={value}"
     :nothing => ""
   }
@@ -218,8 +227,9 @@ fn Model.set_up(edit self, index: Int) -> Bool {
   if fate is :killed | :power_fails { @run.cut_off_setup = index }
   edit fixture = @run.fixtures[index]
   fixture.standing = :owed
-  fixture.has_lost_value = fixture.prints and printing is :wiped
-  if printing is :whole_line | :wiped_and_printed or (printing is :no_newline and fate is :passes) {
+  fixture.has_lost_value = fixture.prints and printing is :wiped | :contradicted
+  if printing is :whole_line | :twice | :wiped_and_printed
+      or (printing is :no_newline and fate is :passes) {
     fixture.value = value
   }
 

@@ -1,3 +1,8 @@
+import clock { FakeRandom }
+import system { FakeDisk }
+
+with Fs, Disk, FileInfo, FileControl = FakeDisk.new(), Random = FakeRandom.new()
+
 const names: List<ValueName> = ["DIR", "PORT"]
 
 fn scan(pieces: [[u8]]) -> Values {
@@ -30,13 +35,40 @@ table Fragment | text: Str {
   newline      | "\n"
 }
 
-test "the values match a plain reading of the output" (fragments: List<Fragment>) {
-  output = fragments.map(fragment => Text(fragment.text)).join("") + "\n"
-  found = scan([output.bytes])
+// Returns what's found in a setup's output.
+fn read_back(output: [u8], is_finished: Bool) -> Printed {
+  file = new_output(".")
+  file.add(output)
+  read(file, names, is_finished)
+}
+
+test "the values and losses match a plain reading of the output" (fragments: List<Fragment>) {
+  output = fragments.map(fragment => Text(fragment.text)).join("")
+  found = read_back(output, is_finished: true)
+  var contradicted = List<Text>()
   for name in names {
-    printed = output.lines().filter_map(line => line.strip_prefix("{name}=")).last() else ""
-    expect found.get(name) == if printed.is_empty() { none } else { printed }
+    printed = Set.of(output.lines().filter_map(line => copy line.strip_prefix("{name}="))).keys()
+    if printed.size > 1 { contradicted.push(name) }
+    expect found.values.get(name) == if printed is [only] and only != "" { only } else { none }
   }
 
-  expect found.keys().all(name => names.has(name))
+  expect found.lost == contradicted.first() and found.values.keys().all(name => names.has(name))
+}
+
+test "wherever the output is cut off, no value is taken that a line is seen to contradict" (
+  fragments: List<Fragment>,
+) {
+  output = "DIR=a a\n" + fragments.map(fragment => Text(fragment.text)).join("")
+  lines = output.split('\n').list()
+  var is_contradicted = false
+  for at, line in lines {
+    may_go_on_to_agree = at == lines.size - 1 and "DIR=a a".starts_with(line)
+    if line.starts_with("DIR=") and line != "DIR=a a" and not may_go_on_to_agree {
+      is_contradicted = true
+    }
+  }
+
+  found = read_back(output, is_finished: false)
+  expect found.values.get("DIR") == if is_contradicted { none } else { "a a" }
+  expect (found.lost == "DIR") == is_contradicted
 }
