@@ -24,6 +24,7 @@ None.
     cleanup.
 14. **No command starts at a moved run's old path,** if its state folder has moved and the folder
     there isn't the one where it began.
+15. **An undo never runs with a value that its setup contradicted.**
 
 ## Other rules
 - A setup that fails, times out or is cut off is undone. One that certainly never started isn't.
@@ -69,9 +70,10 @@ None.
 - Only the test gets standard input, and not if that's a terminal. No command can prompt at one.
 - Commands don't inherit variables named `STET_*`, or descriptors beyond the standard three.
 - An undo's timeout includes any wait for unwind's standard error to be read.
-- The last line for a value counts. If it's empty, has a NUL or is 128 KiB or more, the value wasn't
-  printed. A final line with no newline counts only if the setup exited with 0, and no job added to
-  its output as it was stopped.
+- A value that's empty, has a NUL or is 128 KiB or more wasn't printed, though it contradicts any
+  other. A final line with no newline counts only if the setup exited with 0, and no job added to
+  its output as it was stopped. Otherwise it still contradicts a value that it isn't the start of.
+- What a setup's server prints after the setup has passed isn't read, so it contradicts nothing.
 - A missing value is lost if the setup's output no longer begins with the line that unwind put
   there, or if that file is gone after a crash. The report names the first in `prints`. A loss goes
   unseen if that line is kept or put back, as by restoring an older copy of the state folder.

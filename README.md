@@ -130,6 +130,10 @@ This is example.json:
   so far. If one is then missing, it's lost, and the report says `box: owed (BOX was lost)`. That
   step's undo is never run, and it holds back what it needs until you clean up by hand and waive it.
   unwind can't see a loss if the setup puts back an older copy of the state folder.
+- **A name that's printed with different values is lost too,** even if one is empty, and the setup
+  doesn't pass. The same value twice is fine. But **a stray line can't be told from a real one if
+  it's the only one,** as when `cat .env` shows a name before the setup has printed it and the setup
+  then fails, or when the real one was wiped.
 - **`timeout`** is in seconds, for the setup and again for the undo. By default there's none.
 
 A setup that passes may leave a server running, for its undo to stop. If a setup doesn't pass, all

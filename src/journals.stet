@@ -116,7 +116,7 @@ pub fn look(state: Path) -> Glimpse? {
   if run.running is some(:setup(index)) {
     // If the output can't be read for now, the step is still shown as owed, with no reason.
     printed = values.salvage(state, run.plan.steps[index].prints) catch _ { values.Printed {} }
-    if printed.lost is some(name) { run.apply(:lost(index, name)) }
+    if printed.loss(index) is some(loss) { run.apply(loss) }
   }
 
   if run.running is some(job) { run.apply(:ended(job, Outcome.unseen(), Map())) }
@@ -200,7 +200,7 @@ pub fn Journal.record(edit self, event: Event) {
 
   // A result is a fact, and has to be reported even if it can't be saved. An intention that can't
   // be saved comes to nothing.
-  if event is :lost(_, _) | :ended(_, _, _) {
+  if event is :lost(_, _) | :contradicted(_, _) | :ended(_, _, _) {
     @run.apply(event)
     @append(@header.event_line(event))
   } else {

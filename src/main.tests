@@ -497,6 +497,24 @@ test "whatever fails, a step whose value was lost stays owed until it's waived" 
   })
 }
 
+test "a contradicted value is warned of as such, whichever invocation finds it" (is_killed: Bool) {
+  step = plans.Step { ..samples.step("db"), prints: ["DIR"] }
+  with_plan(Plan { steps: [step], test: "test" }, () => {
+    next_time("up db", Script { steps: [:stdout("DIR=/fixture\nDIR=/mine\n"), :sleep(3s)] })
+    wrapper = start_command("run plan")
+    wait(1s)
+    if is_killed { wrapper.signal(:kill) }
+    expect wrapper.wait_for_exit(1m) == if is_killed { 137 } else { 121 }
+    expect run_command("status").stdout.ends_with("db: owed (DIR was lost)\n")
+    for _ in 0..2 {
+      ran = run_command("recover")
+      expect ran.exit_code == 122 and ran.stderr.contains("DIR was printed with different values")
+    }
+
+    expect run_command("values") == CommandResult {} and history() == "up db"
+  })
+}
+
 test "a run unwinds if there's nowhere to put a setup's output" {
   with_plan(samples.plan(), () => {
     next_time("up disk", Script { steps: [:sleep(1h)] })

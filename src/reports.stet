@@ -51,9 +51,16 @@ pub fn title(run: Run, job: Job) -> Text {
   }
 }
 
-pub fn loss_warning(step: Str, value: Str) -> Text {
-  "{value} was lost from the output of setup {step}, as happens with `> /dev/stdout`. "
-    + "Its undo won't be run. Clean up by hand, and then waive {step}."
+// Returns none if the step has lost no value.
+pub fn loss_warning(run: Run, index: Size) -> Text? {
+  (step, value) = (run.plan.steps[index].name, try run.steps[index].lost)
+  cause = if run.steps[index].is_contradicted {
+    "{value} was printed with different values by setup {step}, so it's lost"
+  } else {
+    "{value} was lost from the output of setup {step}, as happens with `> /dev/stdout`"
+  }
+
+  "{cause}. Its undo won't be run. Clean up by hand, and then waive {step}."
 }
 
 // Steps are listed in the order of their undos, and only if their setups may have begun or they're

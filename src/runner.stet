@@ -111,7 +111,8 @@ spec fn keeps_debts(before: Run, after: Run) -> Bool {
 // Whether the journal has the step's loss, if there was one.
 spec fn has_noted(index: Size, printed: Printed) -> Bool {
   if printed.lost is some(name) {
-    last Journal.record(_, event) returned _ and event == :lost(index, name)
+    last Journal.record(_, event) returned _
+      and (event == :lost(index, name) or event == :contradicted(index, name))
   }
 }
 
@@ -165,6 +166,8 @@ fn settle_setup(
     every name in journal.run.plan.steps[index].prints { result.1.values.has(name) }
   }
 
+  claim if succeeds and result.0 is :exited(0) { result.1.lost is none }
+
   promised = journal.run.plan.steps[index].prints
   size_at_end = output.size()
   var outcome = ended
@@ -210,8 +213,9 @@ pub fn unwind(edit journal: Journal) {
 
     if journal.run.allows(:began(:undo(index))) {
       undo(edit journal, index)
-    } else if journal.run.is_owed(index) and journal.run.steps[index].lost is some(name) {
-      io.print_error("unwind: {reports.loss_warning(journal.run.plan.steps[index].name, name)}")
+    } else if journal.run.is_owed(index)
+        and reports.loss_warning(journal.run, index) is some(warning) {
+      io.print_error("unwind: {warning}")
     }
   }
 }
@@ -338,7 +342,7 @@ fn record_end(edit journal: Journal, job: Job, outcome: Outcome, printed: Printe
     }
   }
 
-  if job is :setup(index) and printed.lost is some(name) { journal.record(:lost(index, name)) }
+  if job is :setup(index) and printed.loss(index) is some(loss) { journal.record(loss) }
   journal.record(:ended(job, outcome, printed.values))
 }
 

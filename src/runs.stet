@@ -12,9 +12,11 @@ pub type Skips = Map<StepName, Values>
 
 // `began` is an intention. It's recorded before the command starts, which it may never do.
 // `lost` comes before its setup's `ended`, so that no crash can leave that setup ended without it.
+// `contradicted` takes its place if the value was lost by being printed in different ways.
 pub type Event =
   | began(Job)
   | lost(Size, ValueName)
+  | contradicted(Size, ValueName)
   | ended(Job, Outcome, Values)
   | waived(Size)
   | kept(boot: Text)
@@ -34,6 +36,7 @@ pub data Progress {
   undo: Outcome? = none,
   values: Values = Map(),
   lost: ValueName? = none,
+  is_contradicted: Bool = false,  // How that value was lost.
 }
 
 pub type Run {
@@ -318,7 +321,7 @@ pub fn Run.allows(self, event: Event) -> Bool {
   claim if result and event is :began(:test) and @test is not none { @is_kept() }
   claim if event is :began(:test) and @is_kept() { result == (@running is none) }
 
-  if event is :lost(index, _) { return @running == :setup(index) }
+  if event is :lost(index, _) | :contradicted(index, _) { return @running == :setup(index) }
   if event is :released { return @is_kept() }
   if @running is some(running) { return event is :ended(job, _, _) and job == running }
   match event {
@@ -330,7 +333,7 @@ pub fn Run.allows(self, event: Event) -> Bool {
     :kept(_) => @is_standing() and not @is_kept()
     :began(:undo(index)) => @may_settle(index) and @steps[index].lost is none
     :waived(index) => @may_settle(index)
-    :lost(_, _) | :ended(_, _, _) | :released => false
+    :lost(_, _) | :contradicted(_, _) | :ended(_, _, _) | :released => false
   }
 }
 
@@ -352,7 +355,7 @@ pub fn Run.apply(edit self, event: Event) {
   claim @plan == old @plan
   claim match event {
     :began(job) => @running == job
-    :lost(_, _) | :released => @running == old @running
+    :lost(_, _) | :contradicted(_, _) | :released => @running == old @running
     :ended(_, _, _) | :waived(_) | :kept(_) => @running is none
   }
 
@@ -395,7 +398,7 @@ pub fn Run.apply(edit self, event: Event) {
 
   // A loss is never forgotten, and once its setup has ended, only a waiver settles that step.
   claim every index in 0..@steps.size {
-    if event is :lost(step, name) and step == index {
+    if event is :lost(step, name) | :contradicted(step, name) and step == index {
       @steps[index].lost == name
     } else {
       @steps[index].lost == (old @steps)[index].lost
@@ -440,7 +443,10 @@ pub fn Run.apply(edit self, event: Event) {
         :undo(_) => @is_unwinding = true
       }
     }
-    :lost(index, name) => @steps[index].lost = name
+    :lost(index, name) | :contradicted(index, name) => {
+      @steps[index].lost = name
+      @steps[index].is_contradicted = event is :contradicted(_, _)
+    }
     :ended(:setup(index), outcome, values) => {
       @running = none
       @steps[index].setup = outcome

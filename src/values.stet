@@ -2,11 +2,12 @@
 //
 // A setup's output goes straight to a file, and not through a pipe. So what it has printed
 // outlives the wrapper, and a server that it leaves running can go on writing there.
+import crc
 import io
 import system
 import tasks
 import ./plans { ValueName, max_argument_bytes }
-import ./runs { Values }
+import ./runs { Event, Values }
 
 const sync_interval = 200ms
 
@@ -30,25 +31,34 @@ pub fn keep_synced(output: io.File) {
   }
 }
 
-// `lost` is the first missing name, if the setup may have printed it and then wiped it.
-pub data Printed { values: Values = Map(), lost: ValueName? = none }
+// `lost` is the first name that the setup printed with different values, or that's missing and may
+// have been wiped. `is_contradicted` says which.
+pub data Printed { values: Values = Map(), lost: ValueName? = none, is_contradicted: Bool = false }
+
+// The record of the loss, for the setup of the step at `index`.
+pub fn Printed.loss(self, index: Size) -> Event? {
+  name = try @lost
+  if @is_contradicted { :contradicted(index, name) } else { :lost(index, name) }
+}
 
 // Unless the writer is known to have finished, a last line with no newline doesn't count. It may be
 // only the start of a value, as /tmp/ is of /tmp/fixture, and an undo would remove that.
 pub fn read(output: io.File, names: [ValueName], is_finished: Bool) -> Printed {
+  claim if succeeds and result.lost is some(name) {
+    names.has(name) and not result.values.has(name)
+  }
+
   var scanner = Scanner { names }
   if not names.is_empty() {
     output.read_with(max_bytes: output.size(), piece => scanner.add(piece))
   }
 
-  if is_finished { scanner.end_line() }
-  var printed = Printed { values: scanner.values }
-  if names.first_where(name => not printed.values.has(name)) is some(missing)
-      and output.read_exact(0, first_line.size) != first_line.bytes {
-    printed.lost = missing
-  }
-
-  printed
+  scanner.end_line(is_whole: is_finished)
+  missing = names.filter(name => not scanner.values.has(name))
+  is_wiped = not missing.is_empty() and output.read_exact(0, first_line.size) != first_line.bytes
+  lost = missing.first_where(name => is_wiped or scanner.contradicted.has(name))
+  is_contradicted = lost is some(name) and scanner.contradicted.has(name)
+  Printed { values: scanner.values, lost, is_contradicted }
 }
 
 // Reads the output of a setup that wasn't seen to end.
@@ -61,29 +71,49 @@ pub fn salvage(state: Path, names: [ValueName]) -> Printed {
   read(output, names, is_finished: false)
 }
 
-type Scanner { names: [ValueName], line: List<u8> = [], values: Values = Map() }
+// A line that's too long to use is kept as its start, and a checksum of the rest.
+data Line { start: List<u8> = [], rest: u32 = 0 }
+
+type Scanner {
+  names: [ValueName],
+  line: Line = Line {},
+  first_lines: Map<ValueName, Line> = Map(),
+  values: Values = Map(),
+  contradicted: Set<ValueName> = Set(),
+}
 
 fn Scanner.add(edit self, piece: [u8]) {
-  for byte in piece {
-    if byte == '\n' {
-      @end_line()
-    } else if @line.size <= max_argument_bytes {  // One more shows that the line is too long.
-      @line.push(byte)
-    }
+  for at, part in piece.split('\n') {
+    if at > 0 { @end_line(is_whole: true) }
+
+    // One more byte shows that the line is too long.
+    kept = part.first_items(max_argument_bytes + 1 - @line.start.size)
+    @line.start.extend(kept)
+    if kept.size < part.size { @line.rest = crc.crc32(@line.rest, part[kept.size..]) }
   }
 }
 
-fn Scanner.end_line(edit self) {
-  if @line.cut('=') is (printed, some(value))
+// A line that isn't whole gives no value. But it contradicts one that it can't be the start of.
+fn Scanner.end_line(edit self, is_whole: Bool) {
+  if @line.start.cut('=') is (printed, some(value))
       and @names.first_where(name => name.bytes == printed) is some(name) {
-    // An empty value is what `echo DIR=$(mktemp -d)` prints if mktemp fails. The others that are
-    // refused can't be put in a variable, so with one of them the undo could never start.
-    if value.is_empty() or value.has(0) or @line.size > max_argument_bytes {
-      _ = @values.swap_remove(name)
-    } else {
-      @values[name] = system.decode_file_name(value)
+    if @first_lines.get(name) is some(first) {
+      agrees = if is_whole { first == @line } else { first.start.starts_with(@line.start) }
+      if not agrees {
+        @contradicted.add(name)
+        _ = @values.swap_remove(name)
+      }
+    } else if is_whole {
+      @first_lines[name] = @line
+
+      // An empty value is what `echo DIR=$(mktemp -d)` prints if mktemp fails. The others that are
+      // refused can't be put in a variable, so with one of them the undo could never start.
+      if not value.is_empty() and not value.has(0) and @line.start.size <= max_argument_bytes {
+        @values[name] = system.decode_file_name(value)
+      }
     }
   }
 
-  @line.clear()
+  @line.start.clear()
+  @line.rest = 0
 }

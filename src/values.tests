@@ -11,8 +11,8 @@ fn scan(pieces: [[u8]]) -> Values {
   scanner.values
 }
 
-test "each promised name gets its last whole line, however the output is split" {
-  output = "starting\nDIR=old\nPATH=/x\nDIR=a b=c\n PORT=1\nPORT=80".bytes
+test "each promised name gets its whole line, however the output is split" {
+  output = "starting\nDIR=a b=c\nPATH=/x\nDIR=a b=c\n PORT=1\nPORT=80".bytes
   at = each(0..=output.size)
   expect scan([output[..at], output[at..]]) == Map.of_pairs([("DIR", "a b=c")])
 }
@@ -23,6 +23,14 @@ test "a value that's empty, or that no variable can hold, isn't taken" {
   expect scan(["DIR={longest}x\n"]).is_empty()
   expect scan(["DIR=old\nDIR=\n"]).is_empty()
   expect scan(["DIR=a", [0], "\n"]).is_empty()
+}
+
+test "one that isn't taken still contradicts any other, however late they differ" {
+  long = "x".repeat(max_argument_bytes)
+  candidates: List<Text> = ["", "a", "a\u{0}", "{long}1", "{long}2"]
+  (first, second) = (candidates[each(0..5)], candidates[each(0..5)])
+  found = read_back("DIR={first}\nDIR={second}\n", is_finished: true)
+  expect found.is_contradicted == (first != second) and (found.lost == "DIR") == (first != second)
 }
 
 table Fragment | text: Str {
