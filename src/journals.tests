@@ -3,6 +3,7 @@ import exec { FakeExec, FakeStreams, Scripts }
 import net
 import system { FakeDisk }
 import ./samples
+import ./plans
 
 with Fs, Disk, FileInfo, FileControl = FakeDisk.new(),
   Random = FakeRandom.new(),
@@ -60,7 +61,7 @@ test "a state folder that's made again has a reserve too" {
   expect read("state")?.run == journal.run
 }
 
-// What a command may do to the state folder. An older copy is from any earlier moment of the run.
+// What a command may do to the state folder. The older journal is any that `Remnant` describes.
 type Mishap =
   | nothing
   | journal_removed
@@ -91,22 +92,40 @@ fn Mishap.strike(self, older_journal: [u8]) {
   }
 }
 
+// A journal that a command may put back, and that holds no debt but this run's.
+type Remnant = own | own_torn | finished | finished_and_as_long | only_testing | damaged
+
+// `own` is this run's journal at some earlier moment, and `size` is how long it is now.
+fn Remnant.contents(self, own: [u8], size: Size) -> List<u8> {
+  other = Header { id: "two", folder: "/work", plan: plans.Plan { steps: [], test: "test" } }
+  testing = other.line() + other.event_line(:began(:test))
+  finished = testing + other.event_line(:ended(:test, :exited(0), Map()))
+  match self {
+    :own => copy own
+    :own_torn => concat([own, "0123 torn\n"])
+    :finished => finished.into_bytes()
+    :finished_and_as_long => finished.pad_end(size).into_bytes()
+    :only_testing => testing.into_bytes()
+    :damaged => own.replace("/work", "/edited")
+  }
+}
+
 fn is_locked(path: Path) -> Bool {
   _ = io.lock(path, 0s) catch io.Error { reason: :busy, .. } { return true }
   false
 }
 
 test "whatever befalls the state folder, the next record leaves it whole and locked" (
-  blows: [(Mishap, u8); 4],
+  blows: [(Mishap, Remnant, u8); 4],
 ) {
   _lock = lock("state")
   var journal = create("state", Header { id: "one", folder: "/work", plan: samples.plan() })
   var copies = List<List<u8>>()
-  for index, (mishap, age) in blows {
+  for index, (mishap, remnant, age) in blows {
     copies.push(io.read("state/journal"))
     journal.record(:began(:setup(index)))
     copies.push(io.read("state/journal"))
-    mishap.strike(copies[Int(age) % copies.size])
+    mishap.strike(remnant.contents(copies[Int(age) % copies.size], io.read("state/journal").size))
     journal.record(:ended(:setup(index), :exited(0), Map()))
     expect read("state")?.run == journal.run
     expect is_locked("state/") and is_locked("state/command.lock")
@@ -118,13 +137,15 @@ test "whatever befalls the state folder, the next record leaves it whole and loc
   expect read("state")?.run == journal.run
 }
 
-test "another run's journal isn't written over when the folder has been made again" {
+test "another run's journal that owes something isn't written over" {
   begin_run()
   var journal = reopen("state") else panic("there's a journal")
   io.remove_tree("state")
   io.make_folders("state")
   other = Header { id: "two", folder: "/work", plan: samples.plan() }
-  _ = create("state", other)
+  var theirs = create("state", other)
+  theirs.record(:began(:setup(0)))
+  _ = take theirs
   expect journal.record(:ended(:setup(0), :exited(0), Map())) fails Unwritable { .. }
   expect read("state")?.header == other
 }
