@@ -1,7 +1,9 @@
 # Notes
 
 ## Open questions
-None.
+- If a command puts a plain file at the state folder's name, rule 16 could be kept only by deleting
+  that file, or by running undos with no journal. unwind does neither. It stops, and its report
+  lists what's owed. Should it delete the file?
 
 ## Rules that must always hold
 1. **Nothing that I set up is forgotten.** Once a setup may have begun, its undo is owed until it
@@ -25,6 +27,9 @@ None.
 14. **No command starts at a moved run's old path,** if its state folder has moved and the folder
     there isn't the one where it began.
 15. **An undo never runs with a value that its setup contradicted.**
+16. **If a command removes, unlinks or replaces the state folder, and unwind isn't killed, nothing
+    owed is forgotten and no finished undo repeats.** The exception is if it puts another run's
+    journal there, which still owes something.
 
 ## Other rules
 - A setup that fails, times out or is cut off is undone. One that certainly never started isn't.
@@ -76,7 +81,8 @@ None.
 - What a setup's server prints after the setup has passed isn't read, so it contradicts nothing.
 - A missing value is lost if the setup's output no longer begins with the line that unwind put
   there, or if that file is gone after a crash. The report names the first in `prints`. A loss goes
-  unseen if that line is kept or put back, as by restoring an older copy of the state folder.
+  unseen if that line is kept or put back. If another run's output is copied over a setup's, all of
+  its values are lost.
 - Each run or recovery that passes over a step for a lost value warns of it.
 - A command can't start if its values together pass Linux's limit, which is usually 2 MiB.
 - Only one step may print a name, and no command inherits a variable of that name from the caller.
@@ -86,5 +92,7 @@ None.
 - A state folder that's another user's, or that others can write, is refused, also by `values`. So
   is one that's still in use after 2 seconds, except by `status` and `values`.
 - If the disk fills, a reserve is freed for the journal. If the state folder is removed during a
-  run, or replaced by an older copy, it's put back at the next record, with any folders above it. If
-  the journal still can't be written, unwind stops, and leaves the cleanup to the next invocation.
+  run, or replaced, it's put back at the next record, with any folders above it. A damaged journal
+  that a command left there is written over, and a folder of yours that it left writable by others
+  is made private. If the journal still can't be written, unwind stops, and leaves the cleanup to
+  the next invocation. It also stops if another invocation has added to a copy that was put there.

@@ -78,9 +78,11 @@ These are refused with 125, before anything is run or a kept run is taken down:
 The journal is in `.unwind`, or in the folder that `--state` names. One run uses a folder at a time.
 
 - **If your CI wipes its checkout, or a command may, keep the folder outside it.** If a command
-  removes the folder, unwind puts it back at its next record. But if it's killed before then, or
-  another run starts there, what was owed is forgotten. If a command restores an older copy instead,
-  the later records are.
+  removes or replaces the folder, as `git clean` and `git checkout` can, unwind puts its journal
+  back at the next record. But if it's killed before then, what was owed is forgotten, or an older
+  copy is obeyed. **If what's there is another run's journal that still owes something, unwind
+  stops,** and what its own run owes is only in the report that it prints. So it is if a file has
+  taken the folder's name.
 - **An undo can't start without the folder where its run began.** If that's gone, the report gives
   its full path, so that you can make it again and recover.
 - **If you move a project, move it back to clean up.** If the state folder has moved, and another
@@ -129,7 +131,7 @@ This is example.json:
   isn't shown, so write messages to standard error. It's a file, so `> /dev/stdout` wipes the values
   so far. If one is then missing, it's lost, and the report says `box: owed (BOX was lost)`. That
   step's undo is never run, and it holds back what it needs until you clean up by hand and waive it.
-  unwind can't see a loss if the setup puts back an older copy of the state folder.
+  unwind can't see a loss if the setup puts back a copy of the state folder that it made itself.
 - **A name that's printed with different values is lost too,** even if one is empty, and the setup
   doesn't pass. The same value twice is fine. But **a stray line can't be told from a real one if
   it's the only one,** as when `cat .env` shows a name before the setup has printed it and the setup

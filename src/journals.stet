@@ -42,7 +42,7 @@ pub unique type Journal {
   place: Place,
   remade_folder_lock: io.Lock? = none,
 }
-  claim @run.has_skips(@header.skipped())
+  claim @run.plan == @header.plan and @run.has_skips(@header.skipped())
 
 // The folder that's locked, whatever its name comes to mean.
 data Place { real_path: Text, stat: io.Stat }
@@ -80,8 +80,12 @@ pub fn lock(state: Path) -> io.Lock {
 
 // Whoever can write a journal chooses the commands that recovery runs, and the variables that
 // `values` sets in the user's shell.
+fn is_trusted(folder: unix.Metadata) -> Bool {
+  folder.user == Process.user() and (folder.mode & 0o022) == 0
+}
+
 fn check_trust(folder: unix.Metadata) {
-  if folder.user != Process.user() or (folder.mode & 0o022) != 0 { fail StateError.untrusted }
+  if not is_trusted(folder) { fail StateError.untrusted }
 }
 
 // Returns none if no run has used this folder.
@@ -97,10 +101,10 @@ pub fn read_trusted(state: Path) -> Run? {
 }
 
 // The latest run, as the next invocation that records anything will take it.
-fn read_current(state: Path) -> Run? {
-  var run = (try read(state)).run
-  if boots.has_restarted_since_kept(run) { run.apply(:released) }
-  run
+fn read_current(state: Path) -> Replayed? {
+  var latest = try read(state)
+  if boots.has_restarted_since_kept(latest.run) { latest.run.apply(:released) }
+  latest
 }
 
 pub data Glimpse { run: Run, is_live: Bool }
@@ -109,13 +113,15 @@ pub data Glimpse { run: Run, is_live: Bool }
 pub fn look(state: Path) -> Glimpse? {
   if not io.exists(state) { return none }
   _lock = io.lock("{state}/", 0s, shared: true) catch io.Error { reason: :busy, .. } {
-    return Glimpse { run: try read_current(state), is_live: true }
+    return Glimpse { run: (try read_current(state)).run, is_live: true }
   }
 
-  var run = try read_current(state)
+  latest = try read_current(state)
+  var run = latest.run
   if run.running is some(:setup(index)) {
     // If the output can't be read for now, the step is still shown as owed, with no reason.
-    printed = values.salvage(state, run.plan.steps[index].prints) catch _ { values.Printed {} }
+    printed = values.salvage(state, latest.header, index) catch _ { values.Printed {} }
+
     if printed.loss(index) is some(loss) { run.apply(loss) }
   }
 
@@ -215,7 +221,7 @@ pub fn Journal.note_unsaved_test(edit self, outcome: Outcome) {
 }
 
 // Fixtures have to come down even if a command fills the disk, removes the state folder as
-// `git clean` does, or puts back an older copy of it.
+// `git clean` does, or replaces it as `git checkout` can.
 fn Journal.append(edit self, line: Str) {
   {
     @write(line) catch e {
@@ -237,23 +243,41 @@ fn Journal.append(edit self, line: Str) {
 }
 
 fn Journal.write(edit self, line: Str) {
+  // The log doesn't notice if it's written over with another run's journal of the same size.
+  start = @contents.first_items(records.identifying_bytes)
+  if @log.file.read_exact(0, start.size) != start { fail @log.file.error(:changed) }
+
   @log.add(line)
   @log.sync()
   @contents.extend(line)
 }
 
-// Fails rather than write over anything that another invocation has recorded.
+// Whether writing over this file forgets nothing that another invocation could act on.
+fn Journal.may_replace(self, found: [u8]) -> Bool {
+  other = records.replay(found) catch _ { return true }
+  if other.header.id != @header.id { return other.run.is_clean() }
+  @contents.starts_with(found[..other.size])
+}
+
 fn Journal.put_back(edit self) {
   if not (io.stat(@state) is some(folder) and folder.is_same_file(@place.stat)) { @lock_anew() }
   path = journal_path(@state)
   found = io.read(path) catch io.Error { reason: :missing, .. } { List<u8>() }
-  if not @contents.starts_with(found) { fail io.error(path, :changed) }
+  if not @may_replace(found) { fail io.error(path, :changed) }
   @turn.renew(@state)
   io.save_private(path, @contents)
   @log = io.open_appender(path)
 }
 
 fn Journal.lock_anew(edit self) {
+  // A folder that a command has made has the mode that its umask gives. Nothing in it is obeyed.
+  if file_details.metadata(@state, follow: false) is some(made)
+      and made.kind is :folder
+      and made.user == Process.user()
+      and not is_trusted(made) {
+    file_details.chmod(@state, 0o700)
+  }
+
   @remade_folder_lock = lock(@state) catch io.Error { reason: :missing, .. } {
     // Our own working folder was removed, so a relative path leads nowhere.
     @state = system.any_path(@place.real_path)

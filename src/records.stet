@@ -9,6 +9,9 @@ import ./runs { Event, Run, Skips }
 
 const checksum_digits = 8
 
+// A journal's first bytes, which have its header's checksum and its run's id, tell it from another.
+pub const identifying_bytes = 64
+
 // The header holds all that recovery needs, so the plan's file may change or go. Older journals
 // lack the optional fields.
 pub data Header {
@@ -65,7 +68,9 @@ pub fn Header.event_line(self, event: Event) -> Text { seal(@id, json.encode(eve
 // only the last, which is safe to leave out. A bad record before a good one is damage, and a guess
 // at it could repeat an undo or lose one.
 pub fn replay(journal: [u8]) -> Replayed {
-  claim if succeeds { result.run.has_skips(result.header.skipped()) }
+  claim if succeeds {
+    result.run.plan == result.header.plan and result.run.has_skips(result.header.skipped())
+  }
 
   end = journal.find_last('\n') else fail Damaged { line_number: 1 }
   lines = journal[..end].split('\n').list()

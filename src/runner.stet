@@ -140,7 +140,7 @@ fn set_up(edit journal: Journal, index: Size, edit signal: Interrupts) {
     after stop_strays returned _ { values.read returned _ }
   }
 
-  output = values.new_output(journal.state)
+  output = values.new_output(journal.state, journal.header, index)
   call = begin(edit journal, :setup(index))
   (outcome, printed) = tasks.cancel_when(
     () => {
@@ -172,7 +172,7 @@ fn settle_setup(
   size_at_end = output.size()
   var outcome = ended
   if ended is :exited(0) {
-    printed = values.read(output, promised, is_finished: true)
+    printed = values.read(output, journal.header, index, is_finished: true)
     missing =
       promised.first_where(name => not printed.values.has(name)) else return (ended, printed)
     outcome = :missing_value(missing)
@@ -180,7 +180,7 @@ fn settle_setup(
 
   if ended is not :not_started(_) { stop_strays(journal, :setup(index)) }
   is_finished = ended is :exited(0) and output.size() == size_at_end
-  (outcome, values.read(output, promised, is_finished))
+  (outcome, values.read(output, journal.header, index, is_finished))
 }
 
 // Tries each undo that's owed once, last step first, apart from those that are held back or
@@ -321,7 +321,7 @@ fn end_unseen_job(edit journal: Journal) {
   job = journal.run.running else return
   stop_strays(journal, job)
   printed = match job {
-    :setup(index) => values.salvage(journal.state, journal.run.plan.steps[index].prints)
+    :setup(index) => values.salvage(journal.state, journal.header, index)
     :test | :undo(_) => Printed {}
   }
 
@@ -344,6 +344,7 @@ fn record_end(edit journal: Journal, job: Job, outcome: Outcome, printed: Printe
 
   if job is :setup(index) and printed.loss(index) is some(loss) { journal.record(loss) }
   journal.record(:ended(job, outcome, printed.values))
+  if job is :setup(_) { values.remove_output(journal.state) }
 }
 
 fn stop_strays(journal: Journal, job: Job) {

@@ -7,20 +7,33 @@ import io
 import system
 import tasks
 import ./plans { ValueName, max_argument_bytes }
+import ./records { Header }
 import ./runs { Event, Values }
 
 const sync_interval = 200ms
 
+const heading = "# A setup's standard output follows."
+
+fn run_heading(header: Header) -> Text { "{heading} Run {header.id}," }
+
 // The file begins with this, unless the setup has opened it again and written over it.
-const first_line = "# A setup's standard output follows.\n"
+fn first_line(header: Header, index: Size) -> Text { "{run_heading(header)} step {index}.\n" }
+
+fn begins_with(output: io.File, text: Str) -> Bool { output.read_exact(0, text.size) == text.bytes }
 
 pub fn output_path(state: Path) -> Path { "{state}/setup.stdout" }
 
 // Call this before a setup is journaled, so that recovery can't take older output for its own.
-pub fn new_output(state: Path) -> io.File {
+pub fn new_output(state: Path, header: Header, index: Size) -> io.File {
   // It has to be a new file, since an earlier setup's server may still have the old one open.
-  io.save_private(output_path(state), first_line)
+  io.save_private(output_path(state), first_line(header, index))
   io.open_to_write(output_path(state), create: false)
+}
+
+// Call this once a setup's end is recorded. A copy of the state folder then has no output in it,
+// which would wipe a later setup's if that copied it back.
+pub fn remove_output(state: Path) {
+  io.remove(output_path(state), durable: false) catch _ {}  // `read` notices such a wipe anyway.
 }
 
 // Runs until it's canceled, so that a power cut in a long setup doesn't lose what it printed early.
@@ -43,32 +56,52 @@ pub fn Printed.loss(self, index: Size) -> Event? {
 
 // Unless the writer is known to have finished, a last line with no newline doesn't count. It may be
 // only the start of a value, as /tmp/ is of /tmp/fixture, and an undo would remove that.
-pub fn read(output: io.File, names: [ValueName], is_finished: Bool) -> Printed {
+pub fn read(output: io.File, header: Header, index: Size, is_finished: Bool) -> Printed {
+  claim if succeeds and result.lost is some(name) {
+    header.plan.steps[index].prints.has(name) and not result.values.has(name)
+  }
+
+  names = header.plan.steps[index].prints
+  if names.is_empty() { return Printed {} }
+
+  // Another run's output has been copied over this one's, and its values name other fixtures.
+  if begins_with(output, heading) and not begins_with(output, run_heading(header)) {
+    return Printed { lost: names.first() }
+  }
+
+  scan(output, names, is_finished, is_wiped: not begins_with(output, first_line(header, index)))
+}
+
+fn scan(output: io.File, names: [ValueName], is_finished: Bool, is_wiped: Bool) -> Printed {
   claim if succeeds and result.lost is some(name) {
     names.has(name) and not result.values.has(name)
   }
 
   var scanner = Scanner { names }
-  if not names.is_empty() {
-    output.read_with(max_bytes: output.size(), piece => scanner.add(piece))
-  }
-
+  output.read_with(max_bytes: output.size(), piece => scanner.add(piece))
   scanner.end_line(is_whole: is_finished)
-  missing = names.filter(name => not scanner.values.has(name))
-  is_wiped = not missing.is_empty() and output.read_exact(0, first_line.size) != first_line.bytes
-  lost = missing.first_where(name => is_wiped or scanner.contradicted.has(name))
+  lost = names.first_where(
+    name => not scanner.values.has(name) and (is_wiped or scanner.contradicted.has(name))
+  )
   is_contradicted = lost is some(name) and scanner.contradicted.has(name)
   Printed { values: scanner.values, lost, is_contradicted }
 }
 
 // Reads the output of a setup that wasn't seen to end.
-pub fn salvage(state: Path, names: [ValueName]) -> Printed {
+pub fn salvage(state: Path, header: Header, index: Size) -> Printed {
+  names = header.plan.steps[index].prints
+
   // The file was there when the setup began, so if it's gone, what was in it is lost.
   output = io.open(output_path(state)) catch io.Error { reason: :missing, .. } {
     return Printed { lost: names.first() }
   }
 
-  read(output, names, is_finished: false)
+  // An older unwind didn't name the run.
+  if begins_with(output, "{heading}\n") {
+    return scan(output, names, is_finished: false, is_wiped: false)
+  }
+
+  read(output, header, index, is_finished: false)
 }
 
 // A line that's too long to use is kept as its start, and a checksum of the rest.

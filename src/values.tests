@@ -1,11 +1,18 @@
 import clock { FakeRandom }
 import system { FakeDisk }
+import ./samples
 
 with Fs, Disk, FileInfo, FileControl = FakeDisk.new(), Random = FakeRandom.new()
 
 const names: List<ValueName> = ["DIR", "PORT"]
 
-fn scan(pieces: [[u8]]) -> Values {
+fn header(id: Str = "one") -> Header {
+  var plan = samples.plan()
+  plan.steps[0].prints = names
+  Header { id, folder: "/work", plan }
+}
+
+fn values_in(pieces: [[u8]]) -> Values {
   var scanner = Scanner { names }
   for piece in pieces { scanner.add(piece) }
   scanner.values
@@ -14,15 +21,15 @@ fn scan(pieces: [[u8]]) -> Values {
 test "each promised name gets its whole line, however the output is split" {
   output = "starting\nDIR=a b=c\nPATH=/x\nDIR=a b=c\n PORT=1\nPORT=80".bytes
   at = each(0..=output.size)
-  expect scan([output[..at], output[at..]]) == Map.of_pairs([("DIR", "a b=c")])
+  expect values_in([output[..at], output[at..]]) == Map.of_pairs([("DIR", "a b=c")])
 }
 
 test "a value that's empty, or that no variable can hold, isn't taken" {
   longest = "x".repeat(max_argument_bytes - "DIR=".size)
-  expect scan(["DIR={longest}\n"]).get("DIR") == longest
-  expect scan(["DIR={longest}x\n"]).is_empty()
-  expect scan(["DIR=old\nDIR=\n"]).is_empty()
-  expect scan(["DIR=a", [0], "\n"]).is_empty()
+  expect values_in(["DIR={longest}\n"]).get("DIR") == longest
+  expect values_in(["DIR={longest}x\n"]).is_empty()
+  expect values_in(["DIR=old\nDIR=\n"]).is_empty()
+  expect values_in(["DIR=a", [0], "\n"]).is_empty()
 }
 
 test "one that isn't taken still contradicts any other, however late they differ" {
@@ -45,9 +52,9 @@ table Fragment | text: Str {
 
 // Returns what's found in a setup's output.
 fn read_back(output: [u8], is_finished: Bool) -> Printed {
-  file = new_output(".")
+  file = new_output(".", header(), 0)
   file.add(output)
-  read(file, names, is_finished)
+  read(file, header(), 0, is_finished)
 }
 
 test "the values and losses match a plain reading of the output" (fragments: List<Fragment>) {
@@ -79,4 +86,16 @@ test "wherever the output is cut off, no value is taken that a line is seen to c
   found = read_back(output, is_finished: false)
   expect found.values.get("DIR") == if is_contradicted { none } else { "a a" }
   expect (found.lost == "DIR") == is_contradicted
+}
+
+test "another run's output gives no value, but an older unwind's is salvaged" {
+  new_output(".", header("two"), 0).add("DIR=a\n")
+  expect salvage(".", header(), 0) == Printed { lost: "DIR" }
+  io.save(output_path("."), "# A setup's standard output follows.\nDIR=a\n")
+  expect salvage(".", header(), 0) == Printed { values: Map.of_pairs([("DIR", "a")]) }
+}
+
+test "another setup's output that's copied over this one's has wiped it" {
+  new_output(".", header(), 1).add("DIR=a\n")
+  expect salvage(".", header(), 0) == Printed { values: Map.of_pairs([("DIR", "a")]), lost: "PORT" }
 }
