@@ -56,3 +56,22 @@ cat > plan <<'PLAN'
 PLAN
 expect_no_output 121 "box: owed (BOX was lost)" run plan
 expect_exit 0 ls -d box mine
+
+begin_case "a run whose link to its state folder is removed has one journal"
+mkdir -m 700 w out.state
+(cd w && git init -q && ln -s ../out.state .unwind)
+cat > plan <<'PLAN'
+{"test": "echo test >> ../log", "steps": [
+  {"name": "a", "setup": "git clean -xfdq", "undo": "echo a >> ../log"},
+  {"name": "b", "setup": "mkdir ../box", "undo": "rmdir ../box; echo b >> ../log"}
+]}
+PLAN
+expect_exit 0 env -C w "$PROGRAM" up ../plan
+for command in down test status "run ../plan"; do
+  expect_exit 125 env -C w "$PROGRAM" --state ../out.state $command
+  expect_text err "went on in $(pwd -P)/w/.unwind"
+done
+expect_exit 0 env -C w "$PROGRAM" test
+expect_exit 0 env -C w "$PROGRAM" down
+expect_exit 0 env -C w "$PROGRAM" --state ../out.state down
+expect_lines log test b a
