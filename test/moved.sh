@@ -73,12 +73,17 @@ for move in moves_and_is_replaced moves_and_is_linked_over moves_and_is_copied_b
   check_move "$move" false
 done
 
-begin_case "a project that's moved and replaced during its run"
-make_project "cd ..; mv w w2; mkdir -p w/data"
-expect_exit 122 env -C w "$PROGRAM" run ../plan
-[ -e w/data ] || fail "the new checkout's data was removed"
-rm -r w
-mv w2 w
-expect_exit 0 env -C w "$PROGRAM" down
-expect_text err "test: passed"
-[ ! -e w/data ] || fail "the fixture was left"
+check_move_in_run() {
+  begin_case "a project that's moved and replaced during its run, with --state $1"
+  make_project "cd ..; mv w w2; mkdir -p w/data"
+  expect_exit 122 env -C w "$PROGRAM" --state "$(eval echo "$1")" run ../plan
+  [ -e w/data ] || fail "the new checkout's data was removed"
+  rm -r w
+  mv w2 w
+  expect_exit 0 env -C w "$PROGRAM" down
+  expect_text err "test: passed"
+  [ ! -e w/data ] || fail "the fixture was left"
+}
+
+check_move_in_run .unwind
+check_move_in_run '$PWD/w/.unwind'
