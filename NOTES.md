@@ -91,6 +91,11 @@
   stay in the state folder until the next run, in files that only you can read.
 - A state folder that's another user's, or that others can write, is refused, also by `values`. So
   is one that's still in use after 2 seconds, except by `status` and `values`.
+- If a command swaps the project for a copy, the run goes on in the copy's state folder. If the
+  project is only moved, the run stays with the folder that moved.
+- A state folder that a run has left is refused by every command but `check`. If the invocation that
+  left it finishes the run, it gets the finished journal. Otherwise it counts as holding no run for
+  as long as the new folder has that run, finished.
 - If the disk fills, a reserve is freed for the journal. If the state folder is removed during a
   run, or replaced, it's put back at the next record, with any folders above it. A damaged journal
   that a command left there is written over, and a folder of yours that it left writable by others

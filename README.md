@@ -83,6 +83,11 @@ The journal is in `.unwind`, or in the folder that `--state` names. One run uses
   copy is obeyed. **If what's there is another run's journal that still owes something, unwind
   stops,** and what its own run owes is only in the report that it prints. So it is if a file has
   taken the folder's name.
+- **A run has one journal.** If a command removes a link to the state folder, or moves the folder
+  aside, the journal goes on in a new folder at that name. The old one is refused with 125 until the
+  run is seen to be finished. If that can't be seen, as when the new folder is gone, clean up by
+  hand and remove the old journal. So if your commands clean the checkout, name a folder outside it
+  with `--state`, and not with a link.
 - **An undo can't start without the folder where its run began.** If that's gone, the report gives
   its full path, so that you can make it again and recover.
 - **If you move a project, move it back to clean up.** If the state folder has moved, and another

@@ -5,12 +5,13 @@ import system
 import unix
 import ./boots
 import ./outcomes { Outcome }
+import ./places { Place }
 import ./records { Header, Replayed }
 import ./runs { Event, Run }
 import ./shell
 import ./values
 
-pub type StateError = busy | untrusted | copied(original: Text)
+pub type StateError = busy | untrusted | copied(original: Text) | left(successor: Text)
 
 pub StateError is Shown {
   fn text(self) -> Text {
@@ -19,6 +20,8 @@ pub StateError is Shown {
       :untrusted => "the state folder has to be yours, and writable by nobody else"
       :copied(original) =>
         "the state folder is a copy of {original}, so remove it, and leave the cleanup to that one"
+      :left(successor) => "this folder's run went on in {successor}, so finish its cleanup there. "
+        + "If that's done, or that folder is gone, remove the journal in this one"
     }
   }
 }
@@ -40,24 +43,15 @@ pub unique type Journal {
   // All that has been recorded, in case a command removes or replaces the file.
   contents: List<u8>,
   place: Place,
+  // The folder that the caller has locked, if the run has left it, and the lock on the one it's in.
+  first_place: Place? = none,
   remade_folder_lock: io.Lock? = none,
 }
   claim @run.plan == @header.plan and @run.has_skips(@header.skipped())
 
-// The folder that's locked, whatever its name comes to mean.
-data Place { real_path: Text, stat: io.Stat }
+const journal_name = "journal"
 
-fn place_of(state: Path) -> Place {
-  Place { real_path: io.real_path(state), stat: io.stat(state) else fail io.error(state, :missing) }
-}
-
-// Whether the path is seen to lead to this folder.
-fn Place.is_at(self, path: Path) -> Bool {
-  found = io.stat(path) catch _ { return false }
-  found is some(folder) and folder.is_same_file(@stat)
-}
-
-fn journal_path(state: Path) -> Path { "{state}/journal" }
+fn journal_path(state: Path) -> Path { "{state}/{journal_name}" }
 fn reserve_path(state: Path) -> Path { "{state}/journal.reserve" }
 
 // A few disk blocks, and over twice what each step's undo records take.
@@ -88,10 +82,23 @@ fn check_trust(folder: unix.Metadata) {
   if not is_trusted(folder) { fail StateError.untrusted }
 }
 
-// Returns none if no run has used this folder.
+// Returns none if no run has used this folder, or if its run has left it and is seen to be
+// finished.
 fn read(state: Path) -> Replayed? {
   contents = io.read(journal_path(state)) catch io.Error { reason: :missing, .. } { return none }
-  records.replay(contents)
+  latest = records.replay(contents)
+  successor = latest.header.moved_to else return latest
+  if replay_if_readable(system.any_path(successor)) is some(other)
+      and other.header.id == latest.header.id
+      and not other.run.is_unfinished() {
+    return none
+  }
+
+  fail StateError.left(successor)
+}
+
+fn replay_if_readable(state: Path) -> Replayed? {
+  records.replay(io.read(journal_path(state))) catch _ { return none }
 }
 
 // Reads just what's recorded of the latest run, without locking or changing anything.
@@ -150,7 +157,8 @@ pub fn release(state: Path) {
 
 fn open(state: Path, take turn: shell.Turn) -> Journal? {
   Replayed { header, run, size } = try read(state)
-  var log = io.open_appender(journal_path(state))
+  place = places.open(state)
+  var log = place.folder.open_appender(journal_name)
   log.cut_to(size)
   log.sync()
   contents = log.file.read_all()
@@ -158,7 +166,7 @@ fn open(state: Path, take turn: shell.Turn) -> Journal? {
     fail StateError.copied(home)
   }
 
-  Journal { state, header, run, turn, log, contents, place: place_of(state) }
+  Journal { state, header, run, turn, log, contents, place }
 }
 
 // Whether the journal in `home` is another file, and has all that this one has. A copy's locks say
@@ -169,7 +177,8 @@ fn is_copy(state: Path, contents: [u8], home: Str) -> Bool {
     return false
   }
 
-  original.starts_with(contents) and not io.is_same_file(path, journal_path(state))
+  records.events_in(original).starts_with(records.events_in(contents))
+    and not io.is_same_file(path, journal_path(state))
 }
 
 // Replaces the latest run's journal, which must owe nothing. The caller holds the lock.
@@ -180,9 +189,10 @@ pub fn create(state: Path, take header: Header) -> Journal {
   save_reserve(state, header)
   contents = header.line().into_bytes()
   io.save_private(journal_path(state), contents)
-  log = io.open_appender(journal_path(state))
+  place = places.open(state)
+  log = place.folder.open_appender(journal_name)
   run = Run.new(header.plan, header.skipped())
-  Journal { state, run, header, turn, log, contents, place: place_of(state) }
+  Journal { state, run, header, turn, log, contents, place }
 }
 
 // Whether the state folder has moved, and the run's working folder is no longer at its path. What's
@@ -213,6 +223,9 @@ pub fn Journal.record(edit self, event: Event) {
     @append(@header.event_line(event))
     @run.apply(event)
   }
+
+  // The folder that the user named can then be used again, whatever becomes of this one.
+  if @first_place is some(first) and not @run.is_unfinished() { @leave(first, @contents) }
 }
 
 // Keeps the test's result for this invocation's report alone. Nothing more may be recorded.
@@ -245,44 +258,115 @@ fn Journal.append(edit self, line: Str) {
 fn Journal.write(edit self, line: Str) {
   // The log doesn't notice if it's written over with another run's journal of the same size.
   start = @contents.first_items(records.identifying_bytes)
-  if @log.file.read_exact(0, start.size) != start { fail @log.file.error(:changed) }
+  if @is_displaced() or @log.file.read_exact(0, start.size) != start {
+    fail @log.file.error(:changed)
+  }
 
   @log.add(line)
   @log.sync()
   @contents.extend(line)
 }
 
-// Whether writing over this file forgets nothing that another invocation could act on.
-fn Journal.may_replace(self, found: [u8]) -> Bool {
+// Whether the next invocation would look for this run in another folder than the one that's held.
+fn Journal.is_displaced(self) -> Bool {
+  if @place.is_at(@place.path()) { return not @place.is_at(@state) }
+  if @is_copied_at(@place.path()) { return true }
+
+  // A folder that has moved along with its project is still the run's.
+  not @place.is_at(@state) and not (@is_stranded() and @place.folder.exists(journal_name))
+}
+
+fn Journal.is_copied_at(self, state: Path) -> Bool {
+  replay_if_readable(state)?.header.id == @header.id
+}
+
+// Whether writing over the place's journal forgets nothing that another invocation could act on.
+fn Journal.may_replace(self, place: Place) -> Bool {
+  found = place.folder.read(journal_name) catch io.Error { reason: :missing, .. } { return true }
   other = records.replay(found) catch _ { return true }
+  if other.header.moved_to is not none { return true }
   if other.header.id != @header.id { return other.run.is_clean() }
-  @contents.starts_with(found[..other.size])
+  records.events_in(@contents).starts_with(records.events_in(found[..other.size]))
 }
 
 fn Journal.put_back(edit self) {
-  if not (io.stat(@state) is some(folder) and folder.is_same_file(@place.stat)) { @lock_anew() }
-  path = journal_path(@state)
-  found = io.read(path) catch io.Error { reason: :missing, .. } { List<u8>() }
-  if not @may_replace(found) { fail io.error(path, :changed) }
+  left = if @is_displaced() { @resettle() } else { none }
+  if not @may_replace(@place) { fail io.error(journal_path(@state), :changed) }
   @turn.renew(@state)
-  io.save_private(path, @contents)
-  @log = io.open_appender(path)
+  @contents = with_header(@header, @contents)
+  io.save_private(journal_path(@state), @contents)
+  @log = @place.folder.open_appender(journal_name)
+
+  // The run must never have a second journal that's obeyed.
+  if take left is some(place) {
+    @leave(place, with_header(Header { ..@header, moved_to: @place.real_path }, @contents))
+    if @first_place is none {
+      @first_place = place
+    } else if @is_first(@place) {
+      @first_place = none
+    }
+  }
 }
 
-fn Journal.lock_anew(edit self) {
-  // A folder that a command has made has the mode that its umask gives. Nothing in it is obeyed.
-  if file_details.metadata(@state, follow: false) is some(made)
+fn with_header(header: Header, journal: [u8]) -> List<u8> {
+  concat([header.line(), records.events_in(journal)])
+}
+
+fn Journal.is_first(self, place: Place) -> Bool {
+  @first_place is some(first) and first.is_same(place)
+}
+
+// Takes the folder where the next invocation will look, and returns the one that's left, if any.
+fn Journal.resettle(edit self) -> Place? {
+  @state = @remake_folder()
+  next = places.open(@state)
+  if next.is_same(@place) { return none }
+  @remade_folder_lock = if @is_first(next) { none } else { lock(@state) }
+  was_stranded = @is_stranded()
+  left = replace(edit @place, next)
+
+  // The run's own move to another folder isn't a move of its project.
+  if not was_stranded and @place.real_path != left.real_path { @header.state = @place.real_path }
+  left
+}
+
+// Makes the folder where the next invocation will look, if need be, and returns its path. A
+// relative one follows our own working folder, which may have been swapped for a copy or removed.
+fn Journal.remake_folder(self) -> Path {
+  home = @place.path()
+  if @place.is_at(home) or not @is_copied_at(home) {
+    for name in [@state, @place.full_name(@state)] {
+      remake(name) catch io.Error { reason: :missing | :exists | :not_folder, .. } { continue }
+      return name
+    }
+  }
+
+  remake(home)
+  home
+}
+
+// A folder that a command has made has the mode that its umask gives. Nothing in it is obeyed.
+fn remake(state: Path) {
+  if file_details.metadata(state, follow: false) is some(made)
       and made.kind is :folder
       and made.user == Process.user()
       and not is_trusted(made) {
-    file_details.chmod(@state, 0o700)
+    file_details.chmod(state, 0o700)
   }
 
-  @remade_folder_lock = lock(@state) catch io.Error { reason: :missing, .. } {
-    // Our own working folder was removed, so a relative path leads nowhere.
-    @state = system.any_path(@place.real_path)
-    lock(@state)
-  }
+  io.make_private_folders(state)
+}
 
-  @place = place_of(@state)
+// Saves a journal in a folder that the run has left, unless that's gone. The cleanup doesn't wait
+// on this, since stopping would leave the old journal there just the same.
+fn Journal.leave(self, place: Place, journal: [u8]) {
+  {
+    if not @may_replace(place) { return }
+    place.folder.remove(journal_name)  // A save would keep that file's mode.
+    place.folder.save(journal_name, journal, mode: 0o600)
+  } catch e {
+    if e.reason is not :missing {
+      io.print_error("unwind: an old journal of this run is out of date, so remove it: {e}")
+    }
+  }
 }

@@ -2,6 +2,7 @@ import clock { FakeRandom }
 import exec { FakeExec, FakeStreams, Scripts }
 import net
 import system { FakeDisk }
+import ./folders
 import ./samples
 import ./plans
 
@@ -93,7 +94,14 @@ fn Mishap.strike(self, older_journal: [u8]) {
 }
 
 // A journal that a command may put back, and that holds no debt but this run's.
-type Remnant = own | own_torn | finished | finished_and_as_long | only_testing | damaged
+type Remnant =
+  | own
+  | own_torn
+  | finished
+  | finished_and_as_long
+  | only_testing
+  | left_behind
+  | damaged
 
 // `own` is this run's journal at some earlier moment, and `size` is how long it is now.
 fn Remnant.contents(self, own: [u8], size: Size) -> List<u8> {
@@ -106,6 +114,10 @@ fn Remnant.contents(self, own: [u8], size: Size) -> List<u8> {
     :finished => finished.into_bytes()
     :finished_and_as_long => finished.pad_end(size).into_bytes()
     :only_testing => testing.into_bytes()
+    :left_behind => {
+      left = Header { ..other, plan: samples.plan(), moved_to: "/elsewhere" }
+      (left.line() + left.event_line(:began(:setup(0)))).into_bytes()
+    }
     :damaged => own.replace("/work", "/edited")
   }
 }
@@ -163,4 +175,31 @@ test "nor is what another invocation has added to a copy of this run's journal" 
 test "a state folder that's another user's is refused" {
   Fs.user = Process.user() + 1
   expect lock("state") fails :untrusted
+}
+
+test "a folder that's moved aside is refused, and is taken up again if it's moved back" {
+  _lock = lock("state")
+  var journal = create("state", Header { id: "one", folder: "/work", plan: samples.plan() })
+  journal.record(:began(:setup(0)))
+  io.rename("state", "aside")
+  file_details.chmod("aside/journal", 0o644)
+  journal.record(:ended(:setup(0), :exited(0), Map()))
+  expect read("aside") fails :left(_)
+  expect file_details.metadata("aside/journal", follow: false)?.mode == 0o600
+
+  io.rename("state", "second")
+  io.rename("aside", "state")
+  journal.record(:began(:undo(0)))
+  expect read("second") fails :left(_)
+  expect read("state")?.run == journal.run
+
+  journal.record(:ended(:undo(0), :exited(0), Map()))
+  expect read("second") is none
+}
+
+test "a run from before folders were told apart is never stranded" (is_older: Bool) {
+  io.make_folders("state")
+  folder_id = if is_older { none } else { folders.id_of(".") }
+  header = Header { id: "one", folder: "/tmp", plan: samples.plan(), state: "/was/here", folder_id }
+  expect create("state", header).is_stranded() == not is_older
 }

@@ -18,9 +18,10 @@ pub data Header {
   id: Text,
   folder: Text,
   plan: Plan,
-  state: Text? = none,  // The state folder that the run began with.
+  state: Text? = none,  // The run's state folder, unless someone has moved it.
   skips: Skips? = none,
   folder_id: FolderId? = none,
+  moved_to: Text? = none,  // If this journal was left behind, the folder where its run went on.
 }
 
 Header is Json { is_saved = true }
@@ -63,6 +64,9 @@ fn ends_with_record(run_id: Str, line: [u8]) -> Bool {
 pub fn Header.line(self) -> Text { seal("", json.encode(self)) }
 
 pub fn Header.event_line(self, event: Event) -> Text { seal(@id, json.encode(event)) }
+
+// All that follows a journal's header. No two runs have a line of this in common.
+pub fn events_in(journal: [u8]) -> [u8] { journal.cut('\n').1 else [] }
 
 // Each record is synced before the next is written or anything acts on it. So a crash can tear
 // only the last, which is safe to leave out. A bad record before a good one is damage, and a guess

@@ -55,6 +55,8 @@ check "$move_aside; cp -aL ../aside .unwind" true
 check "$move_aside; mkdir -m 700 ../other; ln -s ../other .unwind" true
 check "$move_aside" 'if [ -e ../aside ]; then rm -r .unwind; mv ../aside .unwind; fi'
 check 'rm -r .unwind' 'cd ..; rm -r w; mkdir w'
+check 'cd ..; rm -r w; mkdir w' true
+check 'rm -r .unwind; umask 002; mkdir .unwind' true
 check 'cd ..; mv w old; cp -a old w' true
 check 'cd ..; mv w old; cp -al old w' true
 check "$move_aside; cd ..; rm -r w; mkdir w; mv aside w/.unwind" true
