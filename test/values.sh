@@ -214,3 +214,17 @@ cat > plan <<'PLAN'
 PLAN
 expect_exit 0 "$PROGRAM" run plan
 expect_lines out box1
+
+begin_case "a step that prints PATH extends the caller's, which the other steps keep"
+cat > plan <<'PLAN'
+{"test": "echo \"$PATH\"", "steps": [
+  {"name": "first", "setup": "echo \"$PATH\" >> log", "undo": "echo \"$PATH\" >> log"},
+  {"name": "tools", "prints": ["PATH"], "setup": "echo \"PATH=$PWD/bin:$PATH\"", "undo": "true"}
+]}
+PLAN
+expect_exit 0 env PATH="/mine:$PATH" "$PROGRAM" run plan
+expect_lines out "$PWD/bin:/mine:$PATH"
+expect_lines log "/mine:$PATH" "/mine:$PATH"
+expect_exit 0 env PATH="/mine:$PATH" "$PROGRAM" run --skip tools --set PATH=/old --set PATH=/set plan
+expect_lines out /set
+expect_lines log "/mine:$PATH" "/mine:$PATH" "/mine:$PATH" "/mine:$PATH"
