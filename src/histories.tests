@@ -15,8 +15,9 @@ with scenarios
 const step_count = 4
 const time_limit = 10s
 
-// The caller has a variable by each name that a step may print.
-const caller_variables = "V0=caller V1=caller V2=caller V3=caller"
+// The name that each step may print. The caller has a variable by each.
+const names: List<Text> = ["V0", "PATH", "V2", "V3"]
+const caller_variables = "V0=caller PATH=caller V2=caller V3=caller"
 
 // What becomes of a command. The last three happen to the wrapper while the command runs.
 table Fate    | report: Str               | exit_code: Int {
@@ -79,10 +80,10 @@ fn ModelRun.describe(self, line: Str, step: Int?) -> Text {
   var text = copy line
   for index, fixture in @fixtures {
     is_visible = if step is some(own) { own == index or @relies_on(own, index) } else { true }
-    if not fixture.prints {
-      text.add(" V{index}=caller")
-    } else if is_visible and fixture.value is some(value) {
-      text.add(" V{index}={value}")
+    if fixture.prints and is_visible and fixture.value is some(value) {
+      text.add(" {names[index]}={value}")
+    } else if not fixture.prints or names[index] == "PATH" {
+      text.add(" {names[index]}=caller")
     }
   }
 
@@ -97,7 +98,7 @@ fn ModelRun.plan(self) -> Plan {
       setup: "up {@number}.{index}",
       undo: "down {@number}.{index}",
       needs: fixture.needs.map(need => "s{need}"),
-      prints: if fixture.prints { ["V{index}"] } else { [] },
+      prints: if fixture.prints { [names[index]] } else { [] },
       timeout: time_limit,
     })
   }
@@ -110,7 +111,7 @@ fn ModelRun.options(self) -> Text {
   for index, fixture in @fixtures {
     if fixture.standing is not :skipped { continue }
     options.add(" --skip s{index}")
-    if fixture.value is some(value) { options.add(" --set V{index}={value}") }
+    if fixture.value is some(value) { options.add(" --set {names[index]}={value}") }
   }
 
   options
@@ -138,7 +139,10 @@ fn ModelRun.status(self) -> List<Text> {
     }
 
     var state = Text(if @is_held_back(index) { "held back" } else { fixture.standing.name })
-    if fixture.standing is :owed and fixture.has_lost_value { state.add(" (V{index} was lost)") }
+    if fixture.standing is :owed and fixture.has_lost_value {
+      state.add(" ({names[index]} was lost)")
+    }
+
     lines.push("  s{index}: {if @is_kept { "kept" } else { state[..] }}")
   }
 
@@ -150,7 +154,7 @@ fn ModelRun.exports(self) -> Text {
   for index, fixture in @fixtures {
     is_shown = fixture.standing is :owed or (fixture.standing is :skipped and @cleanup_code() != 0)
     if not is_shown or not fixture.prints or @cut_off_setup == index { continue }
-    if fixture.value is some(value) { lines.add("export V{index}='{value}'\n") }
+    if fixture.value is some(value) { lines.add("export {names[index]}='{value}'\n") }
   }
 
   lines
@@ -203,17 +207,17 @@ fn Model.set_up(edit self, index: Int) -> Bool {
     :whole_line
   }
 
-  line = "V{index}={value}\n"
+  line = "{names[index]}={value}\n"
   output = match printing {
     :whole_line | :wiped | :wiped_and_printed => line
     :twice => line + line
     :contradicted => match @rng.below(4) {
-      0 => "{line}V{index}=stray\n{line}"
-      1 => "{line}V{index}=stray"
-      2 => "{line}V{index}=\n"
-      else => "V{index}=\n{line}"
+      0 => "{line}{names[index]}=stray\n{line}"
+      1 => "{line}{names[index]}=stray"
+      2 => "{line}{names[index]}=\n"
+      else => "{names[index]}=\n{line}"
     }
-    :no_newline => "V{index}={value}"
+    :no_newline => "{names[index]}={value}"
     :nothing => ""
   }
 
@@ -347,9 +351,9 @@ fn started() -> List<Text> {
   for at, words in Exec.calls {
     var text = copy words[line_position]
     for index in 0..step_count {
-      if words[2].contains("unset V{index};") { continue }
-      given = Exec.start_settings[at].env.first_where(variable => variable.name == "V{index}")
-      text.add(" V{index}={given?.value else "caller"}")
+      if words[2].contains("unset {names[index]};") { continue }
+      given = Exec.start_settings[at].env.first_where(variable => variable.name == names[index])
+      text.add(" {names[index]}={given?.value else "caller"}")
     }
 
     commands.push(text)
