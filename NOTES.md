@@ -85,7 +85,8 @@
   its values are lost.
 - Each run or recovery that passes over a step for a lost value warns of it.
 - A command can't start if its values together pass Linux's limit, which is usually 2 MiB.
-- Only one step may print a name, and no command inherits a variable of that name from the caller.
+- Only one step may print a name, and no command inherits a variable of that name from the caller,
+  except `PATH`.
 - A plan can't print a name that dash or bash overwrites, such as `PWD` or `RANDOM`, nor `BASH_*`.
 - A value survives a kill as soon as it's printed, and a power cut about 0.2 seconds later. Values
   stay in the state folder until the next run, in files that only you can read.

@@ -141,6 +141,8 @@ This is example.json:
   doesn't pass. The same value twice is fine. But **a stray line can't be told from a real one if
   it's the only one,** as when `cat .env` shows a name before the setup has printed it and the setup
   then fails, or when the real one was wiped.
+- **A step may print `PATH`,** as in `echo "PATH=$PWD/bin:$PATH"`. A command that isn't given that
+  value gets yours. No other name that a step prints is ever inherited.
 - **`timeout`** is in seconds, for the setup and again for the undo. By default there's none.
 
 A setup that passes may leave a server running, for its undo to stop. If a setup doesn't pass, all
@@ -264,7 +266,8 @@ journal that was removed or replaced, or what really became of a process.
   race.
 - Finding values and losses in a setup's output, also after a crash, and printing values for `eval`.
 - Starting a command's shell with what was chosen for it, and without the caller's variables of the
-  names that steps print. For an undo, so is passing on the ending that `exec` reported.
+  names that steps print, but for `PATH`. For an undo, so is passing on the ending that `exec`
+  reported.
 - Finding whether a test's shell has ended, and finding and stopping all that a command left
   running.
 - That a kept run's servers outlive unwind and each try. A restart is only simulated.

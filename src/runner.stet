@@ -423,9 +423,10 @@ fn call_for(journal: Journal, job: Job, arguments: [Text]) -> shell.Call {
     :undo(index) => (plan.steps[index].undo, plan.steps[index].timeout)
   }
 
-  // If a setup never printed DIR, its undo mustn't remove the caller's own $DIR.
+  // If a setup never printed DIR, its undo mustn't remove the caller's own $DIR. But without the
+  // caller's PATH, the shell would use a default of its own.
   given = journal.run.values_for(job)
-  inherited = Set.of(Env.names())
+  inherited = Set.of(Env.names().filter(name => name != "PATH"))
   unset = plan.steps.flat_map(
     step => step.prints.filter(name => inherited.has(name) and not given.has(name))
   )
