@@ -4,6 +4,10 @@
 - If a command puts a plain file at the state folder's name, rule 16 could be kept only by deleting
   that file, or by running undos with no journal. unwind does neither. It stops, and its report
   lists what's owed. Should it delete the file?
+- Rule 15 covers the contradictions that unwind can see. It can't see one whose first value was
+  wiped by `> /dev/stdout`. Nor does it count a cut-off last line that could be the start of the
+  same value. Should either be a loss? The first would fail every setup that prints its values by
+  `> /dev/stdout`.
 
 ## Rules that must always hold
 1. **Nothing that I set up is forgotten.** Once a setup may have begun, its undo is owed until it
@@ -90,7 +94,7 @@
 - A plan can't print a name that dash or bash overwrites, such as `PWD` or `RANDOM`, nor `BASH_*`.
 - A value survives a kill as soon as it's printed, and a power cut about 0.2 seconds later. Values
   stay in the state folder until the next run, in files that only you can read.
-- A state folder that's another user's, or that others can write, is refused, also by `values`. So
+- A state folder that's another user's, or that others can write, is refused, except by `status`. So
   is one that's still in use after 2 seconds, except by `status` and `values`.
 - If a command swaps the project for a copy, the run goes on in the copy's state folder. If the
   project is only moved, the run stays with the folder that moved.

@@ -81,8 +81,8 @@ The journal is in `.unwind`, or in the folder that `--state` names. One run uses
   removes or replaces the folder, as `git clean` and `git checkout` can, unwind puts its journal
   back at the next record. But if it's killed before then, what was owed is forgotten, or an older
   copy is obeyed. **If what's there is another run's journal that still owes something, unwind
-  stops,** and what its own run owes is only in the report that it prints. So it is if a file has
-  taken the folder's name.
+  stops,** and what its own run owes is only in the report that it prints. The same happens if a
+  plain file has taken the folder's name.
 - **A run has one journal.** If a command removes a link to the state folder, or moves the folder
   aside, the journal goes on in a new folder at that name. The old one is refused with 125 until the
   run is seen to be finished. If that can't be seen, as when the new folder is gone, clean up by
@@ -92,8 +92,9 @@ The journal is in `.unwind`, or in the folder that `--state` names. One run uses
   its full path, so that you can make it again and recover.
 - **If you move a project, move it back to clean up.** If the state folder has moved, and another
   folder has the run's old path, no command starts there. `down` and `recover` exit with 122, and
-  `test` with 121. But if only one of those has happened, commands do start at that path. So with a
-  state folder outside the project, a new checkout there is taken for the old one, remade.
+  `test` with 121. But if only the state folder moved, or only the working folder was remade,
+  commands start at that path as usual. So if the state folder is outside the project, **the undos
+  run in whatever checkout now has the path.**
 - **A state folder may be moved, but don't copy it.** A copy with an unfinished run is refused while
   the original still has that run. Once the original has begun another, the copy passes for a move,
   and repeats its undos, or runs a kept run's test on fixtures that are gone.
@@ -182,6 +183,38 @@ failed test, which its report shows.
 SIGINT, SIGTERM and SIGHUP stop a setup or the test. unwind then cleans up, unless the run is kept,
 and ends by that signal. To abandon an undo that hangs, press Ctrl-\\, and recover later.
 
+## Known limits
+
+These are beside the ones above. REVIEWS.md says how each was seen.
+
+**The state folder**
+
+- A copy isn't refused if it's of a folder that was moved, or was made with hard links. Its `down`
+  can then repeat an undo, or erase the result of a try that's running.
+- `status` and `values` don't refuse a copy, and `status` doesn't refuse a folder that others own or
+  can write.
+- Have Git ignore `.unwind`, or a `git stash pop` can fail on the journal that unwind put back.
+- After `chmod -R a+rwX .`, anyone can read the values, and `down` is refused.
+- If a command removes `command.lock`, a recovery may not wait for a killed test under `env -i`.
+
+**Values**
+
+- A value of several lines is cut to its first, and one that follows a server's unfinished line is
+  missed. So send a server's standard output to a file too.
+- If a name's only value isn't usable, as after `printf BOX=box1; exit 1`, the undo runs without it.
+  It can then pass and leave the fixture.
+- `--skip` can't reuse a kept run's fixture, since the new run takes that down first.
+
+**Processes**
+
+- A job whose main thread has exited is missed in a search, so it can outlive the undos.
+- What a failed setup's job starts as it shuts down may be killed at once, and not after 5 seconds.
+- There's no warning if a passed setup's server outlives its undo.
+- A server that a test restarts is stopped as that test's leftover, though the run is still kept.
+- An undo that passed in time can be recorded as timed out, and run again, if unwind was suspended
+  or its standard error is read slowly.
+- A test that sets the terminal's modes is stopped, and has no result.
+
 ## What's proved, and what's tested
 
 The proofs hold for every plan, however its commands end. But each is about one invocation. They
@@ -205,6 +238,9 @@ journal that was removed or replaced, or what really became of a process.
 - A setup or the test starts only if every earlier step is skipped, or has passed and still stands.
 - The line, timeout and folder that are chosen for a command are its own. Of the recorded values, a
   step gets just its own and those of the steps that it relies on. The test gets them all.
+- Before each command, unwind looks whether the run has moved away from its folder. If it finds so,
+  the command isn't started. Telling that is only tested.
+- A setup in which a loss was found doesn't pass.
 
 **Undos**
 
@@ -222,11 +258,12 @@ journal that was removed or replaced, or what really became of a process.
 
 **Results**
 
-- What's recorded for a command is the ending that Stet's `exec` reported. There are three
-  exceptions. A setup that exits with 0 fails if a value is missing. A command that an earlier
-  invocation left running has an unknown result. So may any setup, whose undo then stays owed.
-- A command is recorded as never started only for the errors that, by `exec`'s documentation, come
-  before anything runs.
+- What's recorded for a command that's tried is the ending that Stet's `exec` reported. There are
+  three exceptions. A setup that exits with 0 fails if a value is missing. A command that an
+  earlier invocation left running has an unknown result. So may any setup, whose undo then stays
+  owed.
+- A command is recorded as never started only if it wasn't tried, or for the errors that, by
+  `exec`'s documentation, come before anything runs.
 - A test that started is reported as timed out or interrupted only if its shell was then found not
   to have ended. Its exit code never comes from stopping it. This isn't proved of a setup or an
   undo, and an undo that ended in time can be recorded as timed out.
@@ -264,7 +301,10 @@ journal that was removed or replaced, or what really became of a process.
 - That the journal reads back as it was written, the state folder's locks, privacy and repair, and
   refusing a copy of it. Those tests simulate kills, power cuts, failing disks and invocations that
   race.
-- Finding values and losses in a setup's output, also after a crash, and printing values for `eval`.
+- That a run has one journal, and forgets nothing, when a command removes, unlinks or replaces its
+  state folder. Telling whether a project has moved, and whether another folder has its path.
+- Finding values, losses and contradictions in a setup's output, also after a crash, and printing
+  values for `eval`.
 - Starting a command's shell with what was chosen for it, and without the caller's variables of the
   names that steps print, but for `PATH`. For an undo, so is passing on the ending that `exec`
   reported.
