@@ -185,7 +185,7 @@ and ends by that signal. To abandon an undo that hangs, press Ctrl-\\, and recov
 
 ## Known limits
 
-These are beside the ones above. REVIEWS.md says how each was seen.
+These are beside the ones above.
 
 **The state folder**
 
