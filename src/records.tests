@@ -88,3 +88,30 @@ test "a journal from before steps could be skipped, or folders told apart, still
   run = replay(seal("", start) + seal("one", `{"began":{"setup":0}}`)).run
   expect run.is_owed(0) and not run.is_skipped(0)
 }
+
+test "each kind of event is written and read as these bytes" {
+  (earlier, event, payload): (List<Event>, Event, Str) = each(
+    ([], :began(:setup(0)), `{"began":{"setup":0}}`),
+    ([:began(:setup(0))], :lost(0, "DIR"), `{"lost":[0,"DIR"]}`),
+    ([:began(:setup(0))], :contradicted(0, "DIR"), `{"contradicted":[0,"DIR"]}`),
+    (
+      [:began(:setup(0))],
+      :ended(:setup(0), :exited(3), Map.of_pairs([("DIR", "a")])),
+      `{"ended":[{"setup":0},{"exited":3},{"DIR":"a"}]}`,
+    ),
+    (copy events()[..2], :waived(0), `{"waived":0}`),
+    (all_set_up(), :kept("boot"), `{"kept":"boot"}`),
+    (all_set_up() + [:kept("boot")], :released, `"released"`),
+  )
+  expect header().event_line(event) == seal("one", payload)
+  expect replay(journal_of(earlier) + seal("one", payload)).run == run_after(earlier + [event])
+}
+
+fn all_set_up() -> List<Event> {
+  var history = List<Event>()
+  for index in 0..4 {
+    history += [:began(:setup(index)), :ended(:setup(index), :exited(0), Map())]
+  }
+
+  history
+}

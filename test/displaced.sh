@@ -80,3 +80,25 @@ expect_exit 0 unwind up ../plan
 rm -r w/.unwind
 expect_exit 125 "$PROGRAM" --state outside down
 expect_lines log a a
+
+begin_case "a kept run whose setup moved its state folder aside is taken down from the new one"
+cat > plan <<'PLAN'
+{"test": "true", "steps": [
+  {"name": "aside", "setup": "mv .unwind aside", "undo": "test ! -e box1"},
+  {"name": "box", "prints": ["BOX"], "setup": "echo BOX=box1; mkdir box1", "undo": "rmdir \"$BOX\""}
+]}
+PLAN
+expect_no_output 0 kept up plan
+expect_no_output 125 "went on in" --state aside down
+expect_no_output 0 undone down
+
+begin_case "a plain file at the state folder's name is never deleted, and the run stops"
+cat > plan <<'PLAN'
+{"test": "true", "steps": [
+  {"name": "a", "setup": "rm -r .unwind; echo mine > .unwind", "undo": "touch undone"}
+]}
+PLAN
+expect_no_output 121 "the journal can't be written" run plan
+expect_text err "a: owed"
+expect_lines .unwind mine
+[ ! -e undone ] || fail "an undo ran with no journal"

@@ -182,3 +182,22 @@ for own_code in 0 3; do
 PLAN
   expect_exit 124 "$PROGRAM" run plan
 done
+
+begin_case "a test times out, and an undo fails and holds back only what it needs"
+cat > plan <<'PLAN'
+{"test": "echo tested; sleep 30", "test_timeout": 2, "steps": [
+  {"name": "net", "setup": "mkdir net", "undo": "rmdir net"},
+  {"name": "db", "needs": ["net"], "setup": "mkdir db; touch db/stuck", "undo": "rmdir db"},
+  {"name": "mail", "setup": "mkdir mail", "undo": "rmdir mail"},
+  {"name": "data", "needs": ["db"], "setup": "touch db/rows", "undo": "rm db/rows"}
+]}
+PLAN
+expect_exit 0 "$PROGRAM" check plan
+expect_lines out "the plan is valid, and has 4 steps"
+expect_exit 124 "$PROGRAM" run plan
+expect_lines out tested
+expect_text err incomplete
+expect_exit 122 "$PROGRAM" status
+expect_lines out "run: ended" "test: timed out" "cleanup: incomplete" "  data: undone" \
+  "  mail: undone" "  db: owed (undo: failed with exit code 1)" "  net: held back by db"
+expect_no_output 125 needs waive net

@@ -205,6 +205,24 @@ cat > plan <<'PLAN'
 PLAN
 expect_no_output 121 "box: owed (BOX was lost)" run plan
 
+begin_case "a cut-off line that could be the start of the same value doesn't"
+cat > plan <<'PLAN'
+{"test": "echo tested", "steps": [
+  {"name": "box", "prints": ["BOX"], "setup": "echo BOX=box1; mkdir box1; printf BOX=bo; exit 1",
+   "undo": "rmdir \"$BOX\""}
+]}
+PLAN
+expect_no_output 121 "box: undone" run plan
+
+begin_case "nor does a first value that was wiped"
+cat > plan <<'PLAN'
+{"test": "echo $BOX", "steps": [
+  {"name": "box", "prints": ["BOX"], "setup": "echo BOX=a; echo BOX=b > /dev/stdout", "undo": "true"}
+]}
+PLAN
+expect_exit 0 "$PROGRAM" run plan
+expect_lines out b
+
 begin_case "the same value twice is fine, and so are different ones for a name that isn't promised"
 cat > plan <<'PLAN'
 {"test": "echo \"$BOX\"", "steps": [
