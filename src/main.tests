@@ -8,44 +8,14 @@ import server/scenarios {
   CommandResult, main_host, power_loss, read_file, read_file_bytes, run_command, set_disk_fault,
   start_command, wait, write_file,
 }
+import ./end_to_end/machine {
+  Crash, all_setups, all_undos, boot_file, copy_journal, crash_during, deny, history, next_time,
+  restart, stall_in, started, with_kept_run, with_plan,
+}
 import ./runs { Stage }
-import ./samples { boot_file }
+import ./samples
 
 with scenarios
-
-const all_setups = "up disk, up mail, up db, up app"
-const all_undos = "down app, down db, down mail, down disk"
-
-// Every command of the plan passes, unless the scene gives it another script.
-fn with_plan(plan: Plan, scene: fn()) {
-  scenarios.run(
-    main,
-    autostart: false,
-    files: [("/proc/1/environ", ""), (boot_file, "first\n")],
-    () => {
-      write_file("plan", json.encode(plan))
-      Exec.register("/bin/sh", Script {})
-      scene()
-    },
-  )
-}
-
-fn next_time(line: Str, script: Script) { Exec.register_once("/bin/sh", script, [line]) }
-
-// The plan's lines that have been started, in order.
-fn started() -> List<Text> { Exec.calls.map(words => words[samples.line_position]) }
-
-fn history() -> Text { started().join(", ") }
-
-fn deny(paths: List<Text>) { main_host().edit_disk((edit disk) => disk.denied = paths) }
-
-fn crash_during(line: Str) {
-  next_time(line, Script { steps: [:sleep(1h)] })
-  wrapper = start_command("run plan")
-  wait(1m)
-  wrapper.signal(:kill)
-  expect wrapper.wait_for_exit(1s) == 137
-}
 
 test "check says whether a plan is valid" {
   scenarios.run(main, autostart: false, () => {
@@ -118,9 +88,7 @@ test "a journal that fails doesn't hide the test's failure, and is never taken f
   (steps, test_code, exit_code): (List<plans.Step>, Int, Int) =
     each(([samples.step("db")], 3, 3), ([samples.step("db")], 0, 122), ([], 3, 3), ([], 0, 125))
   with_plan(Plan { steps, test: "test" }, () => {
-    next_time("test", Script { steps: [:sleep(1h)], code: test_code })
-    wrapper = start_command("run plan")
-    wait(1m)
+    wrapper = stall_in("test", script: Script { code: test_code })
     set_disk_fault(:error)
     expect wrapper.wait_for_exit(2h) == exit_code
     expect wrapper.stderr().contains("the journal can't be written")
@@ -152,12 +120,6 @@ test "a killed test is reported as killed, even if its leftovers can't be looked
   })
 }
 
-table Crash | line: Str | history: Str {
-  in_setup  | "up mail" | "up disk, up mail, down mail, down disk"
-  in_test   | "test"    | "test, down app, down db, down mail, down disk"
-  in_undo   | "down db" | "test, down app, down db, down db, down mail, down disk"
-}
-
 test "recovery finishes what a killed run owed, without the plan's file" (crash: Crash) {
   with_plan(samples.plan(), () => {
     crash_during(crash.line)
@@ -179,9 +141,7 @@ test "a new run starts only once the earlier one is cleaned up" {
 
 test "a live run's fixtures are left alone" {
   with_plan(samples.plan(), () => {
-    next_time("test", Script { steps: [:sleep(1h)] })
-    wrapper = start_command("run plan")
-    wait(1m)
+    wrapper = stall_in("test")
     expect run_command(each("recover", "run plan", "waive app")) == CommandResult {
       exit_code: 125,
       stderr: "unwind: another unwind is using the state folder\n",
@@ -192,10 +152,6 @@ test "a live run's fixtures are left alone" {
   })
 }
 
-fn copy_journal(folder: Str) {
-  write_file("{folder}/journal", read_file(".unwind/journal") else panic("there's a journal"))
-}
-
 type Original = live | crashed | recovered
 
 test "a copy of the state folder runs nothing, whenever it was made" (
@@ -203,9 +159,7 @@ test "a copy of the state folder runs nothing, whenever it was made" (
   original: Original,
 ) {
   with_plan(samples.plan(), () => {
-    next_time(moment.line, Script { steps: [:sleep(1h)] })
-    wrapper = start_command("run plan")
-    wait(1m)
+    wrapper = stall_in(moment.line)
     copy_journal("copy")
     if original is not :live { wrapper.signal(:kill) }
     if original is :recovered { expect run_command("recover").exit_code == 0 }
@@ -281,9 +235,7 @@ test "a signal stops a setup or the test, and the run unwinds" {
   with_plan(samples.plan(), () => {
     moment = each(Crash.in_setup, Crash.in_test)
     signal: unix.SignalKind = each(:int, :term, :hup)
-    next_time(moment.line, Script { steps: [:sleep(1h)], ignores_signals: true })
-    wrapper = start_command("run plan")
-    wait(1m)
+    wrapper = stall_in(moment.line, script: Script { ignores_signals: true })
     wrapper.signal(signal)
     expect wrapper.wait_for_exit(1m) == Int(signal.exit_code())
     expect wrapper.stderr().contains("interrupted") and history().ends_with(moment.history)
@@ -292,11 +244,10 @@ test "a signal stops a setup or the test, and the run unwinds" {
 
 test "signals don't cut the cleanup short" {
   with_plan(samples.plan(), () => {
-    next_time("down db", Script { steps: [:sleep(1h)] })
-    wrapper = start_command("run plan")
+    wrapper = stall_in("down db")
     for _ in 0..3 {
-      wait(1m)
       wrapper.signal(:int)
+      wait(1m)
     }
 
     expect wrapper.wait_for_exit(2h) == 130
@@ -322,9 +273,7 @@ test "each kind of command can time out" {
 test "status tells a live run from a dead one, and runs nothing" {
   with_plan(Plan { steps: [samples.step("db")], test: "test" }, () => {
     expect run_command("status") == CommandResult { stderr: "unwind: no run is recorded\n" }
-    next_time("test", Script { steps: [:sleep(1h)] })
-    wrapper = start_command("run plan")
-    wait(1m)
+    wrapper = stall_in("test")
     expect run_command("status") == CommandResult {
       exit_code: 122,
       stdout: "run: in progress\ntest: running\ncleanup: incomplete\n  db: owed\n",
@@ -517,9 +466,7 @@ test "a contradicted value is warned of as such, whichever invocation finds it" 
 
 test "a run unwinds if there's nowhere to put a setup's output" {
   with_plan(samples.plan(), () => {
-    next_time("up disk", Script { steps: [:sleep(1h)] })
-    wrapper = start_command("run plan")
-    wait(1m)
+    wrapper = stall_in("up disk")
     deny([".unwind/setup.stdout"])
     expect wrapper.wait_for_exit(2h) == 121 and history() == "up disk, down disk"
   })
@@ -545,14 +492,6 @@ test "only the test gets standard input, and not if that's a terminal" (has_term
 }
 
 const all_kept = "cleanup: kept\n  app: kept\n  db: kept\n  mail: kept\n  disk: kept\n"
-
-// The scene begins with a kept run of the sample plan.
-fn with_kept_run(scene: fn()) {
-  with_plan(samples.plan(), () => {
-    expect run_command("up plan").exit_code == 0
-    scene()
-  })
-}
 
 test "up keeps the fixtures until down, and nothing else undoes them" {
   with_kept_run(() => {
@@ -599,19 +538,12 @@ test "a new run takes a kept one down first" {
 
 test "what down leaves is ordinary cleanup" (is_killed: Bool) {
   with_kept_run(() => {
-    next_time("down app", Script { steps: [:sleep(1h)], code: 1 })
-    wrapper = start_command("down")
-    wait(1m)
+    wrapper = stall_in("down app", "down", Script { code: 1 })
     if is_killed { wrapper.signal(:kill) }
     expect wrapper.wait_for_exit(2h) == if is_killed { 137 } else { 122 }
     expect run_command("status").exit_code == 122 and run_command("test").exit_code == 125
     expect run_command("recover").exit_code == 0 and history().ends_with("down disk")
   })
-}
-
-fn restart() {
-  power_loss()
-  write_file(boot_file, "second\n")
 }
 
 test "a restart ends the keeping" {
@@ -664,9 +596,7 @@ test "every try is counted, also after down, and a pass hides no failure" {
     expect failed.exit_code == 3
       and failed.stderr.ends_with("test: failed with exit code 3\n{all_kept}")
 
-    next_time("test", Script { steps: [:sleep(1h)] })
-    wrapper = start_command("test")
-    wait(1m)
+    wrapper = stall_in("test", "test")
     expect run_command("status") == CommandResult {
       exit_code: 123,
       stdout: "run: in progress\ntest: running\ntries: 2 (1 failed)\n{all_kept}",
@@ -728,9 +658,7 @@ test "--keep keeps a run whose test failed, and no other" {
 
 test "--keep keeps nothing after a signal or a kill in the test" {
   with_plan(samples.plan(), () => {
-    next_time("test", Script { steps: [:sleep(1h)], code: 3 })
-    wrapper = start_command("run --keep plan")
-    wait(1m)
+    wrapper = stall_in("test", "run --keep plan", Script { code: 3 })
     wrapper.signal(each(:int, :kill))
     _ = wrapper.wait_for_exit(1m)
     expect run_command("test").exit_code == 125 and run_command("recover").exit_code == 0
@@ -779,10 +707,8 @@ test "values prints what's owed in the plan's order, even while the folder is in
     expect run_command("values") == CommandResult {}
     next_time("up disk", Script { steps: [:stdout("A=it's\nZ=z\n")] })
     next_time("up mail", Script { steps: [:stdout("MAIL=m\n")] })
-    next_time("up db", Script { steps: [:stdout("PORT=1\n"), :sleep(1h)] })
     next_time("down db", Script { code: 1 })
-    wrapper = start_command("run plan")
-    wait(1m)
+    wrapper = stall_in("up db", script: Script { steps: [:stdout("PORT=1\n")] })
     disk = "export Z='z'\nexport A='it'\\''s'\n"
     expect run_command("values") == CommandResult { stdout: "{disk}export MAIL='m'\n" }
 

@@ -3,11 +3,6 @@ import ./outcomes { Outcome }
 import ./plans { Plan, Step, StepName }
 import ./runs { Job, Run, Skips, Values }
 
-pub const boot_file = "/proc/sys/kernel/random/boot_id"
-
-// Where a plan's line is among the words that start its shell.
-pub const line_position = 7
-
 pub fn step(name: StepName, take needs: List<StepName> = []) -> Step {
   Step { name, setup: "up {name}", undo: "down {name}", needs }
 }

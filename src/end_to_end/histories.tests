@@ -4,11 +4,10 @@ import exec { Script, ScriptStep }
 import json
 import random
 import server/scenarios {
-  CommandResult, becomes_true, power_loss, run_command, start_command, wait, write_file,
+  CommandResult, becomes_true, run_command, start_command, wait, write_file,
 }
-import ./main
-import ./plans { Plan, Step }
-import ./samples { boot_file, line_position }
+import ../plans { Plan, Step }
+import ./machine { line_position, restart, with_machine }
 
 with scenarios
 
@@ -340,11 +339,6 @@ fn Model.draw_keeping(edit self) -> (Text, Int) {
   }
 }
 
-fn restart() {
-  power_loss()
-  write_file(boot_file, "after {Exec.calls.size} commands\n")
-}
-
 // Each command that the program has started, with the variables that its line would see.
 fn started() -> List<Text> {
   var commands = List<Text>()
@@ -400,15 +394,10 @@ fn check_invocation(edit model: Model) {
 }
 
 fn check_history(seed: u64, may_keep: Bool, may_skip: Bool = false) {
-  scenarios.run(
-    main.main,
-    autostart: false,
-    files: [("/proc/1/environ", ""), (boot_file, "first\n")],
-    () => {
-      var model = Model { rng: random.new(seed), may_keep, may_skip }
-      for _ in 0..10 { check_invocation(edit model) }
-    },
-  )
+  with_machine(() => {
+    var model = Model { rng: random.new(seed), may_keep, may_skip }
+    for _ in 0..10 { check_invocation(edit model) }
+  })
 }
 
 test "runs, crashes, signals, recoveries and waivers match a simple model" (seed: u64) {
