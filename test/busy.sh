@@ -20,8 +20,8 @@ check_stalled() {
   for cutoff in timeout signal; do
     begin_case "after '$1', a stalled unwind that wakes to a $cutoff reports '$3'"
     cat > test <<SCRIPT
-until [ -s wrapper ]; do sleep 0.05; done
-kill -STOP \$(cat wrapper)
+until [ -s wrapper.pid ]; do sleep 0.05; done
+kill -STOP \$(cat wrapper.pid)
 trap '' TERM
 (exec 9> lock; flock 9; touch ready; timeout 20 sh -c 'until [ -e go ]; do sleep 0.1; done') &
 trap - TERM
@@ -31,10 +31,7 @@ SCRIPT
 {"test": ". ./test", "test_timeout": $([ $cutoff = timeout ] && echo 2 || echo null),
  "steps": [{"name": "a", "setup": "true", "undo": "flock -n lock true"}]}
 PLAN
-    "$PROGRAM" run plan > wrapper.log 2>&1 &
-    wrapper=$!
-    echo "$wrapper" > wrapper
-    wait_until test -e ready
+    start_wrapper run plan
     case $cutoff in
       timeout) sleep 2.2; expected=$2 ;;
       signal) sleep 1; kill -TERM "$wrapper"; expected=143 ;;

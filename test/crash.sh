@@ -11,7 +11,7 @@ cat > plan <<'PLAN'
   "undo": "echo undo >> log"
 }]}
 PLAN
-start_wrapper
+start_wrapper run plan
 kill_wrapper
 mkdir elsewhere
 (cd elsewhere && expect_exit 0 "$PROGRAM" --state ../.unwind recover)
@@ -26,7 +26,7 @@ cat > plan <<'PLAN'
   "undo": "flock -n test.lock true; if flock -n server.lock true; then exit 1; fi; kill $(cat pid)"
 }]}
 PLAN
-start_wrapper
+start_wrapper run plan
 kill_wrapper
 expect_exit 0 "$PROGRAM" recover
 expect_text err "test: result unknown"
@@ -38,7 +38,7 @@ cat > plan <<'PLAN'
   {"name": "a", "setup": "true", "undo": "if [ ! -e ready ]; then touch ready; sleep 60; fi"}
 ]}
 PLAN
-start_wrapper
+start_wrapper run plan
 expect_exit 122 "$PROGRAM" status
 expect_text out "run: in progress"
 kill_wrapper
@@ -54,18 +54,12 @@ cat > plan <<'PLAN'
   "undo": "flock -n test.lock true; if flock -n server.lock true; then exit 1; fi; kill $(cat pid)"
 }]}
 PLAN
-start_wrapper
+start_wrapper run plan
 kill -STOP "$wrapper"
 kill -KILL "$(cat tracker)"
 kill_wrapper
 expect_exit 1 flock -n test.lock true
 expect_exit 0 "$PROGRAM" recover
-
-cat > "$top/slow_to_stop" <<'SCRIPT'
-trap 'sleep 1; echo late >> log; exit' TERM
-touch ready
-for _ in $(seq 600); do sleep 0.1; done
-SCRIPT
 
 # With no mark in its environment, only the lock that its tracker holds shows that it's there.
 begin_case "an undo waits for a command that has cleared its environment"
@@ -73,7 +67,7 @@ cat > plan <<'PLAN'
 {"test": "exec env -i sh ../slow_to_stop",
  "steps": [{"name": "a", "setup": "true", "undo": "echo undo >> log"}]}
 PLAN
-start_wrapper
+start_wrapper run plan
 kill_wrapper
 expect_exit 0 "$PROGRAM" recover
 expect_lines log late undo
@@ -83,7 +77,7 @@ cat > plan <<'PLAN'
 {"test": "exec env -i sh ../slow_to_stop",
  "steps": [{"name": "a", "setup": "rm -r .unwind", "undo": "echo undo >> log"}]}
 PLAN
-start_wrapper
+start_wrapper run plan
 kill_wrapper
 expect_exit 0 "$PROGRAM" recover
 expect_lines log late undo
@@ -102,7 +96,7 @@ cat > plan <<'PLAN'
 ]}
 PLAN
 expect_exit 0 "$PROGRAM" --state other.state run other
-start_wrapper
+start_wrapper run plan
 kill -KILL "$(cat tracker)"
 expect_exit 121 wait "$wrapper"
 expect_lines log late undo
@@ -111,10 +105,9 @@ expect_exit 1 flock -n other.lock true
 while read -r pid; do kill "$pid"; done < pids
 
 # This one takes a while to obey SIGTERM, and kills its tracker meanwhile.
-cat > "$top/kills_tracker" <<'SCRIPT'
+write_lingering kills_tracker <<'SCRIPT'
 trap 'trap "" TERM; kill -KILL "$1"; sleep 1; echo late >> log; exit' TERM
 touch ready
-for _ in $(seq 600); do sleep 0.1; done
 SCRIPT
 
 begin_case "an undo waits for a setup that timed out, if its tracker is killed as it's stopped"
@@ -131,7 +124,7 @@ cat > plan <<'PLAN'
 {"test": "sh ../kills_tracker $PPID & wait",
  "steps": [{"name": "a", "setup": "true", "undo": "echo undo >> log"}]}
 PLAN
-start_wrapper
+start_wrapper run plan
 kill -TERM "$wrapper"
 expect_exit 143 wait "$wrapper"
 expect_lines log late undo
@@ -143,7 +136,7 @@ cat > plan <<'PLAN'
 {"test": "touch ready; timeout 20 sh -c 'until [ -e go ]; do sleep 0.1; done'",
  "steps": [{"name": "a", "setup": "true", "undo": "echo undo >> log"}]}
 PLAN
-start_wrapper
+start_wrapper run plan
 cp -a . ../copy
 expect_exit 125 env -C ../copy "$PROGRAM" run plan
 touch go

@@ -50,14 +50,38 @@ wait_until() {
   fail "gave up waiting for: $*"
 }
 
-# Runs ./plan in the background as $wrapper, until one of its commands makes the file ready.
-start_wrapper() {
-  "$PROGRAM" run plan > wrapper.log 2>&1 &
+# Runs the program in the background, with these arguments. Its pid is $wrapper, and is in the file
+# wrapper.pid too.
+launch_wrapper() {
+  "$PROGRAM" "$@" > wrapper.log 2>&1 &
   wrapper=$!
+  echo "$wrapper" > wrapper.pid
+}
+
+# Does that, and waits until one of its commands makes the file ready.
+start_wrapper() {
+  rm -f ready
+  launch_wrapper "$@"
   wait_until test -e ready
 }
 
 kill_wrapper() {
   kill -KILL "$wrapper"
   expect_exit 137 wait "$wrapper"
+}
+
+# Writes a script that any case can run as `sh ../NAME`. It runs the lines on standard input, and
+# then lingers for a minute.
+write_lingering() {
+  { cat; echo 'for _ in $(seq 600); do sleep 0.1; done'; } > "$top/$1"
+}
+
+write_lingering slow_to_stop <<'SCRIPT'
+trap 'sleep 1; echo late >> log; exit' TERM
+touch ready
+SCRIPT
+
+# Prints each byte that a value may have.
+print_every_byte() {
+  for byte in $(seq 9) $(seq 11 255); do printf "\\$(printf %o "$byte")"; done
 }

@@ -17,14 +17,6 @@ PLAN
   rm plan
 }
 
-# Runs the kept run's test in the background as $wrapper, until it makes the file ready.
-start_try() {
-  rm -f ready
-  "$PROGRAM" test "$@" > wrapper.log 2>&1 &
-  wrapper=$!
-  wait_until test -e ready
-}
-
 begin_case "each try has the run's folder, id and server, and what it leaves is stopped"
 keep_server 'cat; cat id | grep -qx $UNWIND_RUN; exec 9> test.lock; flock -n 9; setsid sleep 60 &'
 expect_text .unwind/journal "$(cat /proc/sys/kernel/random/boot_id)"
@@ -47,7 +39,7 @@ begin_case "a try that times out or is killed has failed, and one that's interru
 keep_server 'touch ready; eval \"$1\"' 3
 expect_exit 124 "$PROGRAM" test -- 'sleep 60'
 expect_exit 137 "$PROGRAM" test -- 'kill -KILL $$'
-start_try -- 'sleep 60'
+start_wrapper test -- 'sleep 60'
 kill -TERM "$wrapper"
 expect_exit 143 wait "$wrapper"
 expect_exit 123 "$PROGRAM" status
@@ -56,19 +48,18 @@ expect_lines out "run: ended" "test: interrupted" "tries: 3 (2 failed)" "cleanup
 expect_exit 0 "$PROGRAM" down
 
 # A try with no arguments runs on, and takes 3 seconds to obey SIGTERM.
-cat > "$top/lingers" <<'SCRIPT'
+write_lingering slow_try <<'SCRIPT'
 exec 9> test.lock
 flock -n 9 || exit 1
 [ $# = 0 ] || exit 0
 trap 'trap "" TERM; sleep 3; exit' TERM
 touch ready
-for _ in $(seq 600); do sleep 0.1; done
 SCRIPT
 
 # The argument says whether the try's tracker is killed too.
 kill_try() {
-  keep_server 'echo $PPID > tracker; setsid sh ../lingers \"$@\" & wait $!'
-  start_try
+  keep_server 'echo $PPID > tracker; setsid sh ../slow_try \"$@\" & wait $!'
+  start_wrapper test
   kill -STOP "$wrapper"
   if "$1"; then kill -KILL "$(cat tracker)"; fi
   kill_wrapper
@@ -89,8 +80,7 @@ for kills_tracker in false true; do
 
   begin_case "the keeping is over, even if down is killed as it waits for that"
   kill_try "$kills_tracker"
-  "$PROGRAM" down 2> wrapper.log &
-  wrapper=$!
+  launch_wrapper down
   wait_until grep -q released .unwind/journal
   kill_wrapper
   expect_exit 1 flock -n test.lock true
@@ -110,16 +100,14 @@ begin_case "and one whose test had failed by the time that a signal came"
 cat > plan <<'PLAN'
 {"test": "trap '' TERM; (sleep 1; touch ready; sleep 2) & exit 3", "steps": []}
 PLAN
-"$PROGRAM" run --keep plan > wrapper.log 2>&1 &
-wrapper=$!
-wait_until test -e ready
+start_wrapper run --keep plan
 kill -TERM "$wrapper"
 expect_exit 143 wait "$wrapper"
 expect_exit 123 "$PROGRAM" status
 expect_lines out "run: ended" "test: failed with exit code 3" "cleanup: kept"
 
 begin_case "a value with every byte that's allowed comes through eval"
-for byte in $(seq 9) $(seq 11 255); do printf "\\$(printf %o "$byte")"; done > value
+print_every_byte > value
 printf '%s' "\\''; touch ran; '\$(touch ran)" >> value
 cat > plan <<'PLAN'
 {"test": "true", "steps": [{"name": "a", "prints": ["A"], "setup": "printf A=; cat value", "undo": "true"}]}

@@ -21,12 +21,11 @@ expect_lines out \
   "  server: undone"
 
 # This holds a lock for as long as it runs. When it's stopped, it still names and makes a fixture.
-cat > "$top/job" <<'SCRIPT'
+write_lingering job <<'SCRIPT'
 exec 9> lock
 flock 9
 trap 'trap "" TERM; touch ready; sleep 0.5; echo BOX=box; mkdir box; printf PORT=8; exit' TERM
 touch started
-for _ in $(seq 600); do sleep 0.1; done
 SCRIPT
 
 # Writes a plan whose second setup starts that job by the first line, and then runs the second.
@@ -54,7 +53,7 @@ check_failure() {
 
   begin_case "so it is if unwind is killed as it stops the job"
   write_failing_plan 'sh ../job & true' "$1"
-  start_wrapper
+  start_wrapper run plan
   kill_wrapper
   expect_exit 0 "$PROGRAM" recover
 }
@@ -72,7 +71,7 @@ cat > plan <<'PLAN'
   "undo": "flock -n lock true"
 }]}
 PLAN
-start_wrapper
+start_wrapper run plan
 kill -TERM "$wrapper"
 expect_exit 143 wait "$wrapper"
 expect_text wrapper.log "test: not run (setup a: failed with exit code 1)"

@@ -52,7 +52,7 @@ cat > plan <<'PLAN'
 {"test": "trap 'sleep 0.2; echo stopped >> log; exit 0' TERM; sleep 60 & touch ready; wait",
  "steps": [{"name": "a", "setup": "true", "undo": "echo undo >> log"}]}
 PLAN
-start_wrapper
+start_wrapper run plan
 kill -TERM "$wrapper"
 expect_exit 143 wait "$wrapper"
 expect_lines log stopped undo
@@ -139,16 +139,15 @@ expect_exit 0 env -C work "$PROGRAM" recover
 expect_lines log b a
 
 # It's left behind by a test, and takes 3 seconds to obey SIGTERM.
-cat > "$top/lingers" <<'SCRIPT'
+write_lingering slow_leftover <<'SCRIPT'
 trap 'trap "" TERM; sleep 0.5; touch ready; sleep 2.5; echo gone >> log; exit' TERM
 touch started
-for _ in $(seq 600); do sleep 0.1; done
 SCRIPT
 
 # Writes a plan with this timeout, whose test leaves that running and then runs this line.
 write_lingering_plan() {
   cat > plan <<PLAN
-{"test": "sh ../lingers & sleep 0.3; until [ -e started ]; do sleep 0.1; done; $2",
+{"test": "sh ../slow_leftover & sleep 0.3; until [ -e started ]; do sleep 0.1; done; $2",
  "test_timeout": $1,
  "steps": [{"name": "a", "setup": "true", "undo": "echo undo >> log"}]}
 PLAN
@@ -164,7 +163,7 @@ check_ending() {
 
   begin_case "so it does if a signal comes then"
   write_lingering_plan null "$1"
-  start_wrapper
+  start_wrapper run plan
   kill -TERM "$wrapper"
   expect_exit 143 wait "$wrapper"
   expect_text wrapper.log "test: $3"

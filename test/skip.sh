@@ -32,7 +32,7 @@ expect_lines out "n1|fresh|5432" "down-data mine" down-net up-net up-db
 expect_text err skipped
 
 begin_case "a value with every byte that's allowed reaches just the commands that rely on it"
-for byte in $(seq 9) $(seq 11 255); do printf "\\$(printf %o "$byte")"; done > value
+print_every_byte > value
 cat > plan <<'PLAN'
 {"test": "printf %s \"$A\" | cmp - value", "steps": [
   {"name": "-a", "prints": ["A"], "setup": "false", "undo": "false"},

@@ -24,7 +24,7 @@ cat > plan <<'PLAN'
   "undo": "echo $A $B ${C-unset} > log"
 }]}
 PLAN
-start_wrapper
+start_wrapper run plan
 kill_wrapper
 expect_exit 0 env C=inherited "$PROGRAM" recover
 expect_lines log "1 2 unset"
@@ -38,7 +38,7 @@ cat > plan <<'PLAN'
   "undo": "rmdir $DIR"
 }]}
 PLAN
-start_wrapper
+start_wrapper run plan
 kill_wrapper
 expect_exit 0 "$PROGRAM" recover
 
@@ -130,7 +130,7 @@ check_overwriting() {
 }]}
 PLAN
   case $2 in
-    touch*) start_wrapper; kill_wrapper ;;
+    touch*) start_wrapper run plan; kill_wrapper ;;
     *) "$PROGRAM" run plan 2> err || true ;;
   esac
   if [ -n "$3" ]; then
