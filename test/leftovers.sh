@@ -1,7 +1,46 @@
 #!/bin/sh
-# What a setup that fails leaves running.
+# What commands leave running, and which of it is stopped before an undo.
 set -eu
 . "$(dirname "$0")/helpers.sh"
+
+begin_case "what the test leaves running is stopped before the first undo"
+cat > plan <<'PLAN'
+{"test": "exec 9> lock; flock 9; setsid sleep 60 &",
+ "steps": [{"name": "a", "setup": "true", "undo": "flock -n lock true"}]}
+PLAN
+expect_exit 0 "$PROGRAM" run plan
+
+begin_case "a setup that times out is stopped with all that it started"
+cat > plan <<'PLAN'
+{"test": "true", "steps": [
+  {"name": "a", "setup": "true", "undo": "flock -n lock true"},
+  {"name": "b", "timeout": 2, "setup": "setsid flock lock sleep 60 & wait", "undo": "true"}
+]}
+PLAN
+expect_exit 121 "$PROGRAM" run plan
+expect_text err "test: not run (setup b: timed out)"
+expect_text err "a: undone"
+
+begin_case "a command whose tracker is killed is stopped before its undo"
+cat > plan <<'PLAN'
+{"test": "true", "steps": [{
+  "name": "a",
+  "setup": "exec 9> lock; flock 9; sleep 60 & kill -KILL $PPID; wait",
+  "undo": "flock -n lock true"
+}]}
+PLAN
+expect_exit 121 "$PROGRAM" run plan
+expect_text err "cleanup: complete"
+
+begin_case "an undo can leave a server running"
+cat > plan <<'PLAN'
+{"test": "true", "steps": [
+  {"name": "a", "setup": "true", "undo": "exec 9> lock; flock 9; sleep 60 & echo $! > pid"}
+]}
+PLAN
+expect_exit 0 "$PROGRAM" run plan
+expect_exit 1 flock -n lock true
+kill "$(cat pid)"
 
 begin_case "a failed setup's job makes no fixture after its undo, and a passed one's job runs on"
 cat > plan <<'PLAN'
@@ -85,3 +124,50 @@ cat > plan <<'PLAN'
 PLAN
 expect_exit 121 "$PROGRAM" run plan
 expect_lines log 1
+
+begin_case "strays get SIGTERM first, and other steps' and other runs' servers are left alone"
+cat > other <<'PLAN'
+{"test": "true", "steps": [
+  {"name": "a", "setup": "exec 9> other.lock; flock 9; sleep 60 & echo $! >> pids", "undo": "true"}
+]}
+PLAN
+cat > plan <<'PLAN'
+{"test": "true", "steps": [
+  {"name": "ab", "setup": "exec 9> ab.lock; flock 9; sleep 60 & echo $! >> pids", "undo": "true"},
+  {"name": "a", "setup": "echo $PPID > tracker; setsid sh ../slow_to_stop & wait",
+   "undo": "echo undo >> log"}
+]}
+PLAN
+expect_exit 0 "$PROGRAM" --state other.state run other
+start_wrapper run plan
+kill -KILL "$(cat tracker)"
+expect_exit 121 wait "$wrapper"
+expect_lines log late undo
+expect_exit 1 flock -n ab.lock true
+expect_exit 1 flock -n other.lock true
+while read -r pid; do kill "$pid"; done < pids
+
+# This one takes a while to obey SIGTERM, and kills its tracker meanwhile.
+write_lingering kills_tracker <<'SCRIPT'
+trap 'trap "" TERM; kill -KILL "$1"; sleep 1; echo late >> log; exit' TERM
+touch ready
+SCRIPT
+
+begin_case "an undo waits for a setup that timed out, if its tracker is killed as it's stopped"
+cat > plan <<'PLAN'
+{"test": "true", "steps": [
+  {"name": "a", "timeout": 2, "setup": "sh ../kills_tracker $PPID & wait", "undo": "echo undo >> log"}
+]}
+PLAN
+expect_exit 121 "$PROGRAM" run plan
+expect_lines log late undo
+
+begin_case "so it does for a test that's interrupted"
+cat > plan <<'PLAN'
+{"test": "sh ../kills_tracker $PPID & wait",
+ "steps": [{"name": "a", "setup": "true", "undo": "echo undo >> log"}]}
+PLAN
+start_wrapper run plan
+kill -TERM "$wrapper"
+expect_exit 143 wait "$wrapper"
+expect_lines log late undo

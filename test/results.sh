@@ -1,5 +1,5 @@
 #!/bin/sh
-# A test's result, when unwind or the test gets no time to run.
+# A test's result, however the test ends and however late unwind is to see that.
 set -eu
 . "$(dirname "$0")/helpers.sh"
 
@@ -56,3 +56,55 @@ PLAN
 expect_exit 3 "$PROGRAM" run plan
 echo '{"test": "kill -STOP $$; exit 3", "test_timeout": 0.5, "steps": []}' > plan
 expect_exit 124 "$PROGRAM" run plan
+
+begin_case "a test that's stopped for using the terminal did start, and has no result"
+cat > plan <<'PLAN'
+{"test": "kill -TTIN $$; sleep 60", "steps": [{"name": "a", "setup": "true", "undo": "true"}]}
+PLAN
+expect_exit 121 "$PROGRAM" run plan
+expect_text err "test: stopped for using the terminal"
+expect_text err "a: undone"
+
+# It's left behind by a test, and takes 3 seconds to obey SIGTERM.
+write_lingering slow_leftover <<'SCRIPT'
+trap 'trap "" TERM; sleep 0.5; touch ready; sleep 2.5; echo gone >> log; exit' TERM
+touch started
+SCRIPT
+
+# Writes a plan with this timeout, whose test leaves that running and then runs this line.
+write_lingering_plan() {
+  cat > plan <<PLAN
+{"test": "sh ../slow_leftover & sleep 0.3; until [ -e started ]; do sleep 0.1; done; $2",
+ "test_timeout": $1,
+ "steps": [{"name": "a", "setup": "true", "undo": "echo undo >> log"}]}
+PLAN
+}
+
+# The arguments are how the test ends, and the exit code and the report that this has to give.
+check_ending() {
+  begin_case "a test that ends by '$1' keeps its result, if its time runs out as its leftovers stop"
+  write_lingering_plan 3 "$1"
+  expect_exit "$2" "$PROGRAM" run plan
+  expect_text err "test: $3"
+  expect_lines log gone undo
+
+  begin_case "so it does if a signal comes then"
+  write_lingering_plan null "$1"
+  start_wrapper run plan
+  kill -TERM "$wrapper"
+  expect_exit 143 wait "$wrapper"
+  expect_text wrapper.log "test: $3"
+  expect_lines log gone undo
+}
+
+check_ending "exit 3" 3 "failed with exit code 3"
+check_ending "exit 0" 0 "passed"
+check_ending 'kill -KILL $$' 137 "killed by signal 9"
+
+begin_case "a test that ends only because it's stopped has timed out, whatever it exits with"
+for own_code in 0 3; do
+  cat > plan <<PLAN
+{"test": "trap 'exit $own_code' TERM; sleep 60 & wait", "test_timeout": 0.5, "steps": []}
+PLAN
+  expect_exit 124 "$PROGRAM" run plan
+done
