@@ -129,7 +129,7 @@ pub fn look(state: Path) -> Glimpse? {
     // If the output can't be read for now, the step is still shown as owed, with no reason.
     printed = values.salvage(state, latest.header, index) catch _ { values.Printed {} }
 
-    if printed.loss(index) is some(loss) { run.apply(loss) }
+    if printed.loss is some(loss) { run.apply(:lost(index, loss)) }
   }
 
   if run.running is some(job) { run.apply(:ended(job, Outcome.unseen(), Map())) }
@@ -216,7 +216,7 @@ pub fn Journal.record(edit self, event: Event) {
 
   // A result is a fact, and has to be reported even if it can't be saved. An intention that can't
   // be saved comes to nothing.
-  if event is :lost(_, _) | :contradicted(_, _) | :ended(_, _, _) {
+  if event is :lost(_, _) | :ended(_, _, _) {
     @run.apply(event)
     @append(@header.event_line(event))
   } else {

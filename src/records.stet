@@ -4,8 +4,9 @@
 import crc
 import json { Json }
 import ./folders { FolderId }
-import ./plans { Plan }
-import ./runs { Event, Run, Skips }
+import ./outcomes { Outcome }
+import ./plans { Plan, ValueName }
+import ./runs { Event, Job, Loss, Run, Skips, Values }
 
 const checksum_digits = 8
 
@@ -27,6 +28,44 @@ pub data Header {
 Header is Json { is_saved = true }
 
 pub fn Header.skipped(self) -> Skips { @skips else Map() }
+
+// An event as the journal spells it, with a case for each cause of a loss.
+type SavedEvent =
+  | began(Job)
+  | lost(Size, ValueName)
+  | contradicted(Size, ValueName)
+  | ended(Job, Outcome, Values)
+  | waived(Size)
+  | kept(boot: Text)
+  | released
+
+SavedEvent is Json { is_saved = true }
+
+fn to_saved(take event: Event) -> SavedEvent {
+  claim from_saved(result) == event
+
+  match take event {
+    :began(job) => :began(job)
+    :lost(index, Loss { name, cause: :wiped }) => :lost(index, name)
+    :lost(index, Loss { name, cause: :contradicted }) => :contradicted(index, name)
+    :ended(job, outcome, values) => :ended(job, outcome, values)
+    :waived(index) => :waived(index)
+    :kept(boot) => :kept(boot)
+    :released => :released
+  }
+}
+
+fn from_saved(take saved: SavedEvent) -> Event {
+  match take saved {
+    :began(job) => :began(job)
+    :lost(index, name) => :lost(index, Loss { name, cause: :wiped })
+    :contradicted(index, name) => :lost(index, Loss { name, cause: :contradicted })
+    :ended(job, outcome, values) => :ended(job, outcome, values)
+    :waived(index) => :waived(index)
+    :kept(boot) => :kept(boot)
+    :released => :released
+  }
+}
 
 // `size` is where the last whole record ends.
 pub data Replayed { header: Header, run: Run, size: Size }
@@ -63,7 +102,7 @@ fn ends_with_record(run_id: Str, line: [u8]) -> Bool {
 
 pub fn Header.line(self) -> Text { seal("", json.encode(self)) }
 
-pub fn Header.event_line(self, event: Event) -> Text { seal(@id, json.encode(event)) }
+pub fn Header.event_line(self, event: Event) -> Text { seal(@id, json.encode(to_saved(event))) }
 
 // All that follows a journal's header. No two runs have a line of this in common.
 pub fn events_in(journal: [u8]) -> [u8] { journal.cut('\n').1 else [] }
@@ -89,7 +128,7 @@ pub fn replay(journal: [u8]) -> Replayed {
       break
     }
 
-    event = json.decode_saved<Event>(payload) catch _ { fail damaged }
+    event = from_saved(json.decode_saved<SavedEvent>(payload) catch _ { fail damaged })
     if not run.allows(event) { fail damaged }
     run.apply(event)
     size += lines[index].size + 1

@@ -1,5 +1,3 @@
-import ./outcomes { Outcome }
-import ./runs { Job, Values }
 import ./samples
 
 fn header(id: Str = "one") -> Header { Header { id, folder: "/work", plan: samples.plan() } }
@@ -92,8 +90,12 @@ test "a journal from before steps could be skipped, or folders told apart, still
 test "each kind of event is written and read as these bytes" {
   (earlier, event, payload): (List<Event>, Event, Str) = each(
     ([], :began(:setup(0)), `{"began":{"setup":0}}`),
-    ([:began(:setup(0))], :lost(0, "DIR"), `{"lost":[0,"DIR"]}`),
-    ([:began(:setup(0))], :contradicted(0, "DIR"), `{"contradicted":[0,"DIR"]}`),
+    ([:began(:setup(0))], :lost(0, Loss { name: "DIR", cause: :wiped }), `{"lost":[0,"DIR"]}`),
+    (
+      [:began(:setup(0))],
+      :lost(0, Loss { name: "DIR", cause: :contradicted }),
+      `{"contradicted":[0,"DIR"]}`,
+    ),
     (
       [:began(:setup(0))],
       :ended(:setup(0), :exited(3), Map.of_pairs([("DIR", "a")])),

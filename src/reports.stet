@@ -53,11 +53,11 @@ pub fn title(run: Run, job: Job) -> Text {
 
 // Returns none if the step has lost no value.
 pub fn loss_warning(run: Run, index: Size) -> Text? {
-  (step, value) = (run.plan.steps[index].name, try run.steps[index].lost)
-  cause = if run.steps[index].is_contradicted {
-    "{value} was printed with different values by setup {step}, so it's lost"
-  } else {
-    "{value} was lost from the output of setup {step}, as happens with `> /dev/stdout`"
+  (step, loss) = (run.plan.steps[index].name, try run.steps[index].loss)
+  cause = match loss.cause {
+    :contradicted => "{loss.name} was printed with different values by setup {step}, so it's lost"
+    :wiped =>
+      "{loss.name} was lost from the output of setup {step}, as happens with `> /dev/stdout`"
   }
 
   "{cause}. Its undo won't be run. Clean up by hand, and then waive {step}."
@@ -117,7 +117,7 @@ fn step_state(run: Run, index: Size) -> Text? {
     :owed if run.is_kept() => "kept"
     :owed if run.running == :undo(index) => "being undone"
     :owed if run.held_back_by(index) is some(later) => "held back by {run.plan.steps[later].name}"
-    :owed if run.steps[index].lost is some(name) => "owed ({name} was lost)"
+    :owed if run.steps[index].loss is some(loss) => "owed ({loss.name} was lost)"
     :owed if run.steps[index].undo is some(outcome) => "owed (undo: {outcome})"
     :owed => "owed"
   }

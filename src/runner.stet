@@ -110,9 +110,8 @@ spec fn keeps_debts(before: Run, after: Run) -> Bool {
 
 // Whether the journal has the step's loss, if there was one.
 spec fn has_noted(index: Size, printed: Printed) -> Bool {
-  if printed.lost is some(name) {
-    last Journal.record(_, event) returned _
-      and (event == :lost(index, name) or event == :contradicted(index, name))
+  if printed.loss is some(loss) {
+    last Journal.record(_, event) returned _ and event == :lost(index, loss)
   }
 }
 
@@ -166,7 +165,7 @@ fn settle_setup(
     every name in journal.run.plan.steps[index].prints { result.1.values.has(name) }
   }
 
-  claim if succeeds and result.0 is :exited(0) { result.1.lost is none }
+  claim if succeeds and result.0 is :exited(0) { result.1.loss is none }
 
   promised = journal.run.plan.steps[index].prints
   size_at_end = output.size()
@@ -227,7 +226,7 @@ pub spec fn has_undone(step: Size) -> Bool {
 spec fn is_seen_to(run: Run, step: Size) -> Bool {
   not run.is_owed(step)
     or undo(_, step) returned _
-    or run.steps[step].lost is not none
+    or run.steps[step].loss is not none
     or any later in step + 1..run.steps.size {
       run.is_owed(later) and run.plan.relies_on(later, step)
     }
@@ -342,7 +341,7 @@ fn record_end(edit journal: Journal, job: Job, outcome: Outcome, printed: Printe
     }
   }
 
-  if job is :setup(index) and printed.loss(index) is some(loss) { journal.record(loss) }
+  if job is :setup(index) and printed.loss is some(loss) { journal.record(:lost(index, loss)) }
   journal.record(:ended(job, outcome, printed.values))
   if job is :setup(_) { values.remove_output(journal.state) }
 }

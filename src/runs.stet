@@ -1,6 +1,5 @@
 // The rules of a run: what may happen next, and what's owed. A run changes only by events, so
 // replaying a journal gives the state that its writer had. Steps go by their index in the plan.
-import json { Json }
 import ./outcomes { Outcome }
 import ./plans { Plan, StepName, ValueName }
 
@@ -10,19 +9,22 @@ pub type Values = Map<ValueName, Text>
 // The steps that a run leaves out, each with the values that stand in for those it would print.
 pub type Skips = Map<StepName, Values>
 
+// A value that a setup may have printed, and that its undo can't be given.
+pub data Loss { name: ValueName, cause: LossCause }
+
+pub type LossCause =
+  | wiped         // It's missing, and the setup's output was written over or removed.
+  | contradicted  // It was printed with different values.
+
 // `began` is an intention. It's recorded before the command starts, which it may never do.
 // `lost` comes before its setup's `ended`, so that no crash can leave that setup ended without it.
-// `contradicted` takes its place if the value was lost by being printed in different ways.
 pub type Event =
   | began(Job)
-  | lost(Size, ValueName)
-  | contradicted(Size, ValueName)
+  | lost(Size, Loss)
   | ended(Job, Outcome, Values)
   | waived(Size)
   | kept(boot: Text)
   | released
-
-pub Event is Json { is_saved = true }
 
 pub type Stage = untouched | owed | undone | waived | skipped
 
@@ -35,8 +37,7 @@ pub data Progress {
   setup: Outcome? = none,
   undo: Outcome? = none,
   values: Values = Map(),
-  lost: ValueName? = none,
-  is_contradicted: Bool = false,  // How that value was lost.
+  loss: Loss? = none,
 }
 
 pub type Run {
@@ -83,7 +84,7 @@ pub type Run {
 
   // An undo can pass without its value and leave the fixture, so it's never run or counted as done.
   claim every index in 0..@steps.size {
-    if @steps[index].lost is not none {
+    if @steps[index].loss is not none {
       @running != :undo(index) and @steps[index].stage is not :undone
     }
   }
@@ -298,7 +299,7 @@ pub fn Run.allows(self, event: Event) -> Bool {
       == (@running is none
         and not @is_kept()
         and is_due(@plan, @steps, index)
-        and @steps[index].lost is none)
+        and @steps[index].loss is none)
   }
 
   claim if event is :waived(index) {
@@ -321,7 +322,7 @@ pub fn Run.allows(self, event: Event) -> Bool {
   claim if result and event is :began(:test) and @test is not none { @is_kept() }
   claim if event is :began(:test) and @is_kept() { result == (@running is none) }
 
-  if event is :lost(index, _) | :contradicted(index, _) { return @running == :setup(index) }
+  if event is :lost(index, _) { return @running == :setup(index) }
   if event is :released { return @is_kept() }
   if @running is some(running) { return event is :ended(job, _, _) and job == running }
   match event {
@@ -331,9 +332,9 @@ pub fn Run.allows(self, event: Event) -> Bool {
       and @steps[index].stage is :untouched
     :began(:test) => @is_standing() and (@tries == 0 or @is_kept())
     :kept(_) => @is_standing() and not @is_kept()
-    :began(:undo(index)) => @may_settle(index) and @steps[index].lost is none
+    :began(:undo(index)) => @may_settle(index) and @steps[index].loss is none
     :waived(index) => @may_settle(index)
-    :lost(_, _) | :contradicted(_, _) | :ended(_, _, _) | :released => false
+    :lost(_, _) | :ended(_, _, _) | :released => false
   }
 }
 
@@ -355,7 +356,7 @@ pub fn Run.apply(edit self, event: Event) {
   claim @plan == old @plan
   claim match event {
     :began(job) => @running == job
-    :lost(_, _) | :contradicted(_, _) | :released => @running == old @running
+    :lost(_, _) | :released => @running == old @running
     :ended(_, _, _) | :waived(_) | :kept(_) => @running is none
   }
 
@@ -398,15 +399,15 @@ pub fn Run.apply(edit self, event: Event) {
 
   // A loss is never forgotten, and once its setup has ended, only a waiver settles that step.
   claim every index in 0..@steps.size {
-    if event is :lost(step, name) | :contradicted(step, name) and step == index {
-      @steps[index].lost == name
+    if event is :lost(step, loss) and step == index {
+      @steps[index].loss == loss
     } else {
-      @steps[index].lost == (old @steps)[index].lost
+      @steps[index].loss == (old @steps)[index].loss
     }
   }
 
   claim every index in 0..@steps.size {
-    if (old self).is_owed(index) and @steps[index].lost is not none and not @is_owed(index) {
+    if (old self).is_owed(index) and @steps[index].loss is not none and not @is_owed(index) {
       event == :waived(index) or old @running == :setup(index)
     }
   }
@@ -443,10 +444,7 @@ pub fn Run.apply(edit self, event: Event) {
         :undo(_) => @is_unwinding = true
       }
     }
-    :lost(index, name) | :contradicted(index, name) => {
-      @steps[index].lost = name
-      @steps[index].is_contradicted = event is :contradicted(_, _)
-    }
+    :lost(index, loss) => @steps[index].loss = loss
     :ended(:setup(index), outcome, values) => {
       @running = none
       @steps[index].setup = outcome

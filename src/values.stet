@@ -8,7 +8,7 @@ import system
 import tasks
 import ./plans { ValueName, max_argument_bytes }
 import ./records { Header }
-import ./runs { Event, Values }
+import ./runs { Loss, Values }
 
 const sync_interval = 200ms
 
@@ -44,21 +44,18 @@ pub fn keep_synced(output: io.File) {
   }
 }
 
-// `lost` is the first name that the setup printed with different values, or that's missing and may
-// have been wiped. `is_contradicted` says which.
-pub data Printed { values: Values = Map(), lost: ValueName? = none, is_contradicted: Bool = false }
+// If several values are lost, `loss` has the first in the step's `prints`.
+pub data Printed { values: Values = Map(), loss: Loss? = none }
 
-// The record of the loss, for the setup of the step at `index`.
-pub fn Printed.loss(self, index: Size) -> Event? {
-  name = try @lost
-  if @is_contradicted { :contradicted(index, name) } else { :lost(index, name) }
+fn all_wiped(names: [ValueName]) -> Printed {
+  Printed { loss: names.first().map(name => Loss { name, cause: :wiped }) }
 }
 
 // Unless the writer is known to have finished, a last line with no newline doesn't count. It may be
 // only the start of a value, as /tmp/ is of /tmp/fixture, and an undo would remove that.
 pub fn read(output: io.File, header: Header, index: Size, is_finished: Bool) -> Printed {
-  claim if succeeds and result.lost is some(name) {
-    header.plan.steps[index].prints.has(name) and not result.values.has(name)
+  claim if succeeds and result.loss is some(loss) {
+    header.plan.steps[index].prints.has(loss.name) and not result.values.has(loss.name)
   }
 
   names = header.plan.steps[index].prints
@@ -66,25 +63,25 @@ pub fn read(output: io.File, header: Header, index: Size, is_finished: Bool) -> 
 
   // Another run's output has been copied over this one's, and its values name other fixtures.
   if begins_with(output, heading) and not begins_with(output, run_heading(header)) {
-    return Printed { lost: names.first() }
+    return all_wiped(names)
   }
 
   scan(output, names, is_finished, is_wiped: not begins_with(output, first_line(header, index)))
 }
 
 fn scan(output: io.File, names: [ValueName], is_finished: Bool, is_wiped: Bool) -> Printed {
-  claim if succeeds and result.lost is some(name) {
-    names.has(name) and not result.values.has(name)
+  claim if succeeds and result.loss is some(loss) {
+    names.has(loss.name) and not result.values.has(loss.name)
   }
 
   var scanner = Scanner { names }
   output.read_with(max_bytes: output.size(), piece => scanner.add(piece))
   scanner.end_line(is_whole: is_finished)
-  lost = names.first_where(
+  name = names.first_where(
     name => not scanner.values.has(name) and (is_wiped or scanner.contradicted.has(name))
-  )
-  is_contradicted = lost is some(name) and scanner.contradicted.has(name)
-  Printed { values: scanner.values, lost, is_contradicted }
+  ) else return Printed { values: scanner.values }
+  loss = Loss { name, cause: if scanner.contradicted.has(name) { :contradicted } else { :wiped } }
+  Printed { values: scanner.values, loss }
 }
 
 // Reads the output of a setup that wasn't seen to end.
@@ -93,7 +90,7 @@ pub fn salvage(state: Path, header: Header, index: Size) -> Printed {
 
   // The file was there when the setup began, so if it's gone, what was in it is lost.
   output = io.open(output_path(state)) catch io.Error { reason: :missing, .. } {
-    return Printed { lost: names.first() }
+    return all_wiped(names)
   }
 
   // An older unwind didn't name the run.

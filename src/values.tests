@@ -37,7 +37,8 @@ test "one that isn't taken still contradicts any other, however late they differ
   candidates: List<Text> = ["", "a", "a\u{0}", "{long}1", "{long}2"]
   (first, second) = (candidates[each(0..5)], candidates[each(0..5)])
   found = read_back("DIR={first}\nDIR={second}\n", is_finished: true)
-  expect found.is_contradicted == (first != second) and (found.lost == "DIR") == (first != second)
+  expect found.loss
+    == if first != second { Loss { name: "DIR", cause: :contradicted } } else { none }
 }
 
 table Fragment | text: Str {
@@ -67,7 +68,8 @@ test "the values and losses match a plain reading of the output" (fragments: Lis
     expect found.values.get(name) == if printed is [only] and only != "" { only } else { none }
   }
 
-  expect found.lost == contradicted.first() and found.values.keys().all(name => names.has(name))
+  expect found.loss?.name == contradicted.first()
+    and found.values.keys().all(name => names.has(name))
 }
 
 test "wherever the output is cut off, no value is taken that a line is seen to contradict" (
@@ -85,17 +87,18 @@ test "wherever the output is cut off, no value is taken that a line is seen to c
 
   found = read_back(output, is_finished: false)
   expect found.values.get("DIR") == if is_contradicted { none } else { "a a" }
-  expect (found.lost == "DIR") == is_contradicted
+  expect (found.loss?.name == "DIR") == is_contradicted
 }
 
 test "another run's output gives no value, but an older unwind's is salvaged" {
   new_output(".", header("two"), 0).add("DIR=a\n")
-  expect salvage(".", header(), 0) == Printed { lost: "DIR" }
+  expect salvage(".", header(), 0) == Printed { loss: Loss { name: "DIR", cause: :wiped } }
   io.save(output_path("."), "# A setup's standard output follows.\nDIR=a\n")
   expect salvage(".", header(), 0) == Printed { values: Map.of_pairs([("DIR", "a")]) }
 }
 
 test "another setup's output that's copied over this one's has wiped it" {
   new_output(".", header(), 1).add("DIR=a\n")
-  expect salvage(".", header(), 0) == Printed { values: Map.of_pairs([("DIR", "a")]), lost: "PORT" }
+  expect salvage(".", header(), 0)
+    == Printed { values: Map.of_pairs([("DIR", "a")]), loss: Loss { name: "PORT", cause: :wiped } }
 }
