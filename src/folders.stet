@@ -1,4 +1,5 @@
-// Tells a folder from another that takes its path.
+// Tells a run's working folder from another that takes its path. Unlike a `Place`, that isn't held
+// open: its id is saved in the journal, and has to outlast the folder's removal and a restart.
 import io
 import json { Json }
 import system

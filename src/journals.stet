@@ -1,30 +1,14 @@
-// The state folder, and the journal in it. Every change to a run goes through `Journal.record`.
+// A run's journal, open for adding to. Every change to a run goes through `Journal.record`.
 import file_details
 import io
-import system
-import unix
 import ./boots
+import ./homes { Home }
 import ./outcomes { Outcome }
-import ./places { Place }
 import ./records { Header, Replayed }
 import ./runs { Event, Run }
 import ./shell
+import ./state_folders { journal_path }
 import ./values
-
-pub type StateError = busy | untrusted | copied(original: Text) | left(successor: Text)
-
-pub StateError is Shown {
-  fn text(self) -> Text {
-    match self {
-      :busy => "another unwind is using the state folder"
-      :untrusted => "the state folder has to be yours, and writable by nobody else"
-      :copied(original) =>
-        "the state folder is a copy of {original}, so remove it, and leave the cleanup to that one"
-      :left(successor) => "this folder's run went on in {successor}, so finish its cleanup there. "
-        + "If that's done, or that folder is gone, remove the journal in this one"
-    }
-  }
-}
 
 // After this, the run in memory may be ahead of the disk, so nothing more may be recorded.
 pub data Unwritable { reason: Text }
@@ -35,23 +19,16 @@ pub Unwritable is Shown {
 
 // Outside this module, a journal is open only while no earlier invocation's command is running.
 pub unique type Journal {
-  pub readonly state: Path,
+  pub readonly home: Home,
   pub readonly header: Header,
   pub readonly run: Run,
   pub readonly turn: shell.Turn,
   log: io.Appender,
   // All that has been recorded, in case a command removes or replaces the file.
   contents: List<u8>,
-  place: Place,
-  // The folder that the caller has locked, if the run has left it, and the lock on the one it's in.
-  first_place: Place? = none,
-  remade_folder_lock: io.Lock? = none,
 }
   claim @run.plan == @header.plan and @run.has_skips(@header.skipped())
 
-const journal_name = "journal"
-
-fn journal_path(state: Path) -> Path { "{state}/{journal_name}" }
 fn reserve_path(state: Path) -> Path { "{state}/journal.reserve" }
 
 // A few disk blocks, and over twice what each step's undo records take.
@@ -61,49 +38,19 @@ fn save_reserve(state: Path, header: Header) {
   io.save(reserve_path(state), List.filled(reserve_bytes(header), u8(0)), durable: false)
 }
 
-// Makes the folder if need be, and keeps other invocations out until the result is dropped.
-pub fn lock(state: Path) -> io.Lock {
-  io.make_private_folders(state)
-
-  // A wrapper that was just killed may take a moment to let go.
-  held = io.lock("{state}/", 2s) catch io.Error { reason: :busy, .. } { fail StateError.busy }
-
-  check_trust(file_details.metadata_of(held.file))
-  held
-}
-
-// Whoever can write a journal chooses the commands that recovery runs, and the variables that
-// `values` sets in the user's shell.
-fn is_trusted(folder: unix.Metadata) -> Bool {
-  folder.user == Process.user() and (folder.mode & 0o022) == 0
-}
-
-fn check_trust(folder: unix.Metadata) {
-  if not is_trusted(folder) { fail StateError.untrusted }
-}
-
 // Returns none if no run has used this folder, or if its run has left it and is seen to be
 // finished.
 fn read(state: Path) -> Replayed? {
   contents = io.read(journal_path(state)) catch io.Error { reason: :missing, .. } { return none }
   latest = records.replay(contents)
   successor = latest.header.moved_to else return latest
-  if replay_if_readable(system.any_path(successor)) is some(other)
-      and other.header.id == latest.header.id
-      and not other.run.is_unfinished() {
-    return none
-  }
-
-  fail StateError.left(successor)
-}
-
-fn replay_if_readable(state: Path) -> Replayed? {
-  records.replay(io.read(journal_path(state))) catch _ { return none }
+  homes.refuse_until_finished(latest.header.id, successor)
+  none
 }
 
 // Reads just what's recorded of the latest run, without locking or changing anything.
 pub fn read_trusted(state: Path) -> Run? {
-  check_trust(try file_details.metadata(state, follow: true))
+  state_folders.check_trust(try file_details.metadata(state, follow: true))
   (try read(state)).run
 }
 
@@ -157,28 +104,13 @@ pub fn release(state: Path) {
 
 fn open(state: Path, take turn: shell.Turn) -> Journal? {
   Replayed { header, run, size } = try read(state)
-  place = places.open(state)
-  var log = place.folder.open_appender(journal_name)
+  home = homes.open(state)
+  var log = home.open_log()
   log.cut_to(size)
   log.sync()
   contents = log.file.read_all()
-  if run.is_unfinished() and header.state is some(home) and is_copy(state, contents, home) {
-    fail StateError.copied(home)
-  }
-
-  Journal { state, header, run, turn, log, contents, place }
-}
-
-// Whether the journal in `home` is another file, and has all that this one has. A copy's locks say
-// nothing of the original's run, which may be live, or may have been finished since.
-fn is_copy(state: Path, contents: [u8], home: Str) -> Bool {
-  path = journal_path(system.any_path(home))
-  original = io.read(path) catch io.Error { reason: :missing | :not_folder | :denied, .. } {
-    return false
-  }
-
-  records.events_in(original).starts_with(records.events_in(contents))
-    and not io.is_same_file(path, journal_path(state))
+  if run.is_unfinished() { homes.refuse_copy(state, header, contents) }
+  Journal { home, header, run, turn, log, contents }
 }
 
 // Replaces the latest run's journal, which must owe nothing. The caller holds the lock.
@@ -189,18 +121,13 @@ pub fn create(state: Path, take header: Header) -> Journal {
   save_reserve(state, header)
   contents = header.line().into_bytes()
   io.save_private(journal_path(state), contents)
-  place = places.open(state)
-  log = place.folder.open_appender(journal_name)
+  home = homes.open(state)
+  log = home.open_log()
   run = Run.new(header.plan, header.skipped())
-  Journal { state, run, header, turn, log, contents, place }
+  Journal { home, header, run, turn, log, contents }
 }
 
-// Whether the state folder has moved, and the run's working folder is no longer at its path. What's
-// there now may be another project. If only one of those is so, the run is taken to be at home.
-pub fn Journal.is_stranded(self) -> Bool {
-  (some(home), some(original)) = (@header.state, @header.folder_id) else return false
-  not @place.is_at(system.any_path(home)) and not original.is_at(@header.folder)
-}
+pub fn Journal.is_stranded(self) -> Bool { @home.is_stranded(@header) }
 
 // Returns once the event is on the disk.
 pub fn Journal.record(edit self, event: Event) {
@@ -224,8 +151,7 @@ pub fn Journal.record(edit self, event: Event) {
     @run.apply(event)
   }
 
-  // The folder that the user named can then be used again, whatever becomes of this one.
-  if @first_place is some(first) and not @run.is_unfinished() { @leave(first, @contents) }
+  @home.return_if_finished(@header, @run, @contents)
 }
 
 // Keeps the test's result for this invocation's report alone. Nothing more may be recorded.
@@ -233,140 +159,60 @@ pub fn Journal.note_unsaved_test(edit self, outcome: Outcome) {
   @run.apply(:ended(:test, outcome, Map()))
 }
 
-// Fixtures have to come down even if a command fills the disk, removes the state folder as
-// `git clean` does, or replaces it as `git checkout` can.
+// What can keep a record from being written, and can be put right.
+type Obstacle =
+  | full_disk
+  | tampering  // The journal or its folder was removed or replaced, as by `git clean`.
+
+// Fixtures have to come down whatever a command does to the disk, so an obstacle is cleared, once.
 fn Journal.append(edit self, line: Str) {
   {
-    @write(line) catch e {
-      if e.reason is :full {
-        io.remove(reserve_path(@state), durable: false)
-        @log.cut_to(@contents.size)
-        @write(line)
-      } else if e.reason is :changed {
-        @put_back()
-        @write(line)
-        save_reserve(@state, @header) catch _ {}  // The run can go on without one.
-      } else {
-        fail e
-      }
+    obstacle = @try_to_write(line) else return
+    match obstacle {
+      :full_disk => @free_reserve()
+      :tampering => @log = @home.put_back(edit @header, edit @contents, edit @turn)
+    }
+
+    if not @is_intact() { fail @log.file.error(:changed) }
+    @write(line)
+
+    // The reserve may have gone with the journal, but the run can go on without one.
+    if obstacle is :tampering {
+      save_reserve(@home.name, @header) catch _ {}
     }
   } catch e {
     fail Unwritable { reason: "{e}" }
   }
 }
 
-fn Journal.write(edit self, line: Str) {
-  // The log doesn't notice if it's written over with another run's journal of the same size.
-  start = @contents.first_items(records.identifying_bytes)
-  if @is_displaced() or @log.file.read_exact(0, start.size) != start {
-    fail @log.file.error(:changed)
+// Returns none if the line is written.
+fn Journal.try_to_write(edit self, line: Str) -> Obstacle? {
+  {
+    if not @is_intact() { return :tampering }
+    @write(line)
+  } catch e {
+    if e.reason is :full { return :full_disk }
+    if e.reason is :changed { return :tampering }
+    fail e
   }
 
+  none
+}
+
+// Looks for the tampering that the log can't notice by itself: a folder that's displaced, and a
+// file that's written over with another run's journal of the same size.
+fn Journal.is_intact(self) -> Bool {
+  start = @contents.first_items(records.identifying_bytes)
+  not @home.is_displaced(@header) and @log.file.read_exact(0, start.size) == start
+}
+
+fn Journal.write(edit self, line: Str) {
   @log.add(line)
   @log.sync()
   @contents.extend(line)
 }
 
-// Whether the next invocation would look for this run in another folder than the one that's held.
-fn Journal.is_displaced(self) -> Bool {
-  if @place.is_at(@place.path()) { return not @place.is_at(@state) }
-  if @is_copied_at(@place.path()) { return true }
-
-  // A folder that has moved along with its project is still the run's.
-  not @place.is_at(@state) and not (@is_stranded() and @place.folder.exists(journal_name))
-}
-
-fn Journal.is_copied_at(self, state: Path) -> Bool {
-  replay_if_readable(state)?.header.id == @header.id
-}
-
-// Whether writing over the place's journal forgets nothing that another invocation could act on.
-fn Journal.may_replace(self, place: Place) -> Bool {
-  found = place.folder.read(journal_name) catch io.Error { reason: :missing, .. } { return true }
-  other = records.replay(found) catch _ { return true }
-  if other.header.moved_to is not none { return true }
-  if other.header.id != @header.id { return other.run.is_clean() }
-  records.events_in(@contents).starts_with(records.events_in(found[..other.size]))
-}
-
-fn Journal.put_back(edit self) {
-  left = if @is_displaced() { @resettle() } else { none }
-  if not @may_replace(@place) { fail io.error(journal_path(@state), :changed) }
-  @turn.renew(@state)
-  @contents = with_header(@header, @contents)
-  io.save_private(journal_path(@state), @contents)
-  @log = @place.folder.open_appender(journal_name)
-
-  // The run must never have a second journal that's obeyed.
-  if take left is some(place) {
-    @leave(place, with_header(Header { ..@header, moved_to: @place.real_path }, @contents))
-    if @first_place is none {
-      @first_place = place
-    } else if @is_first(@place) {
-      @first_place = none
-    }
-  }
-}
-
-fn with_header(header: Header, journal: [u8]) -> List<u8> {
-  concat([header.line(), records.events_in(journal)])
-}
-
-fn Journal.is_first(self, place: Place) -> Bool {
-  @first_place is some(first) and first.is_same(place)
-}
-
-// Takes the folder where the next invocation will look, and returns the one that's left, if any.
-fn Journal.resettle(edit self) -> Place? {
-  @state = @remake_folder()
-  next = places.open(@state)
-  if next.is_same(@place) { return none }
-  @remade_folder_lock = if @is_first(next) { none } else { lock(@state) }
-  was_stranded = @is_stranded()
-  left = replace(edit @place, next)
-
-  // The run's own move to another folder isn't a move of its project.
-  if not was_stranded and @place.real_path != left.real_path { @header.state = @place.real_path }
-  left
-}
-
-// Makes the folder where the next invocation will look, if need be, and returns its path. A
-// relative one follows our own working folder, which may have been swapped for a copy or removed.
-fn Journal.remake_folder(self) -> Path {
-  home = @place.path()
-  if @place.is_at(home) or not @is_copied_at(home) {
-    for name in [@state, @place.full_name(@state)] {
-      remake(name) catch io.Error { reason: :missing | :exists | :not_folder, .. } { continue }
-      return name
-    }
-  }
-
-  remake(home)
-  home
-}
-
-// A folder that a command has made has the mode that its umask gives. Nothing in it is obeyed.
-fn remake(state: Path) {
-  if file_details.metadata(state, follow: false) is some(made)
-      and made.kind is :folder
-      and made.user == Process.user()
-      and not is_trusted(made) {
-    file_details.chmod(state, 0o700)
-  }
-
-  io.make_private_folders(state)
-}
-
-// Saves a journal in a folder that the run has left, unless that's gone. The cleanup doesn't wait
-// on this, since stopping would leave the old journal there just the same.
-fn Journal.leave(self, place: Place, journal: [u8]) {
-  {
-    if not @may_replace(place) { return }
-    place.folder.remove(journal_name)  // A save would keep that file's mode.
-    place.folder.save(journal_name, journal, mode: 0o600)
-  } catch e {
-    if e.reason is not :missing {
-      io.print_error("unwind: an old journal of this run is out of date, so remove it: {e}")
-    }
-  }
+fn Journal.free_reserve(edit self) {
+  io.remove(reserve_path(@home.name), durable: false)
+  @log.cut_to(@contents.size)
 }

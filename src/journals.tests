@@ -2,6 +2,7 @@ import clock { FakeRandom }
 import exec { FakeExec, FakeStreams, Scripts }
 import net
 import system { FakeDisk }
+import unix
 import ./folders
 import ./samples
 import ./plans
@@ -10,7 +11,7 @@ with Fs, Disk, FileInfo, FileControl = FakeDisk.new(),
   Random = FakeRandom.new(),
   Exec, Scripts = FakeExec.new(),
   Net = FakeStreams.new(),
-  Process = unix.FakeProcess.new()
+  unix.Process = unix.FakeProcess.new()
 
 // Leaves a journal whose first setup has begun.
 fn begin_run() {
@@ -130,7 +131,7 @@ fn is_locked(path: Path) -> Bool {
 test "whatever befalls the state folder, the next record leaves it whole and locked" (
   blows: [(Mishap, Remnant, u8); 4],
 ) {
-  _lock = lock("state")
+  _lock = state_folders.lock("state")
   var journal = create("state", Header { id: "one", folder: "/work", plan: samples.plan() })
   var copies = List<List<u8>>()
   for index, (mishap, remnant, age) in blows {
@@ -173,12 +174,12 @@ test "nor is what another invocation has added to a copy of this run's journal" 
 }
 
 test "a state folder that's another user's is refused" {
-  Fs.user = Process.user() + 1
-  expect lock("state") fails :untrusted
+  Fs.user = unix.Process.user() + 1
+  expect state_folders.lock("state") fails :untrusted
 }
 
 test "a folder that's moved aside is refused, and is taken up again if it's moved back" {
-  _lock = lock("state")
+  _lock = state_folders.lock("state")
   var journal = create("state", Header { id: "one", folder: "/work", plan: samples.plan() })
   journal.record(:began(:setup(0)))
   io.rename("state", "aside")

@@ -16,6 +16,7 @@ import ./runner
 import ./runs { Event, Job, Run, Skips }
 import ./shell
 import ./skips
+import ./state_folders
 
 // No command starts unless the latest record is the intention to run it.
 claim before shell.execute(call, _) {
@@ -172,7 +173,7 @@ fn run_plan(state: Path, plan: Plan, skipped: Skips, goal: Goal, edit signal: In
   claim if succeeds { passes_on_failure(result) } else { has_run_no_test() }
   claim if succeeds and result == 0 { start_run returned 0 and Journal.record never failed }
 
-  _lock = journals.lock(state)
+  _lock = state_folders.lock(state)
   journals.release(state)
   if journals.reopen(state) is some(earlier) and earlier.run.is_unfinished() {
     io.print_error("unwind: finishing an earlier run")
@@ -303,7 +304,7 @@ fn test_kept_run(state: Path, arguments: [Text], edit signal: Interrupts) -> u8 
   claim before Journal.record(_, _) { runner.is_all_saved() }
 
   if not io.exists(state) { return report_none_kept() }
-  _lock = journals.lock(state)
+  _lock = state_folders.lock(state)
   var journal = journals.reopen(state) else return report_none_kept()
   runner.release_if_restarted(edit journal)
   if not journal.run.is_kept() { return report_none_kept() }
@@ -320,7 +321,7 @@ fn recover(state: Path, ends_keeping: Bool) -> u8 {
   claim if not ends_keeping { journals.release never called }
 
   if not io.exists(state) { return report_no_run() }
-  _lock = journals.lock(state)
+  _lock = state_folders.lock(state)
   if ends_keeping { journals.release(state) }
   finish_earlier_run(journals.reopen(state) else return report_no_run())
 }
@@ -344,7 +345,7 @@ fn print_values(state: Path) -> u8 {
 
 fn waive(state: Path, step: Str) -> u8 {
   if not io.exists(state) { fail runner.CannotWaive.not_owed(step) }
-  _lock = journals.lock(state)
+  _lock = state_folders.lock(state)
   var journal = journals.reopen(state) else fail runner.CannotWaive.not_owed(step)
   runner.waive(edit journal, step)
   io.print_error(reports.summary(journal.run))

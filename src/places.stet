@@ -34,7 +34,8 @@ pub fn Place.path(self) -> Path { system.any_path(@real_path) }
 
 pub fn Place.is_same(self, other: Place) -> Bool { @stat.is_same_file(other.stat) }
 
-// Whether the path is seen to lead to this folder.
+// Whether the path is seen to lead to this folder. While it's held open, no other can get its
+// device and inode, so one stat is enough. A folder that isn't held needs a `FolderId`.
 pub fn Place.is_at(self, path: Path) -> Bool {
   found = io.stat(path) catch _ { return false }
   found is some(folder) and folder.is_same_file(@stat)

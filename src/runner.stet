@@ -139,7 +139,7 @@ fn set_up(edit journal: Journal, index: Size, edit signal: Interrupts) {
     after stop_strays returned _ { values.read returned _ }
   }
 
-  output = values.new_output(journal.state, journal.header, index)
+  output = values.new_output(journal.home.name, journal.header, index)
   call = begin(edit journal, :setup(index))
   (outcome, printed) = tasks.cancel_when(
     () => {
@@ -320,7 +320,7 @@ fn end_unseen_job(edit journal: Journal) {
   job = journal.run.running else return
   stop_strays(journal, job)
   printed = match job {
-    :setup(index) => values.salvage(journal.state, journal.header, index)
+    :setup(index) => values.salvage(journal.home.name, journal.header, index)
     :test | :undo(_) => Printed {}
   }
 
@@ -343,7 +343,7 @@ fn record_end(edit journal: Journal, job: Job, outcome: Outcome, printed: Printe
 
   if job is :setup(index) and printed.loss is some(loss) { journal.record(:lost(index, loss)) }
   journal.record(:ended(job, outcome, printed.values))
-  if job is :setup(_) { values.remove_output(journal.state) }
+  if job is :setup(_) { values.remove_output(journal.home.name) }
 }
 
 fn stop_strays(journal: Journal, job: Job) {
@@ -441,6 +441,6 @@ fn call_for(journal: Journal, job: Job, arguments: [Text]) -> shell.Call {
     run_id: journal.header.id,
     values: given,
     unset,
-    output: if job is :setup(_) { values.output_path(journal.state) } else { none },
+    output: if job is :setup(_) { values.output_path(journal.home.name) } else { none },
   }
 }
