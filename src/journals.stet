@@ -1,14 +1,12 @@
 // A run's journal, open for adding to. Every change to a run goes through `Journal.record`.
-import file_details
 import io
-import ./boots
 import ./homes { Home }
 import ./outcomes { Outcome }
 import ./records { Header, Replayed }
 import ./runs { Event, Run }
 import ./shell
 import ./state_folders { journal_path }
-import ./values
+import ./views
 
 // After this, the run in memory may be ahead of the disk, so nothing more may be recorded.
 pub data Unwritable { reason: Text }
@@ -17,7 +15,8 @@ pub Unwritable is Shown {
   fn text(self) -> Text { "stopping, since the journal can't be written: {@reason}" }
 }
 
-// Outside this module, a journal is open only while no earlier invocation's command is running.
+// Outside `keeping.release`, a journal is open only while no earlier invocation's command is
+// running.
 pub unique type Journal {
   pub readonly home: Home,
   pub readonly header: Header,
@@ -38,72 +37,20 @@ fn save_reserve(state: Path, header: Header) {
   io.save(reserve_path(state), List.filled(reserve_bytes(header), u8(0)), durable: false)
 }
 
-// Returns none if no run has used this folder, or if its run has left it and is seen to be
-// finished.
-fn read(state: Path) -> Replayed? {
-  contents = io.read(journal_path(state)) catch io.Error { reason: :missing, .. } { return none }
-  latest = records.replay(contents)
-  successor = latest.header.moved_to else return latest
-  homes.refuse_until_finished(latest.header.id, successor)
-  none
-}
-
-// Reads just what's recorded of the latest run, without locking or changing anything.
-pub fn read_trusted(state: Path) -> Run? {
-  state_folders.check_trust(try file_details.metadata(state, follow: true))
-  (try read(state)).run
-}
-
-// The latest run, as the next invocation that records anything will take it.
-fn read_current(state: Path) -> Replayed? {
-  var latest = try read(state)
-  if boots.has_restarted_since_kept(latest.run) { latest.run.apply(:released) }
-  latest
-}
-
-pub data Glimpse { run: Run, is_live: Bool }
-
-// Reads the latest run without waiting or changing anything.
-pub fn look(state: Path) -> Glimpse? {
-  if not io.exists(state) { return none }
-  _lock = io.lock("{state}/", 0s, shared: true) catch io.Error { reason: :busy, .. } {
-    return Glimpse { run: (try read_current(state)).run, is_live: true }
-  }
-
-  latest = try read_current(state)
-  var run = latest.run
-  if run.running is some(:setup(index)) {
-    // If the output can't be read for now, the step is still shown as owed, with no reason.
-    printed = values.salvage(state, latest.header, index) catch _ { values.Printed {} }
-
-    if printed.loss is some(loss) { run.apply(:lost(index, loss)) }
-  }
-
-  if run.running is some(job) { run.apply(:ended(job, Outcome.unseen(), Map())) }
-  Glimpse { run, is_live: false }
-}
-
 // Opens the latest run's journal, to add to it. The caller holds the lock.
 pub fn reopen(state: Path) -> Journal? {
-  claim before read(_) { shell.wait_for_turn returned _ }
+  claim before views.as_recorded(_) { shell.wait_for_turn returned _ }
 
   if not io.exists(journal_path(state)) { return none }
   open(state, shell.wait_for_turn(state))
 }
 
-// Ends the latest run's keeping, if it's kept. The caller holds the lock. This doesn't wait for
-// what's left of a killed try, or a crash in those seconds would leave the run kept.
-pub fn release(state: Path) {
-  claim before Journal.record(_, event) { event is :released and Journal.record never called }
-  claim if succeeds { Journal.record never failed }
-
-  if read(state)?.run.is_kept() != true { return }  // This saves a sync.
-  var journal = open(state, shell.open_turn(state)) else return
-  if journal.run.is_kept() { journal.record(:released) }
-}
+// Opens it even if a command of an earlier invocation is still running, so no command may be run
+// from the result. It's only for `keeping.release`.
+pub fn reopen_without_waiting(state: Path) -> Journal? { open(state, shell.open_turn(state)) }
 
 fn open(state: Path, take turn: shell.Turn) -> Journal? {
-  Replayed { header, run, size } = try read(state)
+  Replayed { header, run, size } = try views.as_recorded(state)
   home = homes.open(state)
   var log = home.open_log()
   log.cut_to(size)

@@ -1,11 +1,13 @@
 import clock { FakeRandom }
 import exec { FakeExec, FakeStreams, Scripts }
+import file_details
 import net
 import system { FakeDisk }
 import unix
 import ./folders
 import ./samples
 import ./plans
+import ./views { as_recorded }
 
 with Fs, Disk, FileInfo, FileControl = FakeDisk.new(),
   Random = FakeRandom.new(),
@@ -21,10 +23,10 @@ fn begin_run() {
 }
 
 test "what's recorded survives a power cut" {
-  expect read("state") is none
+  expect as_recorded("state") is none
   begin_run()
   Disk.restart(each(0..10))
-  expect read("state")?.run.running == :setup(0)
+  expect as_recorded("state")?.run.running == :setup(0)
 }
 
 test "a torn record is cut off before the next is added" {
@@ -32,7 +34,7 @@ test "a torn record is cut off before the next is added" {
   io.save("state/journal", concat([io.read("state/journal"), "0123"]))
   var journal = reopen("state") else panic("there's a journal")
   journal.record(:ended(:setup(0), :timed_out, Map()))
-  expect read("state")?.run == journal.run
+  expect as_recorded("state")?.run == journal.run
 }
 
 test "the reserve makes room on a full disk" {
@@ -41,7 +43,7 @@ test "the reserve makes room on a full disk" {
   Fs.free_bytes = each(0, 5)  // With 5, a part of the record is written first.
   journal.record(:ended(:setup(0), :exited(1), Map()))
   journal.record(:began(:undo(0)))
-  expect read("state")?.run == journal.run
+  expect as_recorded("state")?.run == journal.run
 }
 
 test "a state folder that's removed is made again, with all of its records" {
@@ -50,7 +52,7 @@ test "a state folder that's removed is made again, with all of its records" {
   io.remove_tree("state")
   journal.record(:ended(:setup(0), :exited(0), Map()))
   Disk.restart(each(0..10))
-  expect read("state")?.run == journal.run
+  expect as_recorded("state")?.run == journal.run
 }
 
 test "a state folder that's made again has a reserve too" {
@@ -60,7 +62,7 @@ test "a state folder that's made again has a reserve too" {
   journal.record(:ended(:setup(0), :exited(1), Map()))
   Fs.free_bytes = 0
   journal.record(:began(:undo(0)))
-  expect read("state")?.run == journal.run
+  expect as_recorded("state")?.run == journal.run
 }
 
 // What a command may do to the state folder. The older journal is any that `Remnant` describes.
@@ -140,14 +142,14 @@ test "whatever befalls the state folder, the next record leaves it whole and loc
     copies.push(io.read("state/journal"))
     mishap.strike(remnant.contents(copies[Int(age) % copies.size], io.read("state/journal").size))
     journal.record(:ended(:setup(index), :exited(0), Map()))
-    expect read("state")?.run == journal.run
+    expect as_recorded("state")?.run == journal.run
     expect is_locked("state/") and is_locked("state/command.lock")
   }
 
   Fs.free_bytes = 0
   journal.record(:began(:undo(3)))
   Disk.restart(0)
-  expect read("state")?.run == journal.run
+  expect as_recorded("state")?.run == journal.run
 }
 
 test "another run's journal that owes something isn't written over" {
@@ -160,7 +162,7 @@ test "another run's journal that owes something isn't written over" {
   theirs.record(:began(:setup(0)))
   _ = take theirs
   expect journal.record(:ended(:setup(0), :exited(0), Map())) fails Unwritable { .. }
-  expect read("state")?.header == other
+  expect as_recorded("state")?.header == other
 }
 
 test "nor is what another invocation has added to a copy of this run's journal" {
@@ -185,17 +187,17 @@ test "a folder that's moved aside is refused, and is taken up again if it's move
   io.rename("state", "aside")
   file_details.chmod("aside/journal", 0o644)
   journal.record(:ended(:setup(0), :exited(0), Map()))
-  expect read("aside") fails :left(_)
+  expect as_recorded("aside") fails :left(_)
   expect file_details.metadata("aside/journal", follow: false)?.mode == 0o600
 
   io.rename("state", "second")
   io.rename("aside", "state")
   journal.record(:began(:undo(0)))
-  expect read("second") fails :left(_)
-  expect read("state")?.run == journal.run
+  expect as_recorded("second") fails :left(_)
+  expect as_recorded("state")?.run == journal.run
 
   journal.record(:ended(:undo(0), :exited(0), Map()))
-  expect read("second") is none
+  expect as_recorded("second") is none
 }
 
 test "a run from before folders were told apart is never stranded" (is_older: Bool) {

@@ -4,10 +4,10 @@ import codec
 import exec
 import io
 import system
-import ./boots
 import ./folders
 import ./interrupts { Interrupts }
 import ./journals { Journal }
+import ./keeping
 import ./outcomes { Outcome }
 import ./plans { Plan }
 import ./records { Header }
@@ -17,6 +17,7 @@ import ./runs { Event, Job, Run, Skips }
 import ./shell
 import ./skips
 import ./state_folders
+import ./views
 
 // No command starts unless the latest record is the intention to run it.
 claim before shell.execute(call, _) {
@@ -72,7 +73,7 @@ claim before Journal.record(_, _) {
 }
 
 // A run is kept only by `up`, or after its test has failed. See `pursue`.
-claim never uses runner.keep except [pursue]
+claim never uses keeping.keep except [pursue]
 
 // A new journal replaces the old one only if that owes nothing, or has just been seen to.
 claim before journals.create(_, _) {
@@ -84,8 +85,8 @@ claim before journals.create(_, _) {
 }
 
 claim never uses Exec.spawn except [shell.execute]
-claim never uses journals.release except [run_plan, recover]
-claim never uses shell.open_turn except [shell.wait_for_turn, journals.release]
+claim never uses keeping.release except [run_plan, recover]
+claim never uses shell.open_turn except [shell.wait_for_turn, keeping.release]
 
 // Runs a test between setup and undo steps, and finishes the cleanup that a killed run owed.
 data Options {
@@ -174,7 +175,7 @@ fn run_plan(state: Path, plan: Plan, skipped: Skips, goal: Goal, edit signal: In
   claim if succeeds and result == 0 { start_run returned 0 and Journal.record never failed }
 
   _lock = state_folders.lock(state)
-  journals.release(state)
+  keeping.release(state)
   if journals.reopen(state) is some(earlier) and earlier.run.is_unfinished() {
     io.print_error("unwind: finishing an earlier run")
     if finish_earlier_run(earlier) != 0 {
@@ -277,10 +278,10 @@ fn pursue(edit journal: Journal, goal: Goal, edit signal: Interrupts) {
     :keep_on_failure(boot) => {
       runner.try_test(edit journal, edit signal)
       if journal.run.test is some(outcome) and outcome.is_failure() {
-        runner.keep(edit journal, boot)
+        keeping.keep(edit journal, boot)
       }
     }
-    :keep(boot) => if not signal.has_come() { runner.keep(edit journal, boot) }
+    :keep(boot) => if not signal.has_come() { keeping.keep(edit journal, boot) }
   }
 }
 
@@ -296,7 +297,7 @@ fn test_kept_run(state: Path, arguments: [Text], edit signal: Interrupts) -> u8 
   claim before shell.execute(call, _) {
     call.job is :test
       and call.arguments == arguments
-      and last boots.has_restarted_since_kept returned false
+      and last keeping.has_restarted_since_kept returned false
   }
 
   claim before Journal.record(_, event) { is_true_record(event) }
@@ -306,7 +307,7 @@ fn test_kept_run(state: Path, arguments: [Text], edit signal: Interrupts) -> u8 
   if not io.exists(state) { return report_none_kept() }
   _lock = state_folders.lock(state)
   var journal = journals.reopen(state) else return report_none_kept()
-  runner.release_if_restarted(edit journal)
+  keeping.release_if_restarted(edit journal)
   if not journal.run.is_kept() { return report_none_kept() }
 
   earlier_tries = journal.run.tries
@@ -318,28 +319,24 @@ fn test_kept_run(state: Path, arguments: [Text], edit signal: Interrupts) -> u8 
 }
 
 fn recover(state: Path, ends_keeping: Bool) -> u8 {
-  claim if not ends_keeping { journals.release never called }
+  claim if not ends_keeping { keeping.release never called }
 
   if not io.exists(state) { return report_no_run() }
   _lock = state_folders.lock(state)
-  if ends_keeping { journals.release(state) }
+  if ends_keeping { keeping.release(state) }
   finish_earlier_run(journals.reopen(state) else return report_no_run())
 }
 
 fn status(state: Path) -> u8 {
-  seen = journals.look(state) else return report_no_run()
+  seen = views.for_status(state) else return report_no_run()
   Console.print("run: {if seen.is_live { "in progress" } else { "ended" }}")
   Console.print(reports.summary(seen.run))
   reports.cleanup_exit_code(seen.run)
 }
 
 fn print_values(state: Path) -> u8 {
-  run = journals.read_trusted(state) else return 0
-  lines = reports.exports(run)
-
-  // If every step is skipped, the values last only as long as the keeping, which a restart ends.
-  if not lines.is_empty() and run.is_clean() and boots.has_restarted_since_kept(run) { return 0 }
-  io.write_stdout(system.raw_name_bytes(lines))
+  run = views.for_values(state) else return 0
+  io.write_stdout(system.raw_name_bytes(reports.exports(run)))
   0
 }
 
@@ -360,10 +357,10 @@ fn dispatch(options: Options) -> u8 {
   state: Path = options.state?.path() else ".unwind"
   match options.command {
     :run(file, run, skip) => {
-      goal: Goal = if run.keep { :keep_on_failure(boots.current()) } else { :test }
+      goal: Goal = if run.keep { :keep_on_failure(keeping.current_boot()) } else { :test }
       run_file(state, file.path(), skip, goal)
     }
-    :up(file, skip) => run_file(state, file.path(), skip, :keep(boots.current()))
+    :up(file, skip) => run_file(state, file.path(), skip, :keep(keeping.current_boot()))
     :test(arguments) =>
       interrupts.deferred((edit signal) => test_kept_run(state, arguments, edit signal))
     :down => interrupts.deferred(_ => recover(state, ends_keeping: true))

@@ -1,12 +1,12 @@
 // Carries out a run: each command is journaled, then run, and then its outcome is journaled.
 import io
 import tasks
-import ./boots
 import ./interrupts { Interrupts }
 import ./journals { Journal }
+import ./keeping
 import ./outcomes { Outcome }
 import ./reports
-import ./runs { Job, Run }
+import ./runs { Job, Run, keeps_debts }
 import ./shell
 import ./strays
 import ./values { Printed }
@@ -77,35 +77,8 @@ pub fn retry(edit journal: Journal, edit signal: Interrupts, arguments: [Text]) 
   try_test(edit journal, edit signal, arguments)
 }
 
-// Keeps the run, if all of its fixtures stand.
-pub fn keep(edit journal: Journal, boot: Str) {
-  claim journal.run.test == old journal.run.test and keeps_debts(old journal.run, journal.run)
-  claim if succeeds { Journal.record never failed }
-
-  if journal.run.allows(:kept(boot)) { journal.record(:kept(boot)) }
-}
-
-pub fn release_if_restarted(edit journal: Journal) {
-  claim before Journal.record(_, event) { event is :released and Journal.record never called }
-  claim keeps_debts(old journal.run, journal.run)
-  claim if succeeds { Journal.record never failed }
-  claim if succeeds and journal.run.is_kept() { last boots.has_restarted_since_kept returned false }
-  claim journal.run.keeping == old journal.run.keeping
-    or boots.has_restarted_since_kept returned true
-
-  if not boots.has_restarted_since_kept(journal.run) { return }
-  io.print_error("unwind: the machine has restarted, which ends the keeping")
-  journal.record(:released)
-}
-
 pub spec fn is_all_saved() -> Bool {
   Journal.record never failed and Journal.note_unsaved_test never called
-}
-
-spec fn keeps_debts(before: Run, after: Run) -> Bool {
-  every step in 0..before.steps.size {
-    if before.is_owed(step) { after.is_owed(step) }
-  }
 }
 
 // Whether the journal has the step's loss, if there was one.
@@ -253,10 +226,10 @@ pub fn recover(edit journal: Journal) {
 
   // Nothing of a kept run is undone, unless the machine has restarted.
   claim before shell.execute(_, _) {
-    not (old journal.run).is_kept() or boots.has_restarted_since_kept returned true
+    not (old journal.run).is_kept() or keeping.has_restarted_since_kept returned true
   }
 
-  release_if_restarted(edit journal)
+  keeping.release_if_restarted(edit journal)
   end_unseen_job(edit journal)
   if journal.run.is_kept() {
     return io.print_error(
@@ -281,7 +254,7 @@ pub CannotWaive is Shown {
 
 // Records that the user has dealt with a step, so that its undo is no longer owed.
 pub fn waive(edit journal: Journal, name: Str) {
-  release_if_restarted(edit journal)
+  keeping.release_if_restarted(edit journal)
   if journal.run.is_kept() { fail CannotWaive.kept }
   end_unseen_job(edit journal)
   index = journal.run.plan.steps.find_where(step => step.name == name)

@@ -144,6 +144,12 @@ pub fn Run.is_owed(self, index: Size) -> Bool {
   index < @steps.size and @steps[index].stage is :owed
 }
 
+pub spec fn keeps_debts(before: Run, after: Run) -> Bool {
+  every step in 0..before.steps.size {
+    if before.is_owed(step) { after.is_owed(step) }
+  }
+}
+
 pub fn Run.is_clean(self) -> Bool {
   claim result == every index in 0..@steps.size { not @is_owed(index) }
 
