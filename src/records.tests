@@ -1,6 +1,4 @@
-import ./samples
-
-fn header(id: Str = "one") -> Header { Header { id, folder: "/work", plan: samples.plan() } }
+import ./samples { header }
 
 fn events() -> List<Event> {
   [

@@ -1,6 +1,9 @@
 // Plans and runs that several modules' tests share.
+import io
+import ./journals
 import ./outcomes { Outcome }
 import ./plans { Plan, Step, StepName }
+import ./records { Header }
 import ./runs { Job, Run, Skips, Values }
 
 pub fn step(name: StepName, take needs: List<StepName> = []) -> Step {
@@ -38,4 +41,13 @@ pub fn tested_run(outcome: Outcome, skips: Skips = Map()) -> Run {
 
   finish(edit run, :test, outcome)
   run
+}
+
+pub fn header(id: Str = "one") -> Header { Header { id, folder: "/work", plan: plan() } }
+
+// Leaves a journal in the folder "state", whose first setup has begun.
+pub fn begin_run() {
+  io.make_folders("state")
+  var journal = journals.create("state", header())
+  journal.record(:began(:setup(0)))
 }
