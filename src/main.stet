@@ -18,6 +18,7 @@ import ./shell
 import ./skips
 import ./state_folders
 import ./views
+import ./calls
 
 // No command starts unless the latest record is the intention to run it.
 claim before shell.execute(call, _) {
@@ -25,7 +26,7 @@ claim before shell.execute(call, _) {
 }
 
 // Each command is run just as `call_for` describes it, with its own line and values.
-claim before shell.execute(call, _) { last runner.call_for returned made and identical(made, call) }
+claim before shell.execute(call, _) { last calls.call_for returned made and identical(made, call) }
 
 // What's recorded for a command is how that command ended. For one that an earlier invocation
 // started, that's unknown.

@@ -1,6 +1,7 @@
 // Carries out a run: each command is journaled, then run, and then its outcome is journaled.
 import io
 import tasks
+import ./calls
 import ./interrupts { Interrupts }
 import ./journals { Journal }
 import ./keeping
@@ -19,9 +20,9 @@ pub fn set_up_all(edit journal: Journal, edit signal: Interrupts) {
   claim if succeeds { is_all_saved() }
 
   // No setup begins without a new look for a signal.
-  claim before begin(_, _) {
+  claim before record_intention(_, _) {
     last Interrupts.has_come returned false
-      and after record_end returned _ { Interrupts.has_come called }
+      and after record_outcome returned _ { Interrupts.has_come called }
   }
 
   // Every setup that may have run leaves its undo owed.
@@ -43,7 +44,7 @@ pub fn set_up_all(edit journal: Journal, edit signal: Interrupts) {
     set_up(edit journal, index, edit signal) catch io.Error(e) {
       // It's the file for the setup's output that failed, so the run can still unwind.
       io.print_error("unwind: {e}")
-      return end_unseen_job(edit journal)
+      return clear_abandoned_job(edit journal)
     }
   }
 }
@@ -63,17 +64,17 @@ pub fn try_test(edit journal: Journal, edit signal: Interrupts, arguments: [Text
     or (journal.run.tries == old journal.run.tries and journal.run.test == old journal.run.test)
 
   claim if succeeds { is_all_saved() }
-  claim before begin(_, _) { last Interrupts.has_come returned false }
+  claim before record_intention(_, _) { last Interrupts.has_come returned false }
 
   if signal.has_come() or not journal.run.allows(:began(:test)) { return }
-  call = begin(edit journal, :test, arguments)
+  call = record_intention(edit journal, :test, arguments)
   outcome = signal.may_cancel(() => shell.execute(call, journal.turn))
-  end(edit journal, :test, outcome)
+  finish_test_or_undo(edit journal, :test, outcome)
 }
 
 // Runs a kept run's test, once what's left of a try that was killed is gone.
 pub fn retry(edit journal: Journal, edit signal: Interrupts, arguments: [Text]) {
-  end_unseen_job(edit journal)
+  clear_abandoned_job(edit journal)
   try_test(edit journal, edit signal, arguments)
 }
 
@@ -113,7 +114,7 @@ fn set_up(edit journal: Journal, index: Size, edit signal: Interrupts) {
   }
 
   output = values.new_output(journal.home.name, journal.header, index)
-  call = begin(edit journal, :setup(index))
+  call = record_intention(edit journal, :setup(index))
   (outcome, printed) = tasks.cancel_when(
     () => {
       ended = signal.may_cancel(() => shell.execute(call, journal.turn))
@@ -122,7 +123,7 @@ fn set_up(edit journal: Journal, index: Size, edit signal: Interrupts) {
     () => values.keep_synced(output),
   )
 
-  record_end(edit journal, :setup(index), outcome, printed)
+  record_outcome(edit journal, :setup(index), outcome, printed)
   announce(journal.run, :setup(index), outcome)
 }
 
@@ -213,9 +214,9 @@ fn undo(edit journal: Journal, index: Size) {
     any shell.execute(call, _) returned _ { call.job == :undo(index) }
   }
 
-  call = begin(edit journal, :undo(index))
+  call = record_intention(edit journal, :undo(index))
   outcome = shell.execute(call, journal.turn)
-  end(edit journal, :undo(index), outcome)
+  finish_test_or_undo(edit journal, :undo(index), outcome)
 }
 
 // Finishes a run that another invocation began, unless it's kept. It never runs a setup or the
@@ -230,7 +231,7 @@ pub fn recover(edit journal: Journal) {
   }
 
   keeping.release_if_restarted(edit journal)
-  end_unseen_job(edit journal)
+  clear_abandoned_job(edit journal)
   if journal.run.is_kept() {
     return io.print_error(
       "unwind: the run is kept, so nothing is undone. `unwind down` will undo it."
@@ -256,7 +257,7 @@ pub CannotWaive is Shown {
 pub fn waive(edit journal: Journal, name: Str) {
   keeping.release_if_restarted(edit journal)
   if journal.run.is_kept() { fail CannotWaive.kept }
-  end_unseen_job(edit journal)
+  clear_abandoned_job(edit journal)
   index = journal.run.plan.steps.find_where(step => step.name == name)
     else fail CannotWaive.not_owed(name)
   if not journal.run.is_owed(index) { fail CannotWaive.not_owed(name) }
@@ -267,8 +268,30 @@ pub fn waive(edit journal: Journal, name: Str) {
   journal.record(:waived(index))
 }
 
-// Closes the record of the command that was running when its wrapper died, if there's one.
-fn end_unseen_job(edit journal: Journal) {
+// Stops what may be left of the command, and records and announces how it ended. `set_up` does that
+// for a setup, whose output has to be read too.
+fn finish_test_or_undo(edit journal: Journal, job: Job, outcome: Outcome) {
+  proved require journal.run.running == job
+  claim journal.run.test == if job is :test { outcome } else { old journal.run.test }
+  claim journal.run.keeping == old journal.run.keeping
+    and journal.run.tries == old journal.run.tries
+
+  // Any other outcome can hide that the command's tracker was killed, and has left it running.
+  if outcome is not :exited(_) | :not_started(_) {
+    stop_strays(journal, job) catch e {
+      // On the disk the command has to stay running, so that recovery stops it before any undo.
+      if job is :test { journal.note_unsaved_test(outcome) }
+      fail e
+    }
+  }
+
+  record_outcome(edit journal, job, outcome, Printed {})
+  announce(journal.run, job, outcome)
+}
+
+// Stops and records any command that's still journaled as running, with an unknown result. Its
+// wrapper died, or it's a setup whose output couldn't be read.
+fn clear_abandoned_job(edit journal: Journal) {
   claim keeps_debts(old journal.run, journal.run)
   claim journal.run.test == old journal.run.test or journal.run.test is some(:unknown(_))
   claim journal.run.keeping == old journal.run.keeping
@@ -297,10 +320,20 @@ fn end_unseen_job(edit journal: Journal) {
     :test | :undo(_) => Printed {}
   }
 
-  record_end(edit journal, job, Outcome.unseen(), printed)
+  record_outcome(edit journal, job, Outcome.unseen(), printed)
 }
 
-fn record_end(edit journal: Journal, job: Job, outcome: Outcome, printed: Printed) {
+// Every command begins here. Returns how to run it.
+fn record_intention(edit journal: Journal, job: Job, arguments: [Text] = []) -> shell.Call {
+  proved require journal.run.allows(:began(job))
+  claim if succeeds { journal.run.running == job and result.job == job }
+
+  journal.record(:began(job))
+  calls.call_for(journal, job, arguments)
+}
+
+// Every command's record is closed here, once nothing of it is left that has to be stopped.
+fn record_outcome(edit journal: Journal, job: Job, outcome: Outcome, printed: Printed) {
   proved require journal.run.running == job
   claim journal.run.keeping == old journal.run.keeping
   claim if job is not :test { journal.run.test == old journal.run.test }
@@ -325,95 +358,6 @@ fn stop_strays(journal: Journal, job: Job) {
   strays.stop(journal.header.id, reports.title(journal.run, job), shell.grace)
 }
 
-fn begin(edit journal: Journal, job: Job, arguments: [Text] = []) -> shell.Call {
-  proved require journal.run.allows(:began(job))
-  claim if succeeds { journal.run.running == job and result.job == job }
-
-  journal.record(:began(job))
-  call_for(journal, job, arguments)
-}
-
-// Closes the record of the test or an undo.
-fn end(edit journal: Journal, job: Job, outcome: Outcome) {
-  proved require journal.run.running == job
-  claim journal.run.test == if job is :test { outcome } else { old journal.run.test }
-  claim journal.run.keeping == old journal.run.keeping
-    and journal.run.tries == old journal.run.tries
-
-  // Any other outcome can hide that the command's tracker was killed, and has left it running.
-  if outcome is not :exited(_) | :not_started(_) {
-    stop_strays(journal, job) catch e {
-      // On the disk the command has to stay running, so that recovery stops it before any undo.
-      if job is :test { journal.note_unsaved_test(outcome) }
-      fail e
-    }
-  }
-
-  record_end(edit journal, job, outcome, Printed {})
-  announce(journal.run, job, outcome)
-}
-
 fn announce(run: Run, job: Job, outcome: Outcome) {
   io.print_error("unwind: {reports.title(run, job)}: {outcome}")
-}
-
-// Whether the call has its job's own line, timeout and values, and its run's folder and id.
-spec fn is_call_of(journal: Journal, call: shell.Call) -> Bool {
-  opaque
-
-  plan = journal.run.plan
-  is_planned = match call.job {
-    :setup(index) => plan.steps.get(index) is some(step)
-      and call.line == step.setup
-      and call.timeout == (step.timeout else forever)
-    :test => call.line == plan.test and call.timeout == (plan.test_timeout else forever)
-    :undo(index) => plan.steps.get(index) is some(step)
-      and call.line == step.undo
-      and call.timeout == (step.timeout else forever)
-  }
-
-  is_planned
-    and journal.run.are_values_for(call.job, call.values)
-    and call.folder == journal.header.folder
-    and call.run_id == journal.header.id
-}
-
-fn call_for(journal: Journal, job: Job, arguments: [Text]) -> shell.Call {
-  // No call is made for the setup or the undo of a step that the journal's header skips.
-  proved require if job is :setup(index) | :undo(index) {
-    journal.run.plan.steps.get(index) is some(step) and not journal.header.skipped().has(step.name)
-  }
-
-  claim result.job == job and result.arguments == arguments
-  claim is_call_of(journal, result)
-  claim last Journal.is_stranded returned found and result.is_stranded == found
-
-  plan = journal.run.plan
-  (line, timeout) = match job {
-    :setup(index) => (plan.steps[index].setup, plan.steps[index].timeout)
-    :test => (plan.test, plan.test_timeout)
-    :undo(index) => (plan.steps[index].undo, plan.steps[index].timeout)
-  }
-
-  // If a setup never printed DIR, its undo mustn't remove the caller's own $DIR. But without the
-  // caller's PATH, the shell would use a default of its own.
-  given = journal.run.values_for(job)
-  inherited = Set.of(Env.names().filter(name => name != "PATH"))
-  unset = plan.steps.flat_map(
-    step => step.prints.filter(name => inherited.has(name) and not given.has(name))
-  )
-
-  shell.Call {
-    job,
-    title: reports.title(journal.run, job),
-    line,
-    arguments,
-    timeout: timeout else forever,
-    folder: journal.header.folder,
-    is_stranded: journal.is_stranded(),
-    run_id: journal.header.id,
-    values: given,
-    unset,
-    output: if job is :setup(_) { values.output_path(journal.home.name) } else { none },
-  }
 }
