@@ -78,7 +78,6 @@ pub fn Journal.is_stranded(self) -> Bool { @home.is_stranded(@header) }
 
 // Returns once the event is on the disk.
 pub fn Journal.record(edit self, event: Event) {
-  require @run.allows(event)
   proved require @run.allows(event)
   claim if succeeds { last io.Appender.sync returned _ }
 
@@ -103,6 +102,8 @@ pub fn Journal.record(edit self, event: Event) {
 
 // Keeps the test's result for this invocation's report alone. Nothing more may be recorded.
 pub fn Journal.note_unsaved_test(edit self, outcome: Outcome) {
+  proved require @run.running == :test
+
   @run.apply(:ended(:test, outcome, Map()))
 }
 

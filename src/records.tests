@@ -15,7 +15,7 @@ fn journal_of(history: [Event]) -> Text {
 
 fn run_after(history: [Event]) -> Run {
   var run = Run.new(samples.plan())
-  for event in history { run.apply(event) }
+  for event in history { samples.apply(edit run, event) }
   run
 }
 
@@ -66,7 +66,7 @@ test "any plan and any outcome read back as they were written" (
   first = start.plan.steps.find_where(step => not start.skipped().has(step.name))
   job: Job = if first is some(index) { :setup(index) } else { :test }
   for event in [Event.began(job), :ended(job, outcome, values)] {
-    run.apply(event)
+    samples.apply(edit run, event)
     journal.add(start.event_line(event))
   }
 

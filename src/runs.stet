@@ -358,7 +358,7 @@ spec fn settles(event: Event, index: Int) -> Bool {
 }
 
 pub fn Run.apply(edit self, event: Event) {
-  require @allows(event)
+  proved require @allows(event)
   claim @plan == old @plan
   claim match event {
     :began(job) => @running == job

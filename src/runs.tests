@@ -21,7 +21,7 @@ test "a setup that fails is undone, unless it never started" (outcome: Outcome) 
 
 test "nothing is undone while a command may be running" {
   var run = Run.new(samples.plan())
-  run.apply(:began(:setup(0)))
+  samples.apply(edit run, :began(:setup(0)))
   expect run.is_owed(0) and run.due() == ""
 }
 

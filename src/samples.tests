@@ -4,7 +4,7 @@ import ./journals
 import ./outcomes { Outcome }
 import ./plans { Plan, Step, StepName }
 import ./records { Header }
-import ./runs { Job, Run, Skips, Values }
+import ./runs { Event, Job, Run, Skips, Values }
 
 pub fn step(name: StepName, take needs: List<StepName> = []) -> Step {
   Step { name, setup: "up {name}", undo: "down {name}", needs }
@@ -27,9 +27,15 @@ pub fn printing_plan() -> Plan {
 
 pub fn skipping(names: [StepName]) -> Skips { Map.of(names, name => (name, Values())) }
 
+// The program proves that each event is allowed, but a test has to look.
+pub fn apply(edit run: Run, event: Event) {
+  expect run.allows(event)
+  run.apply(event)
+}
+
 pub fn finish(edit run: Run, job: Job, outcome: Outcome = :exited(0)) {
-  run.apply(:began(job))
-  run.apply(:ended(job, outcome, Map()))
+  apply(edit run, :began(job))
+  apply(edit run, :ended(job, outcome, Map()))
 }
 
 // A run of `plan` whose test has just ended.
