@@ -1,93 +1,18 @@
-// The command line.
+// The command line, and after it the claims about the whole program, which have to be in this file.
+// What each command does is in commands.stet.
 import cli
-import codec
 import exec
 import io
-import system
-import ./folders
-import ./interrupts { Interrupts }
+import ./calls
+import ./commands { Goal }
+import ./interrupts
 import ./journals { Journal }
 import ./keeping
-import ./outcomes { Outcome }
-import ./plans { Plan }
-import ./records { Header }
+import ./plans
 import ./reports { trouble_code }
-import ./runner
-import ./runs { Event, Job, Run, Skips }
+import ./rules
 import ./shell
 import ./skips
-import ./state_folders
-import ./views
-import ./calls
-
-// No command starts unless the latest record is the intention to run it.
-claim before shell.execute(call, _) {
-  last Journal.record(_, event) returned _ and event == :began(call.job)
-}
-
-// Each command is run just as `call_for` describes it, with its own line and values.
-claim before shell.execute(call, _) { last calls.call_for returned made and identical(made, call) }
-
-// What's recorded for a command is how that command ended. For one that an earlier invocation
-// started, that's unknown.
-claim before Journal.record(_, event) { is_true_record(event) }
-
-spec fn is_true_record(event: Event) -> Bool {
-  if event is :ended(_, recorded, _) {
-    if shell.execute called { is_as_it_ended(event) } else { recorded is :unknown(_) }
-  }
-}
-
-spec fn is_as_it_ended(event: Event) -> Bool {
-  if event is :ended(job, recorded, _) {
-    last shell.execute(call, _) returned actual
-      and call.job == job
-      and is_fair_record(job, actual, recorded)
-  }
-}
-
-// A setup also fails if its values are missing or can't be read. Its undo then stays owed.
-spec fn is_fair_record(job: Job, actual: Outcome, recorded: Outcome) -> Bool {
-  recorded == actual
-    or (job is :setup(_) and actual is :exited(0) and recorded is :missing_value(_))
-    or (job is :setup(_) and recorded is :unknown(_))
-}
-
-// A command stays recorded as running, which bars every undo, until a search for its processes has
-// found none. Only one that never started, a setup that passed, and a test or an undo that exited
-// by itself need no search.
-claim before Journal.record(_, event) { follows_search(event) }
-
-spec fn follows_search(event: Event) -> Bool {
-  if event is :ended(job, outcome, _) and not needs_no_search(job, outcome) {
-    last runner.stop_strays(_, stopped) returned _ and stopped == job
-  }
-}
-
-spec fn needs_no_search(job: Job, outcome: Outcome) -> Bool {
-  outcome is :not_started(_) | :exited(0) or (job is not :setup(_) and outcome is :exited(_))
-}
-
-// Nothing is recorded once the run in memory may be ahead of the disk.
-claim before Journal.record(_, _) {
-  Journal.record never failed and Journal.note_unsaved_test never called
-}
-
-// A run is kept only by `up`, or after its test has failed. See `pursue`.
-claim never uses keeping.keep except [pursue]
-
-// A new journal replaces the old one only if that owes nothing, or has just been seen to.
-claim before journals.create(_, _) {
-  journals.reopen returned _ and every journals.reopen(_) returned found {
-    if found is some(earlier) and (earlier.run.is_kept() or not earlier.run.is_clean()) {
-      finish_earlier_run returned 0
-    }
-  }
-}
-
-claim never uses Exec.spawn except [shell.execute]
-claim never uses keeping.release except [run_plan, recover]
-claim never uses shell.open_turn except [shell.wait_for_turn, keeping.release]
 
 // Runs a test between setup and undo steps, and finishes the cleanup that a killed run owed.
 data Options {
@@ -120,239 +45,17 @@ Options is cli.Cli { state as "--state FOLDER", command as "COMMAND" }
 RunOptions is cli.Cli
 SkipOptions is cli.Cli { skip as "--skip STEP", set as "--set NAME=VALUE" }
 
-// What a new run does once its setups have passed. The boot is read beforehand, so that nothing is
-// set up which then can't be kept.
-type Goal = test | keep_on_failure(boot: Text) | keep(boot: Text)
-
-// Does the work and prints the report, even if the journal fails partway.
-fn report_after<E: Shown>(
-  edit journal: Journal,
-  exit_code: fn(Run) -> u8,
-  work: fn(edit Journal) fails E,
-) -> u8 {
-  var had_trouble = false
-  work(edit journal) catch e {
-    io.print_error("unwind: {e}")
-    had_trouble = true
-  }
-
-  io.print_error(reports.summary(journal.run))
-  code = exit_code(journal.run)
-  if had_trouble and code == 0 { trouble_code } else { code }
-}
-
-fn finish_earlier_run(take journal: Journal) -> u8 {
-  claim has_run_no_test()
-
-  // Recovery succeeds only if each undo that was owed has run and passed, and that's been recorded.
-  claim if result == 0 {
-    every step in 0..journal.run.steps.size {
-      if journal.run.is_owed(step) { runner.has_undone(step) }
-    }
-  }
-
-  claim if result == 0 { runner.is_all_saved() }
-
-  // The program's rules for a record are repeated for each part of it, to keep their proofs short.
-  claim before Journal.record(_, event) { is_true_record(event) }
-  claim before Journal.record(_, event) { follows_search(event) }
-  claim before Journal.record(_, _) { runner.is_all_saved() }
-
-  report_after(edit journal, reports.cleanup_exit_code, runner.recover)
-}
-
 fn run_file(state: Path, file: Path, options: SkipOptions, goal: Goal) -> u8 {
   // The options are checked before anything is run or taken down.
-  claim before run_plan(_, _, used, _, _) { last skips.parse returned checked and used == checked }
+  claim before commands.run_plan(_, _, used, _, _) {
+    last skips.parse returned checked and used == checked
+  }
 
   plan = plans.parse(io.read(file))
   skipped =
     skips.parse(plan, options.skip.map(word => word.text()), options.set.map(word => word.text()))
-  interrupts.deferred((edit signal) => run_plan(state, plan, skipped, goal, edit signal))
+  interrupts.deferred((edit signal) => commands.run_plan(state, plan, skipped, goal, edit signal))
 }
-
-fn run_plan(state: Path, plan: Plan, skipped: Skips, goal: Goal, edit signal: Interrupts) -> u8 {
-  claim if succeeds { passes_on_failure(result) } else { has_run_no_test() }
-  claim if succeeds and result == 0 { start_run returned 0 and Journal.record never failed }
-
-  _lock = state_folders.lock(state)
-  keeping.release(state)
-  if journals.reopen(state) is some(earlier) and earlier.run.is_unfinished() {
-    io.print_error("unwind: finishing an earlier run")
-    if finish_earlier_run(earlier) != 0 {
-      io.print_error("unwind: no new run can start until that cleanup is complete")
-      return reports.no_result_code
-    }
-
-    if signal.has_come() { return reports.no_result_code }
-    io.print_error("unwind: starting the new run")
-  }
-
-  start_run(state, plan, skipped, goal, edit signal)
-}
-
-fn start_run(state: Path, plan: Plan, skipped: Skips, goal: Goal, edit signal: Interrupts) -> u8 {
-  claim if succeeds { passes_on_failure(result) } else { has_run_no_test() }
-
-  claim before journals.create(_, made) { made.skipped() == skipped }
-
-  // The cleanup follows, however the setups and the test went, unless the run is kept or unwind
-  // itself has failed.
-  claim after pursue(kept, _, _) returned _ { kept.run.is_kept() or runner.unwind called }
-
-  // A run succeeds only if its test passed, and all that it set up was then undone.
-  claim if succeeds and result == 0 and goal is not :keep(_) {
-    any shell.execute(call, _) returned :exited(0) { call.job is :test }
-  }
-
-  claim if succeeds and result == 0 { Journal.record never failed }
-  claim if succeeds and result == 0 and goal is not :keep(_) {
-    after shell.execute(call, _) returned outcome {
-      if call.job is :setup(index) and outcome is not :not_started(_) { runner.has_undone(index) }
-    }
-  }
-
-  // `up` succeeds only if its run is recorded as kept, and then it has run nothing but setups.
-  claim if succeeds and result == 0 and goal is :keep(_) {
-    any Journal.record(_, event) returned _ { event is :kept(_) }
-  }
-
-  claim if succeeds and result == 0 and goal is :keep(_) {
-    every shell.execute(call, _) returned _ { call.job is :setup(_) }
-  }
-
-  claim before Journal.record(_, event) { is_as_it_ended(event) }
-  claim before Journal.record(_, event) { follows_search(event) }
-  claim before Journal.record(_, _) { runner.is_all_saved() }
-
-  header = Header {
-    id: codec.hex(Random.bytes(8)),
-    folder: io.real_path("."),
-    plan,
-    state: io.real_path(state),
-    skips: if skipped.is_empty() { none } else { skipped },
-    folder_id: folders.id_of("."),
-  }
-
-  var journal = journals.create(state, header)
-  report_after(
-    edit journal,
-    run => if goal is :keep(_) and run.is_kept() { 0 } else { reports.exit_code(run) },
-    (edit started) => {
-      pursue(edit started, goal, edit signal)
-      if not started.run.is_kept() { runner.unwind(edit started) }
-    },
-  )
-}
-
-// All of a new run but its cleanup.
-fn pursue(edit journal: Journal, goal: Goal, edit signal: Interrupts) {
-  proved require journal.run.test is none and not journal.run.is_kept()
-  claim before Journal.record(_, event) { is_as_it_ended(event) }
-  claim before Journal.record(_, event) { follows_search(event) }
-  claim before Journal.record(_, _) { runner.is_all_saved() }
-  claim if succeeds { runner.is_all_saved() }
-  claim every shell.execute(call, _) returned outcome {
-    match call.job {
-      :setup(index) => outcome is :not_started(_) or journal.run.is_owed(index)
-      :test => goal is not :keep(_) and journal.run.test == outcome
-      :undo(_) => false
-    }
-  }
-
-  claim if journal.run.test == :exited(0) {
-    any shell.execute(call, _) returned :exited(0) { call.job is :test }
-  }
-
-  // Only `up` keeps a run whose test hasn't failed, and a plain run is never kept.
-  claim if journal.run.is_kept() {
-    match goal {
-      :test => false
-      :keep_on_failure(_) => journal.run.test is some(:exited(1..=255) | :killed(_) | :timed_out)
-      :keep(_) => any Journal.record(_, event) returned _ { event is :kept(_) }
-    }
-  }
-
-  runner.set_up_all(edit journal, edit signal)
-  match goal {
-    :test => runner.try_test(edit journal, edit signal)
-    :keep_on_failure(boot) => {
-      runner.try_test(edit journal, edit signal)
-      if journal.run.test is some(outcome) and outcome.is_failure() {
-        keeping.keep(edit journal, boot)
-      }
-    }
-    :keep(boot) => if not signal.has_come() { keeping.keep(edit journal, boot) }
-  }
-}
-
-fn test_kept_run(state: Path, arguments: [Text], edit signal: Interrupts) -> u8 {
-  claim if succeeds { passes_on_failure(result) } else { has_run_no_test() }
-
-  // It succeeds only if this try passed, whatever an earlier one did.
-  claim if succeeds and result == 0 {
-    shell.execute returned :exited(0) and Journal.record never failed
-  }
-
-  // It runs nothing but the test, with these arguments, and never after a restart.
-  claim before shell.execute(call, _) {
-    call.job is :test
-      and call.arguments == arguments
-      and last keeping.has_restarted_since_kept returned false
-  }
-
-  claim before Journal.record(_, event) { is_true_record(event) }
-  claim before Journal.record(_, event) { follows_search(event) }
-  claim before Journal.record(_, _) { runner.is_all_saved() }
-
-  if not io.exists(state) { return report_none_kept() }
-  _lock = state_folders.lock(state)
-  var journal = journals.reopen(state) else return report_none_kept()
-  keeping.release_if_restarted(edit journal)
-  if not journal.run.is_kept() { return report_none_kept() }
-
-  earlier_tries = journal.run.tries
-  report_after(
-    edit journal,
-    run => reports.try_exit_code(run, earlier_tries),
-    (edit kept) => runner.retry(edit kept, edit signal, arguments),
-  )
-}
-
-fn recover(state: Path, ends_keeping: Bool) -> u8 {
-  claim if not ends_keeping { keeping.release never called }
-
-  if not io.exists(state) { return report_no_run() }
-  _lock = state_folders.lock(state)
-  if ends_keeping { keeping.release(state) }
-  finish_earlier_run(journals.reopen(state) else return report_no_run())
-}
-
-fn status(state: Path) -> u8 {
-  seen = views.for_status(state) else return report_no_run()
-  Console.print("run: {if seen.is_live { "in progress" } else { "ended" }}")
-  Console.print(reports.summary(seen.run))
-  reports.cleanup_exit_code(seen.run)
-}
-
-fn print_values(state: Path) -> u8 {
-  run = views.for_values(state) else return 0
-  io.write_stdout(system.raw_name_bytes(reports.exports(run)))
-  0
-}
-
-fn waive(state: Path, step: Str) -> u8 {
-  if not io.exists(state) { fail runner.CannotWaive.not_owed(step) }
-  _lock = state_folders.lock(state)
-  var journal = journals.reopen(state) else fail runner.CannotWaive.not_owed(step)
-  runner.waive(edit journal, step)
-  io.print_error(reports.summary(journal.run))
-  0
-}
-
-fn report_no_run() -> u8 { io.report(0, "unwind: no run is recorded") }
-
-fn report_none_kept() -> u8 { io.report(trouble_code, "unwind: no run is kept") }
 
 fn dispatch(options: Options) -> u8 {
   state: Path = options.state?.path() else ".unwind"
@@ -363,12 +66,12 @@ fn dispatch(options: Options) -> u8 {
     }
     :up(file, skip) => run_file(state, file.path(), skip, :keep(keeping.current_boot()))
     :test(arguments) =>
-      interrupts.deferred((edit signal) => test_kept_run(state, arguments, edit signal))
-    :down => interrupts.deferred(_ => recover(state, ends_keeping: true))
-    :recover => interrupts.deferred(_ => recover(state, ends_keeping: false))
-    :status => status(state)
-    :values => print_values(state)
-    :waive(step) => waive(state, step)
+      interrupts.deferred((edit signal) => commands.test_kept_run(state, arguments, edit signal))
+    :down => interrupts.deferred(_ => commands.recover(state, ends_keeping: true))
+    :recover => interrupts.deferred(_ => commands.recover(state, ends_keeping: false))
+    :status => commands.status(state)
+    :values => commands.print_values(state)
+    :waive(step) => commands.waive(state, step)
     :check(file) => {
       plan = plans.parse(io.read(file.path()))
       Console.print("the plan is valid, and has {plan.steps.size.with_noun("step", "steps")}")
@@ -377,28 +80,9 @@ fn dispatch(options: Options) -> u8 {
   }
 }
 
-// Whether `code` passes on the test's failure, if the test ran and didn't pass.
-spec fn passes_on_failure(code: u8) -> Bool {
-  every shell.execute(call, _) returned outcome {
-    if call.job is :test {
-      match outcome {
-        :exited(0) => true
-        :exited(own) => code == own
-        :killed(signal) => code == 128 + signal
-        :timed_out => code == 124
-        else => code == 121
-      }
-    }
-  }
-}
-
-spec fn has_run_no_test() -> Bool {
-  every shell.execute(call, _) returned _ { call.job is not :test }
-}
-
 fn main() -> u8 {
   // A failed test decides the exit code, whatever then happens to the journal or the cleanup.
-  claim passes_on_failure(result)
+  claim commands.passes_on_failure(result)
 
   options = cli.read<Options>("unwind") catch e {
     return if cli.report(e) == 0 { 0 } else { trouble_code }
@@ -409,3 +93,32 @@ fn main() -> u8 {
     trouble_code
   }
 }
+
+// No command starts unless the latest record is the intention to run it.
+claim before shell.execute(call, _) {
+  last Journal.record(_, event) returned _ and event == :began(call.job)
+}
+
+// Each command is run just as `call_for` describes it, with its own line and values.
+claim before shell.execute(call, _) { last calls.call_for returned made and identical(made, call) }
+
+// Every record keeps three rules, which rules.stet explains.
+claim before Journal.record(_, event) { rules.is_true_record(event) }
+claim before Journal.record(_, event) { rules.follows_search(event) }
+claim before Journal.record(_, _) { rules.is_all_saved() }
+
+// A run is kept only by `up`, or after its test has failed. See `commands.pursue`.
+claim never uses keeping.keep except [commands.pursue]
+
+// A new journal replaces the old one only if that owes nothing, or has just been seen to.
+claim before journals.create(_, _) {
+  journals.reopen returned _ and every journals.reopen(_) returned found {
+    if found is some(earlier) and (earlier.run.is_kept() or not earlier.run.is_clean()) {
+      commands.finish_earlier_run returned 0
+    }
+  }
+}
+
+claim never uses Exec.spawn except [shell.execute]
+claim never uses keeping.release except [commands.run_plan, commands.recover]
+claim never uses shell.open_turn except [shell.wait_for_turn, keeping.release]

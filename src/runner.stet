@@ -7,6 +7,7 @@ import ./journals { Journal }
 import ./keeping
 import ./outcomes { Outcome }
 import ./reports
+import ./rules { is_all_saved }
 import ./runs { Job, Run, keeps_debts }
 import ./shell
 import ./strays
@@ -14,6 +15,7 @@ import ./values { Printed }
 
 // Stops at the first setup that doesn't pass, or at a signal.
 pub fn set_up_all(edit journal: Journal, edit signal: Interrupts) {
+  claim before Journal.record(_, event) { rules.is_sound_for_own_command(event) }
   claim every shell.execute(call, _) returned _ { call.job is :setup(_) }
   claim journal.run.test == old journal.run.test
   claim journal.run.keeping == old journal.run.keeping
@@ -31,6 +33,7 @@ pub fn set_up_all(edit journal: Journal, edit signal: Interrupts) {
   }
 
   for index in 0..journal.run.steps.size {
+    invariant is_all_saved()
     invariant journal.run.test == old journal.run.test
     invariant journal.run.keeping == old journal.run.keeping
     invariant every shell.execute(call, _) returned outcome {
@@ -76,10 +79,6 @@ pub fn try_test(edit journal: Journal, edit signal: Interrupts, arguments: [Text
 pub fn retry(edit journal: Journal, edit signal: Interrupts, arguments: [Text]) {
   clear_abandoned_job(edit journal)
   try_test(edit journal, edit signal, arguments)
-}
-
-pub spec fn is_all_saved() -> Bool {
-  Journal.record never failed and Journal.note_unsaved_test never called
 }
 
 // Whether the journal has the step's loss, if there was one.
@@ -160,6 +159,7 @@ fn settle_setup(
 // have lost a value.
 pub fn unwind(edit journal: Journal) {
   require journal.run.running is none and not journal.run.is_kept()
+  claim before Journal.record(_, event) { rules.is_sound_for_own_command(event) }
   claim if succeeds { is_all_saved() }
   claim journal.run.test == old journal.run.test and not journal.run.is_kept()
   claim every shell.execute(call, _) returned _ { call.job is :undo(_) }
@@ -180,6 +180,7 @@ pub fn unwind(edit journal: Journal) {
   for index in reverse 0..journal.run.steps.size {
     invariant journal.run.running is none and journal.run.plan == old journal.run.plan
     invariant not journal.run.is_kept()
+    invariant is_all_saved()
 
     // An undo changes only its own step, so those that have been passed stay as they were left.
     invariant every step in index..journal.run.steps.size { is_seen_to(journal.run, step) }
