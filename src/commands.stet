@@ -9,8 +9,8 @@ import ./keeping
 import ./plans { Plan }
 import ./records { Header }
 import ./reports { trouble_code }
-import ./runner
 import ./rules
+import ./runner
 import ./runs { Run, Skips }
 import ./shell
 import ./state_folders

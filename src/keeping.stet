@@ -4,7 +4,8 @@
 //
 // - `down`, `run` and `up` call `release`. They end the keeping anyway, so they need no boot id.
 // - `test`, `recover` and `waive` call `release_if_restarted`, since they go on to act on it.
-// - `status` and `values` take the run `as_of_now`, since they change nothing.
+// - `status` and `values` take the run `as_of_now`, since they change nothing. `values` does that
+//   only where it affects what's printed (see `views.for_values`).
 import io
 import ./journals { Journal }
 import ./runs { Run, keeps_debts }
