@@ -1,7 +1,7 @@
 # Notes
 
 ## Rules that must always hold
-A *limit* is a known case that its rule doesn't cover. README.md describes them under "Limits".
+A *limit* is a known case that its rule doesn't cover. README.md says more under "Limits".
 
 1. **Nothing that I set up is forgotten.** Once a setup may have begun, its undo is owed until it
    succeeds or I waive it, however the test or the wrapper ends. That holds even if a command
@@ -33,7 +33,8 @@ A *limit* is a known case that its rule doesn't cover. README.md describes them 
 8. **A test runs only on fixtures that all still stand:** never once `down` or any undo has begun,
    or after a restart, across any crash.
    *Limits:* a server that has died or was stopped as a test's leftover, a container that was
-   restarted on the same machine, and a copy of the state folder that isn't refused.
+   restarted on the same machine, a skipped step's fixture, and a copy of the state folder that
+   isn't refused.
 9. **Nothing of a kept run is undone** until `down`, a new run or a restart ends the keeping.
    *Limit:* a copy of the state folder that isn't refused.
 10. **No command starts at a moved run's old path,** if its state folder has moved and the folder
